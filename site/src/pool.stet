@@ -1,0 +1,173 @@
+// The tide pool, and the three moves that change it.
+import json { Json }
+import ./growth { Cut, Lexicon, is_offered, is_piece_regrowth, is_stump_regrowth }
+import ./starfish { Place, Starfish, is_goal, place_count }
+
+// A berth is room for one starfish. A pool keeps its berths, and never loses its last animal.
+pub type Pool { pub readonly berths: List<Starfish?> }
+  claim any berth in @berths { berth is not none }
+
+// Where an arm is.
+pub data Arm is Json { berth: Int, place: Place }
+
+// A cut after the first `at` letters of an arm, with the words that its two parts grow into.
+pub data Snip is Json { arm: Arm, at: Int, stump_word: Text, piece_word: Text }
+
+pub type Move = snip(Snip) | join(from: Int, into: Int) | release(berth: Int)
+pub Move is Json
+
+pub type Refusal = no_starfish | not_offered | bad_word | no_room | too_many_arms | last_starfish
+
+// Returns none unless there's at least one animal, and room for them all.
+pub fn Pool.of(animals: [Starfish], room: Int) -> Pool? {
+  if not (1 <= animals.size <= room) { return none }
+  var berths: List<Starfish?> = List.filled(room, none)
+  for berth in 1..animals.size { berths[berth] = animals[berth] }
+
+  berths[0] = animals[0]
+  Pool { berths }
+}
+
+pub fn Pool.starfish(self, berth: Int) -> Starfish? {
+  if 0 <= berth < @berths.size { @berths[berth] } else { none }
+}
+
+pub fn Pool.word(self, arm: Arm) -> Text? { (try @starfish(arm.berth)).arms[arm.place] }
+
+// Where the next loose piece will settle.
+pub fn Pool.free_berth(self) -> Int? { @berths.find_where(berth => berth is none) }
+
+pub fn Pool.population(self) -> Int { @berths.count(berth => berth is not none) }
+
+// The berth of a starfish that meets the goal.
+pub fn Pool.winner(self, wanted: Set<Text>) -> Int? {
+  claim if result is some(berth) { @starfish(berth) is some(animal) and is_goal(animal, wanted) }
+  claim if result is none {
+    every berth in @berths { not (berth is some(animal) and is_goal(animal, wanted)) }
+  }
+
+  @berths.find_where(berth => berth is some(animal) and animal.score(wanted) == place_count)
+}
+
+spec fn is_legal(snip: Snip, pool: Pool, lexicon: Lexicon) -> Bool {
+  pool.word(snip.arm) is some(word)
+    and growth.split(word, snip.at) is some(cut)
+    and is_stump_regrowth(lexicon, cut, snip.stump_word)
+    and is_piece_regrowth(lexicon, cut, snip.piece_word)
+    and pool.berths.has(none)
+}
+
+// The stump regrows in its place, and the loose piece becomes a new animal in a free berth.
+fn Pool.snip(edit self, snip: Snip, lexicon: Lexicon) {
+  spec before = old self
+  claim succeeds == is_legal(snip, before, lexicon)
+  claim if fails { identical(self, before) }
+  claim @berths.size == before.berths.size
+  claim if succeeds {
+    @word(snip.arm) == snip.stump_word
+      and before.free_berth() is some(nursery)
+      and every berth in 0..@berths.size {
+        every place in 0..place_count {
+          arm = Arm { berth, place }
+          arm == snip.arm
+            or @word(arm)
+              == if berth == nursery and place == snip.arm.place {
+                some(snip.piece_word)
+              } else {
+                before.word(arm)
+              }
+        }
+      }
+  }
+
+  var parent = @starfish(snip.arm.berth) else fail Refusal.no_starfish
+  word = parent.arms[snip.arm.place] else fail Refusal.not_offered
+  cut = growth.split(word, snip.at) else fail Refusal.not_offered
+  if lexicon.fault(cut, :stump, snip.stump_word) is not none { fail Refusal.bad_word }
+  if lexicon.fault(cut, :piece, snip.piece_word) is not none { fail Refusal.bad_word }
+  nursery = @free_berth() else fail Refusal.no_room
+
+  parent.set_arm(snip.arm.place, snip.stump_word)
+  @berths[snip.arm.berth] = parent
+  @berths[nursery] = Starfish.comet(snip.piece_word, snip.arm.place)
+}
+
+// The page offers exactly the cuts that some pair of words would complete.
+pub proof fn legal_snips_were_offered(snip: Snip, pool: Pool, lexicon: Lexicon) {
+  claim if is_legal(snip, pool, lexicon) {
+    pool.word(snip.arm) is some(word) and lexicon.offer(word, snip.at) is not none
+  }
+}
+
+pub fn Pool.can_join(self, from: Int, into: Int) -> Bool {
+  from != into
+    and @starfish(from) is some(giver)
+    and @starfish(into) is some(taker)
+    and taker.has_room_for(giver)
+}
+
+// How many arms of the starfish in a berth spell this word.
+spec fn copies(pool: Pool, berth: Int, word: Text) -> Int {
+  if pool.starfish(berth) is some(animal) { animal.arms.count(arm => arm == word) } else { 0 }
+}
+
+// Two starfish that have no more than five arms between them become one.
+fn Pool.join(edit self, from: Int, into: Int) {
+  spec before = old self
+  claim succeeds == before.can_join(from, into)
+  claim if fails { identical(self, before) }
+  claim @berths.size == before.berths.size
+  claim if succeeds { @berths[from] is none }
+  claim if succeeds {
+    every word: Text {
+      copies(self, into, word) == copies(before, into, word) + copies(before, from, word)
+    }
+  }
+
+  claim every berth in 0..@berths.size {
+    berth == from or berth == into or @berths[berth] == before.berths[berth]
+  }
+
+  giver = @starfish(from) else fail Refusal.no_starfish
+  var taker = @starfish(into) else fail Refusal.no_starfish
+  if not @can_join(from, into) { fail Refusal.too_many_arms }
+
+  taker.absorb(giver)
+  @berths[into] = taker
+  @berths[from] = none
+}
+
+pub fn Pool.can_release(self, berth: Int) -> Bool {
+  @starfish(berth) is not none and @population() > 1
+}
+
+// A starfish goes out to sea, which frees its berth.
+fn Pool.release(edit self, berth: Int) {
+  spec before = old self
+  claim succeeds == before.can_release(berth)
+  claim if fails { identical(self, before) } else { @berths[berth] is none }
+  claim @berths.size == before.berths.size
+  claim every other in 0..@berths.size { other == berth or @berths[other] == before.berths[other] }
+
+  if @starfish(berth) is none { fail Refusal.no_starfish }
+  if not @can_release(berth) { fail Refusal.last_starfish }
+  @berths[berth] = none
+}
+
+pub fn Pool.play(edit self, move: Move, lexicon: Lexicon) {
+  claim if fails { identical(self, old self) }
+  claim @berths.size == old @berths.size
+
+  match move {
+    :snip(snip) => @snip(snip, lexicon)
+    :join(from, into) => @join(from, into)
+    :release(berth) => @release(berth)
+  }
+}
+
+// The pool as it would be after a move, or none if the move is refused.
+pub fn Pool.after(self, move: Move, lexicon: Lexicon) -> Pool? {
+  var next = self
+  next.play(move, lexicon) catch _ { return none }
+  next
+}
