@@ -1,14 +1,14 @@
 // The tide pool, and the three moves that change it.
 import json { Json }
-import ./growth { Cut, Lexicon, is_offered, is_piece_regrowth, is_stump_regrowth }
-import ./starfish { Place, Starfish, is_goal, place_count }
+import ./growth { Lexicon, is_piece_regrowth, is_stump_regrowth }
+import ./starfish { Starfish, is_goal, place_count }
 
 // A berth is room for one starfish. A pool keeps its berths, and never loses its last animal.
 pub type Pool { pub readonly berths: List<Starfish?> }
   claim any berth in @berths { berth is not none }
 
 // Where an arm is.
-pub data Arm is Json { berth: Int, place: Place }
+pub data Arm is Json { berth: Int, place: Int }
 
 // A cut after the first `at` letters of an arm, with the words that its two parts grow into.
 pub data Snip is Json { arm: Arm, at: Int, stump_word: Text, piece_word: Text }
@@ -32,10 +32,14 @@ pub fn Pool.starfish(self, berth: Int) -> Starfish? {
   if 0 <= berth < @berths.size { @berths[berth] } else { none }
 }
 
-pub fn Pool.word(self, arm: Arm) -> Text? { (try @starfish(arm.berth)).arms[arm.place] }
+pub fn Pool.word(self, arm: Arm) -> Text? { (try @starfish(arm.berth)).arms.get(arm.place) }
 
 // Where the next loose piece will settle.
-pub fn Pool.free_berth(self) -> Int? { @berths.find_where(berth => berth is none) }
+pub fn Pool.free_berth(self) -> Int? {
+  claim if result is some(berth) { @berths[berth] is none } else { not @berths.has(none) }
+
+  @berths.find_where(berth => berth is none)
+}
 
 pub fn Pool.population(self) -> Int { @berths.count(berth => berth is not none) }
 
@@ -57,83 +61,64 @@ spec fn is_legal(snip: Snip, pool: Pool, lexicon: Lexicon) -> Bool {
     and pool.berths.has(none)
 }
 
+// The words of the starfish in a berth. There are none if the berth is free.
+pub fn Pool.arms(self, berth: Int) -> List<Text> { @starfish(berth)?.arms else [] }
+
 // The stump regrows in its place, and the loose piece becomes a new animal in a free berth.
 fn Pool.snip(edit self, snip: Snip, lexicon: Lexicon) {
   spec before = old self
   claim succeeds == is_legal(snip, before, lexicon)
   claim if fails { identical(self, before) }
   claim @berths.size == before.berths.size
+  claim if succeeds { @word(snip.arm) == snip.stump_word }
   claim if succeeds {
-    @word(snip.arm) == snip.stump_word
-      and before.free_berth() is some(nursery)
-      and every berth in 0..@berths.size {
-        every place in 0..place_count {
-          arm = Arm { berth, place }
-          arm == snip.arm
-            or @word(arm)
-              == if berth == nursery and place == snip.arm.place {
-                some(snip.piece_word)
-              } else {
-                before.word(arm)
-              }
-        }
-      }
+    before.free_berth() is some(berth) and @arms(berth) == [snip.piece_word]
+  }
+
+  // No other arm is harmed, and no other arm appears.
+  claim every arm: Arm {
+    arm == snip.arm or arm.berth == before.free_berth() or @word(arm) == before.word(arm)
   }
 
   var parent = @starfish(snip.arm.berth) else fail Refusal.no_starfish
-  word = parent.arms[snip.arm.place] else fail Refusal.not_offered
+  word = @word(snip.arm) else fail Refusal.not_offered
   cut = growth.split(word, snip.at) else fail Refusal.not_offered
   if lexicon.fault(cut, :stump, snip.stump_word) is not none { fail Refusal.bad_word }
   if lexicon.fault(cut, :piece, snip.piece_word) is not none { fail Refusal.bad_word }
   nursery = @free_berth() else fail Refusal.no_room
 
-  parent.set_arm(snip.arm.place, snip.stump_word)
+  parent.regrow(snip.arm.place, snip.stump_word)
   @berths[snip.arm.berth] = parent
-  @berths[nursery] = Starfish.comet(snip.piece_word, snip.arm.place)
+  @berths[nursery] = Starfish.comet(snip.piece_word)
 }
 
-// The page offers exactly the cuts that some pair of words would complete.
-pub proof fn legal_snips_were_offered(snip: Snip, pool: Pool, lexicon: Lexicon) {
+// There's no way to make a cut that isn't offered.
+pub proof fn legal_snips_are_offered(snip: Snip, pool: Pool, lexicon: Lexicon) {
   claim if is_legal(snip, pool, lexicon) {
     pool.word(snip.arm) is some(word) and lexicon.offer(word, snip.at) is not none
   }
 }
 
 pub fn Pool.can_join(self, from: Int, into: Int) -> Bool {
-  from != into
-    and @starfish(from) is some(giver)
-    and @starfish(into) is some(taker)
-    and taker.has_room_for(giver)
-}
-
-// How many arms of the starfish in a berth spell this word.
-spec fn copies(pool: Pool, berth: Int, word: Text) -> Int {
-  if pool.starfish(berth) is some(animal) { animal.arms.count(arm => arm == word) } else { 0 }
+  (given, held) = (@arms(from).size, @arms(into).size)
+  from != into and given > 0 and held > 0 and given + held <= place_count
 }
 
 // Two starfish that have no more than five arms between them become one.
 fn Pool.join(edit self, from: Int, into: Int) {
   spec before = old self
   claim succeeds == before.can_join(from, into)
-  claim if fails { identical(self, before) }
+  claim if fails { identical(self, before) } else { @berths[from] is none }
   claim @berths.size == before.berths.size
-  claim if succeeds { @berths[from] is none }
-  claim if succeeds {
-    every word: Text {
-      copies(self, into, word) == copies(before, into, word) + copies(before, from, word)
-    }
-  }
-
+  claim if succeeds { @arms(into) == before.arms(into) + before.arms(from) }
   claim every berth in 0..@berths.size {
     berth == from or berth == into or @berths[berth] == before.berths[berth]
   }
 
+  if from == into { fail Refusal.no_starfish }
   giver = @starfish(from) else fail Refusal.no_starfish
-  var taker = @starfish(into) else fail Refusal.no_starfish
-  if not @can_join(from, into) { fail Refusal.too_many_arms }
-
-  taker.absorb(giver)
-  @berths[into] = taker
+  taker = @starfish(into) else fail Refusal.no_starfish
+  @berths[into] = taker.joined_with(giver) else fail Refusal.too_many_arms
   @berths[from] = none
 }
 

@@ -1,84 +1,39 @@
-// One animal, and the ways that it can change.
+// One animal, and how near it is to the goal.
 
 pub const place_count = 5
 
-pub type Place = Int where 0 <= it < place_count
-
-// Each of the five places holds an arm, which is a word, or is empty.
-pub type Starfish { pub readonly arms: List<Text?> }
-  claim @arms.size == place_count
-  claim any arm in @arms { arm is not none }
-
-// A new animal, grown from a loose piece. Biologists call this stage a comet.
-pub fn Starfish.comet(word: Str, place: Place) -> Starfish {
-  claim result.arms[place] == word
-  claim every other in 0..place_count { other == place or result.arms[other] is none }
-
-  var arms: List<Text?> = List.filled(place_count, none)
-  arms[place] = word
-  Starfish { arms }
-}
+// Each arm is a word. They fill the five places in order, and any places after them are empty.
+pub type Starfish { pub readonly arms: List<Text> }
+  claim 1 <= @arms.size <= place_count
 
 // Returns none unless there are from one to five words.
 pub fn Starfish.of(words: [Text]) -> Starfish? {
-  if not (1 <= words.size <= place_count) { return none }
-  var starfish = Starfish.comet(words[0], 0)
-  for place in 1..words.size { starfish.set_arm(place, words[place]) }
-
-  starfish
+  if 1 <= words.size <= place_count { Starfish { arms: words } } else { none }
 }
 
-pub fn Starfish.set_arm(edit self, place: Place, word: Str) {
-  claim @arms[place] == word
-  claim every other in 0..place_count { other == place or @arms[other] == old @arms[other] }
+// A new animal, grown from a loose piece. Biologists call this stage a comet.
+pub fn Starfish.comet(word: Str) -> Starfish { Starfish { arms: [word] } }
 
-  @arms[place] = word
-}
+pub fn Starfish.regrow(edit self, place: Int, word: Str) { @arms[place] = word }
 
-pub fn Starfish.words(self) -> List<Text> { @arms.filter_map(arm => arm) }
-
-pub fn Starfish.free_places(self) -> Int { @arms.count(arm => arm is none) }
-
-pub fn Starfish.has_room_for(self, other: Starfish) -> Bool {
-  other.arms.count(arm => arm is not none) <= @free_places()
-}
-
-// Gives the other animal's arms to this one's empty places.
-pub fn Starfish.absorb(edit self, other: Starfish) {
-  require @has_room_for(other)
-
-  // The arms that it had stay where they were.
-  claim every place in 0..place_count {
-    old @arms[place] is none or @arms[place] == old @arms[place]
-  }
-
-  // No word is lost, and none is made.
-  claim every word: Text {
-    @arms.count(arm => arm == word)
-      == (old @arms).count(arm => arm == word) + other.arms.count(arm => arm == word)
-  }
-
-  for incoming in other.arms {
-    if incoming is none { continue }
-    place = @arms.find_where(arm => arm is none) else panic("there was room for every arm")
-    @arms[place] = incoming
-  }
+pub fn Starfish.joined_with(self, other: Starfish) -> Starfish? {
+  if @arms.size + other.arms.size > place_count { return none }
+  Starfish { arms: @arms + other.arms }
 }
 
 // Whether an arm brings the goal nearer. Of two arms with the same word, only the first does.
-pub fn Starfish.counts(self, place: Place, wanted: Set<Text>) -> Bool {
-  word = @arms[place] else return false
-  wanted.has(word) and not @arms[..place].has(word)
+pub fn Starfish.counts(self, place: Int, wanted: Set<Text>) -> Bool {
+  wanted.has(@arms[place]) and not @arms[..place].has(@arms[place])
 }
 
 // How many different wanted words it has.
 pub fn Starfish.score(self, wanted: Set<Text>) -> Int {
-  claim 0 <= result <= place_count
+  claim 0 <= result <= @arms.size
   claim (result == place_count) == is_goal(self, wanted)
 
   var score = 0
   for place in 0..place_count {
-    if @counts(place, wanted) { score += 1 }
+    if place < @arms.size and @counts(place, wanted) { score += 1 }
   }
 
   score
@@ -86,9 +41,7 @@ pub fn Starfish.score(self, wanted: Set<Text>) -> Int {
 
 // The goal is five different words, all of them wanted.
 pub spec fn is_goal(starfish: Starfish, wanted: Set<Text>) -> Bool {
-  every place in 0..place_count {
-    starfish.arms[place] is some(word)
-      and wanted.has(word)
-      and every other in 0..place { starfish.arms[other] != word }
+  starfish.arms.size == 5 and every place, word in starfish.arms {
+    wanted.has(word) and every other in 0..place { starfish.arms[other] != word }
   }
 }
