@@ -1,0 +1,47 @@
+// One attempt at a pool: the moves so far, and where they have led.
+import ./growth { Lexicon }
+import ./pool { Move, Pool }
+
+pub type Game {
+  pub readonly pool: Pool,
+  pub readonly wanted: Set<Text>,
+  pub readonly moves: List<Move> = [],
+}
+
+pub fn Game.new(pool: Pool, wanted: Set<Text>) -> Game { Game { pool, wanted } }
+
+pub fn Game.winner(self) -> Int? { @pool.winner(@wanted) }
+
+pub fn Game.is_won(self) -> Bool { @winner() is not none }
+
+// Joining and releasing are free, so only snips are counted.
+pub fn Game.snips(self) -> Int { @moves.count(move => move is :snip(_)) }
+
+// The most wanted words that any one starfish has.
+pub fn Game.progress(self) -> Int {
+  @pool.berths.map(berth => berth?.score(@wanted) else 0).max() else 0
+}
+
+// Returns false if the move is against the rules, or the game is over.
+pub fn Game.play(edit self, move: Move, lexicon: Lexicon) -> Bool {
+  claim if old @is_won() { not result }
+  claim if result { @moves == old @moves + [move] } else { identical(self, old self) }
+
+  if @is_won() { return false }
+  @pool.play(move, lexicon) catch _ { return false }
+  @moves.push(move)
+  true
+}
+
+// Saved moves may come from another version of the page, so each is put to the rules again. This
+// stops at the first that's refused.
+pub fn Game.replay(edit self, moves: [Move], lexicon: Lexicon) {
+  for move in moves {
+    if not @play(move, lexicon) { return }
+  }
+}
+
+// A finished pool earns from one to three pearls.
+pub fn pearls(snips: Int, par: Int) -> Int {
+  if snips <= par { 3 } else if snips <= par + 2 { 2 } else { 1 }
+}

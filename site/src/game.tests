@@ -1,0 +1,24 @@
+import ./helpers { snip }
+import ./levels { levels }
+import ./words { load_lexicon }
+
+test "a game counts snips and progress, and ends at the goal" {
+  lexicon = load_lexicon()
+  var game = levels[0].start()
+  expect game.progress() == 4
+  expect game.play(snip(0, 1, "plan|et", "plank", "comet"), lexicon)
+  expect game.progress() == 4 and not game.is_won()
+  expect game.play(:join(2, 1), lexicon)
+  expect game.winner() == 1 and game.snips() == 1 and game.progress() == 5
+  expect not game.play(:release(1), lexicon)
+}
+
+test "a replay stops at the first move that's refused" {
+  var game = levels[0].start()
+  game.replay([:release(1), :release(0), snip(0, 1, "plan|et", "plank", "comet")], load_lexicon())
+  expect game.moves == [:release(1)]
+}
+
+test "par earns three pearls, and two snips more still earn two" {
+  expect [2, 3, 4, 5, 6, 40].map(snips => pearls(snips, 3)) == [3, 3, 2, 2, 1, 1]
+}

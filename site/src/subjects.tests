@@ -1,0 +1,7 @@
+test "every subject has over a hundred words, and each of them can be grown" {
+  lexicon = words.load_lexicon()
+  for subject in Subject.all {
+    expect subject.words().size > 100
+    expect lexicon.words.has_all(subject.words())
+  }
+}
