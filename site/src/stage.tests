@@ -1,0 +1,42 @@
+import test_tabs { BrowserTab, TestColor, css, open_tab, wait }
+import ./picture/point { Point, polar }
+
+with test_tabs
+
+// The pixel of the canvas at a point of the pool, which is fitted to 890 by 810 units.
+fn pixel_of(tab: BrowserTab, spot: Point) -> Point {
+  box = tab.bounding_box(css("#pool"))
+  Point { x: box.width, y: box.height } / 2.0 + spot * min(box.width / 890.0, box.height / 810.0)
+}
+
+fn paint_at(tab: BrowserTab, spot: Point) -> Str {
+  pixel = pixel_of(tab, spot)
+  TestColor { r, g, b, a } = tab.color_at(css("#pool"), pixel.x, pixel.y)
+  if a < 200 { return "water" }
+  if r > 230 and g > 180 and b < 130 { return "gold" }
+  if r > b + 60 { "red" } else if r > g + 20 { "purple" } else if b > r + 60 { "blue" } else { "?" }
+}
+
+const red = Point { x: -205.0, y: -140.0 }
+const purple = Point { x: 205.0, y: -140.0 }
+const blue = Point { x: 0.0, y: 180.0 }
+
+// A point on an arm that's beside its letters.
+fn on_arm(center: Point, degrees: F64, along: F64) -> Point {
+  center + Point { x: along, y: 13.0 }.rotated(degrees.to_radians())
+}
+
+test "each starfish is drawn in its berth, with its wanted arms in gold" {
+  tab = open_tab("/")
+  wait(100ms)
+
+  // PLANET is the one space word on the red starfish.
+  expect paint_at(tab, on_arm(red, -18.0, 62.0)) == "gold"
+  expect [-90.0, 54.0, 126.0, 198.0].all(angle => paint_at(tab, on_arm(red, angle, 62.0)) == "red")
+  expect [-108.0, -36.0, 36.0, 108.0].all(
+    angle => paint_at(tab, on_arm(purple, angle, 62.0)) == "gold"
+  )
+  expect paint_at(tab, purple + polar(180.0.to_radians(), 32.0)) == "purple"
+  expect paint_at(tab, on_arm(purple, 180.0, 62.0)) == "water"
+  expect paint_at(tab, blue) == "water"
+}
