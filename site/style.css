@@ -32,3 +32,4 @@ body { margin: 0; background: var(--paper) }
 
 .stage { position: relative; background: #2aa3a6 }
 .stage canvas { position: absolute; inset: 0; width: 100%; height: 100% }
+#rocks { pointer-events: none }

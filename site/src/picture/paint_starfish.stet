@@ -9,7 +9,7 @@ import ./pen { Pen, add_blob, add_circle, fill_blob, fill_circle, font_family, p
 import ./point { Point, polar }
 
 // How far from the middle two neighboring arms meet.
-const waist = 39.0
+const waist = 43.0
 
 // The line down the middle of an arm, in a frame where the arm points along the x axis.
 data Spine { length: F64, curl: F64 }
@@ -26,14 +26,14 @@ fn Spine.point(self, along: F64, aside: F64 = 0.0) -> Point {
 
 fn Spine.half_width(self, along: F64) -> F64 {
   share = (along / @length).clamp(0.0, 1.0)
-  (27.0 - 17.0 * share) * min(@length / 75.0, 1.0)
+  (31.0 - 18.5 * share) * min(@length / 75.0, 1.0)
 }
 
 fn Spine.outline(self) -> List<Point> {
   stops = [0.25, 0.6, 0.93].map(share => 31.0 + (@length - 31.0) * share)
   [polar(-layout.arm_spacing / 2.0, waist * min(0.4 + @length / 140.0, 1.0))]
     + stops.map(along => @point(along, -@half_width(along)))
-    + [@point(@length + 9.0)]
+    + [@point(@length + 7.0)]
     + stops.reversed().map(along => @point(along, @half_width(along)))
 }
 
