@@ -33,3 +33,121 @@ body { margin: 0; background: var(--paper) }
 .stage { position: relative; background: #2aa3a6 }
 .stage canvas { position: absolute; inset: 0; width: 100%; height: 100% }
 #rocks { pointer-events: none }
+
+/* The panel */
+
+.panel {
+  display: flex;
+  flex-direction: column;
+  gap: 0.75rem;
+  padding: 1rem;
+  overflow-y: auto;
+  background: var(--paper);
+}
+
+.panel p, .panel h2, .panel h3 { margin: 0 }
+
+.species-red { --skin: #c73a27 }
+.species-purple { --skin: #8148cc }
+.species-blue { --skin: #2c5fd0 }
+
+.roster { display: grid; gap: 0.6rem; margin: 0; padding: 0; list-style: none; outline: none }
+.roster > li { min-width: 0; margin: 0; padding: 0.6rem 0.75rem; border-radius: var(--radius) }
+.vacancy { border: 2px dashed var(--line); color: var(--muted-foreground); text-align: center }
+
+.animal { display: grid; gap: 0.5rem; background: #fff; box-shadow: 0 0 0 1px var(--line) }
+.animal > header { display: flex; flex-wrap: wrap; align-items: center; gap: 0.3rem }
+.animal h3 { margin-right: auto; color: var(--skin); font: bold 0.95rem var(--font-sans) }
+
+.arms, .peek { display: flex; flex-wrap: wrap; align-items: center; gap: 0.35rem }
+
+.arm {
+  gap: 0.2rem;
+  min-height: 2rem;
+  padding: 0 0.65rem;
+  border: 0;
+  border-radius: 1rem;
+  background: var(--skin);
+  color: #fff;
+  font-size: 0.85rem;
+  font-weight: bold;
+  letter-spacing: 0.03em;
+  opacity: 1;
+}
+
+.arm small { color: inherit }
+.arm:hover:enabled { filter: brightness(1.08) }
+.arm.wanted { background: var(--gold); color: var(--gold-ink) }
+.arm[aria-expanded="true"] { box-shadow: 0 0 0 2px #fff, 0 0 0 4px var(--deep) }
+.empty-place { width: 2.4rem; height: 2rem; border: 2px dashed var(--line); border-radius: 1rem }
+
+/* Cutting and regrowing */
+
+.cutter { display: grid; gap: 0.5rem; padding-top: 0.6rem; border-top: 1px solid var(--line) }
+.cutter > p { color: var(--muted-foreground); font-size: 0.85rem; text-align: center }
+.cutter form { display: grid; gap: 0.2rem }
+.cutter footer { display: flex; justify-content: end; gap: 0.5rem; margin: 0; padding: 0; border: 0 }
+
+.letters { display: flex; align-items: center; justify-content: center; font-size: 1.5rem; font-weight: bold }
+.letters span { padding: 0 0.06em }
+
+.scissors {
+  flex: 0 1 1.75rem;
+  min-width: 0;
+  min-height: 2.5rem;
+  margin: 0 0.1rem;
+  padding: 0;
+  border: 1px dashed var(--skin);
+  border-radius: 0.5rem;
+  background: none;
+  color: var(--skin);
+}
+
+.scissors svg { rotate: -90deg }
+.scissors:hover, .scissors[aria-pressed="true"] { background: var(--skin); color: #fff }
+
+.regrowth { display: grid; gap: 0.2rem }
+.caption { display: flex; align-items: baseline; gap: 0.5rem; font-size: 0.8rem }
+.caption label { font-size: inherit; font-weight: bold; white-space: nowrap }
+.caption button { margin-left: auto; font-size: inherit }
+.tally { color: var(--muted-foreground) }
+.tally mark { padding: 0 0.3em; border-radius: 0.3em; background: var(--gold); color: var(--gold-ink); white-space: nowrap }
+
+.spelling {
+  display: flex;
+  align-items: center;
+  padding: 0 0.75rem;
+  border: 2px solid var(--line);
+  border-radius: 0.6rem;
+  font-size: 1.25rem;
+  letter-spacing: 0.06em;
+}
+
+.spelling:focus-within { border-color: var(--deep) }
+.spelling.ready { background: #eaf8ef }
+.spelling.wrong { border-color: #c0271b }
+
+.spelling input {
+  flex: 1;
+  width: 0;
+  min-height: 2.4rem;
+  padding: 0;
+  border: 0;
+  border-radius: 0;
+  outline: 0;
+  background: none;
+  box-shadow: none;
+  color: var(--primary-text);
+  font: inherit;
+  font-weight: bold;
+  letter-spacing: inherit;
+  text-transform: uppercase;
+}
+
+.spelling input::placeholder { font-size: 0.9rem; font-weight: normal; letter-spacing: 0; text-transform: none }
+.piece input { text-align: right }
+.verdict { min-height: 1.5em; font-size: 0.8rem }
+
+.peek { padding-bottom: 0.5rem }
+.peek .arm { min-height: 1.7rem; font-size: 0.75rem }
+.peek .arm:not(.wanted) { background: #efe8d5; color: var(--foreground) }

@@ -1,10 +1,15 @@
+import ./panel/cutter
+import ./panel/roster { Roster }
 import ./stage { Stage }
 
 view Page() {
-  <div class="app light">
+  <div class="app light" on.keydown.escape={cutter.put_down()}>
     <header><h1>"A Starfish Grows Back"</h1></header>
     <main>
       <Stage/>
+      <div class="panel">
+        <Roster/>
+      </div>
     </main>
   </div>
 }

@@ -34,6 +34,10 @@ pub fn Pool.starfish(self, berth: Int) -> Starfish? {
 
 pub fn Pool.word(self, arm: Arm) -> Text? { (try @starfish(arm.berth)).arms.get(arm.place) }
 
+pub fn Pool.has(self, word: Str) -> Bool {
+  @berths.any(berth => berth is some(animal) and animal.arms.has(word))
+}
+
 // Where the next loose piece will settle.
 pub fn Pool.free_berth(self) -> Int? {
   claim if result is some(berth) { @berths[berth] is none } else { not @berths.has(none) }

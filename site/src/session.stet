@@ -1,5 +1,38 @@
-// The game that's being played.
+// The game that's being played, and the snip that's being prepared.
+import ./draft { Draft }
+import ./growth { Side }
 import ./levels { levels }
+import ./pool { Arm, Move }
+import ./words { load_lexicon }
 
+pub var lexicon = load_lexicon()
 pub live level = levels[0]
-pub live game = @level.start()
+pub var game = @level.start()
+pub var draft: Draft? = none
+
+// Makes a move, unless the rules refuse it.
+pub fn play(move: Move) {
+  if @game.play(move, @lexicon) { @draft = none }
+}
+
+// Picks up an arm to cut, or puts it down if it's the one that's held.
+pub fn toggle_arm(arm: Arm) {
+  word = @game.pool.word(arm) else return
+  @draft = if @draft?.arm == arm or @game.is_won() { none } else { Draft { arm, word } }
+}
+
+pub fn choose_cut(arm: Arm, at: Int) {
+  word = @game.pool.word(arm) else return
+  cut = @lexicon.offer(word, at) else return
+
+  // Choosing the same cut again keeps what has been typed.
+  if @draft?.arm == arm and @draft?.cut == cut { return }
+  has_room = @game.pool.free_berth() is not none
+  @draft = Draft { arm, word, cut: if has_room { cut } else { none } }
+}
+
+pub fn set_typed(side: Side, text: Str) {
+  if edit @draft is some(open) { open.set_typed(side, text) }
+}
+
+pub fn cancel() { @draft = none }

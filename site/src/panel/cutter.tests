@@ -1,0 +1,89 @@
+import test_tabs { css }
+import ../player { animals, choose_cut, open_game, snip }
+
+with test_tabs
+
+test "a snip regrows the stump in place, and the piece on a new starfish" {
+  tab = open_game()
+  snip(tab, "PLAN|ET", "k", "com")
+  expect animals(tab) == ["BUCKET PLANK SPADE CANDLE SHELL", "MOON STAR ORBIT VENUS", "COMET"]
+  expect tab.texts(css(".arm.wanted")) == ["MOON", "STAR", "ORBIT", "VENUS", "COMET"]
+  expect tab.count(css(".empty-place")) == 5
+}
+
+test "a snip can be made from the keyboard" {
+  tab = open_game()
+  choose_cut(tab, "PLAN|ET")
+  expect tab.is_focused("Stump")
+  tab.type("Stump", "plank")
+  tab.press("enter")
+  expect tab.is_focused("Loose piece")
+  tab.type("Loose piece", "Comet")
+  tab.press("enter")
+  expect animals(tab)[2] == "COMET" and tab.is_focused(css(".arm", text: "PLANK"))
+}
+
+test "scissors show only where both parts have another completion" {
+  tab = open_game()
+  tab.click(css(".arm", text: "PLANET"))
+
+  // No other word ends in LANET or goes on from PLANE. CASTANET ends in ANET.
+  expect tab.count(css(".scissors")) == 3
+  expect ["PL", "PLA", "PLAN"].all(stump => tab.is_visible("Snip after {stump}"))
+}
+
+test "each mistake is explained, and leaves the pool as it was" {
+  tab = open_game()
+  before = animals(tab)
+  snip(tab, "PLAN|ET", "et", "zz")
+  expect tab.texts(css(".verdict"))
+    == ["It can't grow back into PLANET.", "ZZET isn't in the word list."]
+  tab.type("Stump", "ks")
+  expect tab.is_visible("PLANKS isn't listed. Few plurals or verb forms are.")
+  tab.type("Stump", "k")
+  tab.type("Loose piece", "")
+  tab.click("Grow both")
+  expect tab.texts(css(".verdict"))
+    == ["PLANK will grow, but it isn't wanted.", "The piece has to grow too."]
+  tab.type("Loose piece", "co")
+  expect tab.count(css(".wrong")) == 0
+  tab.click("Grow both")
+  expect tab.is_visible("COET isn't in the word list.")
+  tab.press("escape")
+  expect animals(tab) == before and tab.count(css(".cutter")) == 0
+}
+
+test "another cut starts with empty fields, and the same cut keeps them" {
+  tab = open_game()
+  choose_cut(tab, "PLAN|ET")
+  tab.type("Stump", "k")
+  tab.click("Snip after PLAN")
+  expect tab.value("Stump") == "k"
+  tab.click("Snip after PLA")
+  expect tab.value("Stump") == ""
+}
+
+test "the words that fit are counted, and can be peeked at" {
+  tab = open_game()
+  choose_cut(tab, "PLAN|ET")
+  expect tab.texts(css(".stump .tally")) == ["8 words fit"]
+  tab.click("Peek at words for the stump")
+  expect tab.texts(css(".peek .arm"))
+    == ["PLANE", "PLANK", "PLANT", "PLANAR", "PLANNER", "PLANTER", "PLANKTON", "PLANTAIN"]
+  tab.click("PLANKTON")
+  expect tab.value("Stump") == "kton"
+
+  expect tab.texts(css(".piece mark")) == ["4 wanted"]
+  tab.click("Peek at words for the piece")
+  expect tab.texts(css(".peek .wanted")) == ["COMET", "ROCKET", "SUNSET", "MOONSET"]
+  tab.click("COMET")
+  expect tab.value("Loose piece") == "com" and tab.is_visible("COMET is wanted!")
+}
+
+test "a full pool offers no cuts" {
+  tab = open_game()
+  snip(tab, "PLAN|ET", "k", "com")
+  tab.click("BUCKET")
+  expect tab.count(css(".scissors")) == 0
+  expect tab.has_text(css(".cutter"), "There's no room for a loose piece.")
+}

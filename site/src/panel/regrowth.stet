@@ -1,0 +1,109 @@
+// The field for one side of a cut, with what the pool makes of the letters in it.
+import ../draft { Attempt, attempt, new_letters }
+import ../growth { Cut, Side }
+import ../session
+import ../words { longest_word }
+
+const most_listed = 30
+
+pub fn field_id(side: Side) -> HtmlName { "field-{side.name}" }
+
+table field_label(side: Side) -> Str {
+  :stump => "Stump"
+  :piece => "Loose piece"
+}
+
+pub view RegrowthField(cut: Cut, side: Side, typed: Str, is_blocking: Bool) {
+  var is_peeking = false
+  live options = session.lexicon.regrowths(cut, side)
+  live wanted = @options.filter(word => session.game.wanted.has(word))
+  live current = attempt(session.lexicon, cut, side, typed)
+  live is_wrong =
+    @current.verdict is :refused(_) or (is_blocking and @current.verdict == :unfinished)
+
+  fn pick(word: Str) {
+    session.set_typed(side, new_letters(cut, side, word))
+    @is_peeking = false
+    Window.focus(field_id(side))
+  }
+
+  <div class="regrowth {side.name}">
+    <div class="caption">
+      <label for={field_id(side)}>{field_label(side)}</label>
+      <span class="tally">
+        {@options.size.with_noun("word fits", "words fit")}
+        if not @wanted.is_empty() { ", " <mark>"{@wanted.size} wanted"</mark> }
+      </span>
+      <button
+        type="button"
+        class="link"
+        aria-label="Peek at words for the {side.name}"
+        aria-expanded={@is_peeking}
+        on.click={@is_peeking = not @is_peeking}
+      >
+        "Peek"
+      </button>
+    </div>
+    <div class="spelling" class.ready={@current.verdict == :ready} class.wrong={@is_wrong}>
+      if side == :stump { <b>{cut.stump.upper_ascii()}</b> }
+      <input
+        id={field_id(side)}
+        value={typed}
+        on.input={session.set_typed(side, value)}
+        maxlength={longest_word}
+        placeholder={if side == :stump { "new ending" } else { "new beginning" }}
+        autocomplete="off"
+        autocapitalize="none"
+        spellcheck="false"
+        aria-invalid={@is_wrong}
+        aria-describedby="verdict-{side.name}"
+      />
+      if side == :piece { <b>{cut.piece.upper_ascii()}</b> }
+    </div>
+    <p id="verdict-{side.name}" class="verdict" class.danger={@is_wrong} aria-live="polite">
+      {remark(@current, side, is_blocking)}
+    </p>
+    if @is_peeking { <WordList options={@options} on.pick={pick(value)}/> }
+  </div>
+}
+
+fn remark(current: Attempt, side: Side, is_blocking: Bool) -> Text {
+  word = current.word.upper_ascii()
+  match current.verdict {
+    :blank if is_blocking => "The {side.name} has to grow too."
+    :blank => ""
+    :unfinished if not is_blocking => ""
+    :refused(:same_word) => "It can't grow back into {word}."
+    :unfinished | :refused(_) if looks_inflected(current.word) =>
+      "{word} isn't listed. Few plurals or verb forms are."
+    :unfinished | :refused(_) => "{word} isn't in the word list."
+    :ready if not session.game.wanted.has(current.word) => "{word} will grow, but it isn't wanted."
+    :ready if session.game.pool.has(current.word) => "{word} is wanted, but twins count only once."
+    :ready => "{word} is wanted!"
+  }
+}
+
+fn looks_inflected(word: Str) -> Bool {
+  ["s", "es", "ed", "d", "ing"].any(ending => {
+    word.strip_suffix(ending) is some(stem) and session.lexicon.words.has(stem)
+  })
+}
+
+// Wanted words come first, and then the shortest.
+view WordList(options: [Text], on.pick: Text) {
+  live listed = options.sorted_by(word => (not session.game.wanted.has(word), word.size))
+
+  <div class="peek">
+    for word in @listed[..min(@listed.size, most_listed)] {
+      <button
+        type="button"
+        class="arm"
+        class.wanted={session.game.wanted.has(word)}
+        on.click={on.pick(word)}
+      >
+        {word.upper_ascii()}
+      </button>
+    }
+    if @listed.size > most_listed { <small>"and {@listed.size - most_listed} more"</small> }
+  </div>
+}
