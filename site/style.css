@@ -151,3 +151,41 @@ body { margin: 0; background: var(--paper) }
 .peek { padding-bottom: 0.5rem }
 .peek .arm { min-height: 1.7rem; font-size: 0.75rem }
 .peek .arm:not(.wanted) { background: #efe8d5; color: var(--foreground) }
+
+/* The goal, and reaching it */
+
+.goal { display: grid; gap: 0.3rem }
+.goal h2 { font-size: 1.5rem; line-height: 1.15 }
+.goal em { color: var(--primary-text) }
+.eyebrow { color: var(--muted-foreground); font-size: 0.75rem; letter-spacing: 0.1em; text-transform: uppercase }
+.figures { display: flex; flex-wrap: wrap; align-items: center; gap: 0.1rem 0.4rem; font-size: 0.8rem }
+#snips { margin-left: auto; font-weight: bold }
+
+.pips, .pearls { display: inline-flex; gap: 0.15em }
+.pips i, .pearls i { width: 1em; height: 1em; border-radius: 50%; background: rgb(90 80 50 / 0.16) }
+.pips .lit { background: var(--gold); box-shadow: inset 0 0 0 1px #b8860b }
+
+.pearls .lit {
+  background: radial-gradient(circle at 35% 30%, #fff 15%, #f3dcea 50%, #9d9bcb);
+  box-shadow: 0 0.05em 0.12em rgb(20 30 70 / 0.55);
+}
+
+.notice { padding: 0.55rem 0.75rem; border-radius: var(--radius); background: #dcefe9; font-size: 0.85rem }
+
+.victory {
+  display: grid;
+  justify-items: center;
+  gap: 0.5rem;
+  padding: 1.25rem;
+  border-radius: var(--radius);
+  background: linear-gradient(#0f5563, var(--deep));
+  color: var(--paper);
+  text-align: center;
+}
+
+.victory h2 { color: var(--gold); font-size: 1.6rem }
+.victory .pearls { gap: 0.3em; font-size: 2rem }
+.victory .pearls i:not(.lit) { background: rgb(255 255 255 / 0.14) }
+
+.tools { display: flex; gap: 0.5rem; margin-top: auto }
+.tools button { flex: auto; white-space: nowrap }

@@ -1,5 +1,5 @@
 import ./panel/cutter
-import ./panel/roster { Roster }
+import ./panel/panel { Panel }
 import ./stage { Stage }
 
 view Page() {
@@ -7,9 +7,7 @@ view Page() {
     <header><h1>"A Starfish Grows Back"</h1></header>
     <main>
       <Stage/>
-      <div class="panel">
-        <Roster/>
-      </div>
+      <Panel/>
     </main>
   </div>
 }

@@ -35,10 +35,12 @@ pub fn Game.play(edit self, move: Move, lexicon: Lexicon) -> Bool {
 
 // Saved moves may come from another version of the page, so each is put to the rules again. This
 // stops at the first that's refused.
-pub fn Game.replay(edit self, moves: [Move], lexicon: Lexicon) {
+pub fn Game.replayed(take self, moves: [Move], lexicon: Lexicon) -> Game {
   for move in moves {
-    if not @play(move, lexicon) { return }
+    if not @play(move, lexicon) { break }
   }
+
+  self
 }
 
 // A finished pool earns from one to three pearls.

@@ -14,9 +14,8 @@ test "a game counts snips and progress, and ends at the goal" {
 }
 
 test "a replay stops at the first move that's refused" {
-  var game = levels[0].start()
-  game.replay([:release(1), :release(0), snip(0, 1, "plan|et", "plank", "comet")], load_lexicon())
-  expect game.moves == [:release(1)]
+  moves: List<Move> = [:release(1), :release(0), snip(0, 1, "plan|et", "plank", "comet")]
+  expect levels[0].start().replayed(moves, load_lexicon()).moves == [:release(1)]
 }
 
 test "par earns three pearls, and two snips more still earn two" {

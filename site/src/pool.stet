@@ -34,9 +34,7 @@ pub fn Pool.starfish(self, berth: Int) -> Starfish? {
 
 pub fn Pool.word(self, arm: Arm) -> Text? { (try @starfish(arm.berth)).arms.get(arm.place) }
 
-pub fn Pool.has(self, word: Str) -> Bool {
-  @berths.any(berth => berth is some(animal) and animal.arms.has(word))
-}
+pub fn Pool.words(self) -> List<Text> { @berths.flat_map(berth => berth?.arms else []) }
 
 // Where the next loose piece will settle.
 pub fn Pool.free_berth(self) -> Int? {
@@ -106,6 +104,20 @@ pub proof fn legal_snips_are_offered(snip: Snip, pool: Pool, lexicon: Lexicon) {
 pub fn Pool.can_join(self, from: Int, into: Int) -> Bool {
   (given, held) = (@arms(from).size, @arms(into).size)
   from != into and given > 0 and held > 0 and given + held <= place_count
+}
+
+// A join for each pair that can make one. The smaller starfish goes to the larger.
+pub fn Pool.joins(self) -> List<Move> {
+  var found = List<Move>()
+  for later in 0..@berths.size {
+    for earlier in 0..later {
+      if not @can_join(later, earlier) { continue }
+      is_later_larger = @arms(later).size > @arms(earlier).size
+      found.push(if is_later_larger { :join(earlier, later) } else { :join(later, earlier) })
+    }
+  }
+
+  found
 }
 
 // Two starfish that have no more than five arms between them become one.

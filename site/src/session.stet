@@ -7,12 +7,25 @@ import ./words { load_lexicon }
 
 pub var lexicon = load_lexicon()
 pub live level = levels[0]
-pub var game = @level.start()
+var moves: List<Move> = []
+pub live game = @level.start().replayed(@moves, @lexicon)
 pub var draft: Draft? = none
 
 // Makes a move, unless the rules refuse it.
 pub fn play(move: Move) {
-  if @game.play(move, @lexicon) { @draft = none }
+  var next = copy @game
+  if next.play(move, @lexicon) { keep(next.moves) }
+}
+
+pub fn undo() {
+  if not @game.moves.is_empty() { keep(@game.moves[..@game.moves.size - 1]) }
+}
+
+pub fn start_over() { keep([]) }
+
+fn keep(take played: List<Move>) {
+  @draft = none
+  @moves = played
 }
 
 // Picks up an arm to cut, or puts it down if it's the one that's held.

@@ -78,7 +78,8 @@ fn remark(current: Attempt, side: Side, is_blocking: Bool) -> Text {
       "{word} isn't listed. Few plurals or verb forms are."
     :unfinished | :refused(_) => "{word} isn't in the word list."
     :ready if not session.game.wanted.has(current.word) => "{word} will grow, but it isn't wanted."
-    :ready if session.game.pool.has(current.word) => "{word} is wanted, but twins count only once."
+    :ready if session.game.pool.words().has(current.word) =>
+      "{word} is wanted, but twins count only once."
     :ready => "{word} is wanted!"
   }
 }

@@ -1,6 +1,7 @@
 // The list of the pool's starfish. It offers every move, so the game can be played without the
 // canvas.
 import icons { Icon }
+import ../advice { instruction }
 import ../pool { Arm }
 import ../session
 import ../species { species_in }
@@ -12,7 +13,7 @@ pub view Roster() {
     for berth, resident in session.game.pool.berths key berth {
       if resident is some(animal) {
         <Card berth={berth} animal={animal}/>
-      } else {
+      } else if not session.game.is_won() {
         <li class="vacancy">"Room for one more"</li>
       }
     }
@@ -27,6 +28,7 @@ view Card(berth: Int, animal: Starfish) {
   <li class="animal species-{@species.name}">
     <header>
       <h3>"{@species.label} starfish"</h3>
+      if not session.game.is_won() { <Actions berth={berth}/> }
     </header>
     <div class="arms">
       for place in 0..animal.arms.size { <ArmButton arm={Arm { berth, place }} animal={animal}/> }
@@ -36,6 +38,25 @@ view Card(berth: Int, animal: Starfish) {
     </div>
     if session.draft is some(draft) and draft.arm.berth == berth { <Cutter draft={draft}/> }
   </li>
+}
+
+view Actions(berth: Int) {
+  for join in session.game.pool.joins() key instruction(join) {
+    if join is :join(from, into) and from == berth {
+      <button class="small" aria-label={instruction(join)} on.click={session.play(join)}>
+        "Join {species_in(into).label}"
+      </button>
+    }
+  }
+  if session.game.pool.can_release(berth) {
+    <button
+      class="small ghost"
+      aria-label={instruction(:release(berth))}
+      on.click={session.play(:release(berth))}
+    >
+      "Release"
+    </button>
+  }
 }
 
 view ArmButton(arm: Arm, animal: Starfish) {

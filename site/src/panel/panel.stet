@@ -1,0 +1,74 @@
+// The column beside the pool: what's wanted, how the game is going, and the moves.
+import icons { Icon }
+import ../advice { advice }
+import ../game { pearls }
+import ../session
+import ../starfish { place_count }
+import ./roster { Roster }
+
+pub view Panel() {
+  <div class="panel">
+    <Goal/>
+    if session.game.is_won() { <Victory/> } else { <Notice/> }
+    <Roster/>
+    <div class="tools">
+      <button disabled={session.game.moves.is_empty()} on.click={session.undo()}>
+        <Icon name={icons.undo_2}/>"Undo"
+      </button>
+      <button disabled={session.game.moves.is_empty()} on.click={session.start_over()}>
+        <Icon name={icons.rotate_ccw}/>"Start over"
+      </button>
+    </div>
+  </div>
+}
+
+view Goal() {
+  live progress = session.game.progress()
+
+  <div class="goal">
+    <p class="eyebrow">{session.level.title}</p>
+    <h2>"The pool wants five " <em>{session.level.subject.title}</em></h2>
+    <div class="figures">
+      <span class="pips" aria-hidden="true">
+        for place in 0..place_count { <i class.lit={place < @progress}></i> }
+      </span>
+      <span id="progress">"{@progress} of {place_count} on one starfish"</span>
+      <span id="snips">
+        "{session.game.snips().with_noun("snip", "snips")} · par {session.level.par}"
+      </span>
+    </div>
+  </div>
+}
+
+view Notice() {
+  <p class="notice" role="status">{advice(session.game, session.lexicon) else session.level.tip}</p>
+}
+
+view Victory() {
+  live snips = session.game.snips()
+  live par = session.level.par
+
+  <div class="victory">
+    <Pearls count={pearls(@snips, @par)}/>
+    <h2>"The pool has its five"</h2>
+    <p role="status">{summary(@snips, @par)}</p>
+  </div>
+}
+
+fn summary(snips: Int, par: Int) -> Text {
+  standing = if snips < par {
+    "which beats par!"
+  } else if snips == par {
+    "right on par."
+  } else {
+    "{snips - par} over par."
+  }
+
+  "You took {snips.with_noun("snip", "snips")}, {standing}"
+}
+
+pub view Pearls(count: Int) {
+  <span class="pearls" role="img" aria-label="{count} of 3 pearls">
+    for index in 0..3 { <i class.lit={index < count}></i> }
+  </span>
+}

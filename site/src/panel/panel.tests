@@ -1,0 +1,76 @@
+import test_tabs { BrowserTab, css, role }
+import ../player { animals, choose_cut, open_game, snip }
+
+with test_tabs
+
+fn figures(tab: BrowserTab) -> List<Text> { tab.texts(css("#progress, #snips")) }
+
+test "the first pool is won by a snip and a join" {
+  tab = open_game()
+  expect tab.is_visible("The pool wants five space words")
+  expect figures(tab) == ["4 of 5 on one starfish", "0 snips · par 1"]
+  expect tab.count(css(".pips .lit")) == 4
+  snip(tab, "PLAN|ET", "k", "com")
+  expect tab.texts(css(".notice")) == ["Join Blue to Purple, and the pool has its five."]
+  expect not tab.is_visible("Join Blue to Red")
+  tab.click("Join Blue to Purple")
+  expect animals(tab)[1..] == ["MOON STAR ORBIT VENUS COMET", ""]
+  expect figures(tab) == ["5 of 5 on one starfish", "1 snip · par 1"]
+  expect tab.is_visible("You took 1 snip, right on par.")
+    and tab.is_visible(role(:img, "3 of 3 pearls"))
+  expect tab.is_disabled("COMET") and not tab.is_visible("Release Red")
+}
+
+test "twins on one starfish count once" {
+  tab = open_game()
+  snip(tab, "PLAN|ET", "k", "rock")
+  tab.click("Release Red")
+  choose_cut(tab, "ORBI|T")
+  tab.type("Stump", "ter")
+  tab.type("Loose piece", "rocke")
+  expect tab.texts(css(".verdict"))
+    == ["ORBITER is wanted!", "ROCKET is wanted, but twins count only once."]
+  tab.click("Grow both")
+  tab.click("Join Blue to Red")
+  expect tab.texts(css(".species-red .arm")) == ["ROCKET", "ROCKET (twin)"]
+  expect tab.count(css(".species-red .wanted")) == 1
+}
+
+test "a longer way round earns fewer pearls" {
+  tab = open_game()
+  snip(tab, "CAND|LE", "y", "app")
+  tab.click("Release Blue")
+  snip(tab, "PLAN|ET", "k", "com")
+  tab.click("Join Blue to Purple")
+  expect tab.is_visible("You took 2 snips, 1 over par.")
+    and tab.is_visible(role(:img, "2 of 3 pearls"))
+}
+
+test "the last starfish can't be released" {
+  tab = open_game()
+  expect tab.is_visible("Release Red")
+  tab.click("Release Purple")
+  expect figures(tab)[0] == "1 of 5 on one starfish"
+  expect not tab.is_visible("Release Red")
+}
+
+test "Undo takes back one move, and Start over takes back all of them" {
+  tab = open_game()
+  start = animals(tab)
+  expect tab.is_disabled("Undo")
+  snip(tab, "PLAN|ET", "k", "com")
+  tab.click("Release Red")
+  tab.click("Undo")
+  expect animals(tab) == ["BUCKET PLANK SPADE CANDLE SHELL", "MOON STAR ORBIT VENUS", "COMET"]
+  tab.click("Join Blue to Purple")
+  tab.click("Start over")
+  expect animals(tab) == start and figures(tab)[1] == "0 snips · par 1"
+}
+
+test "another move drops a half-typed snip" {
+  tab = open_game()
+  choose_cut(tab, "PLAN|ET")
+  tab.type("Stump", "k")
+  tab.click("Release Purple")
+  expect tab.count(css(".cutter")) == 0 and animals(tab)[0] == "BUCKET PLANET SPADE CANDLE SHELL"
+}
