@@ -1,12 +1,13 @@
 import ./panel/cutter
 import ./panel/panel { Panel }
+import ./session
 import ./stage { Stage }
 
 view Page() {
   <div class="app light" on.keydown.escape={cutter.put_down()}>
     <header><h1>"A Starfish Grows Back"</h1></header>
     <main>
-      <Stage/>
+      <Stage key={session.level.id}/>
       <Panel/>
     </main>
   </div>

@@ -11,10 +11,15 @@ var moves: List<Move> = []
 pub live game = @level.start().replayed(@moves, @lexicon)
 pub var draft: Draft? = none
 
+// The move that brought the pool to this state. It's none after an undo, and after a reload.
+pub var latest_move: Move? = none
+
 // Makes a move, unless the rules refuse it.
 pub fn play(move: Move) {
   var next = copy @game
-  if next.play(move, @lexicon) { keep(next.moves) }
+  if not next.play(move, @lexicon) { return }
+  keep(next.moves)
+  @latest_move = move
 }
 
 pub fn undo() {
@@ -25,6 +30,7 @@ pub fn start_over() { keep([]) }
 
 fn keep(take played: List<Move>) {
   @draft = none
+  @latest_move = none
   @moves = played
 }
 

@@ -1,36 +1,27 @@
 // The picture of the pool. It's three canvases, so that only the middle one is painted each frame.
 import browser
-import ./picture/body { Body }
 import ./picture/figure
+import ./picture/paint_scene { paint_scene }
 import ./picture/paint_shore { paint_rocks, paint_sand }
-import ./picture/paint_starfish { paint_starfish }
 import ./picture/paint_water { paint_water }
-import ./picture/pen { Pen }
+import ./picture/pen
+import ./picture/scene { Scene }
 import ./session
 
-fn animate(canvas: HTMLCanvasElement) {
-  context = canvas.get_context("2d") else return
-  loop {
-    now = await Window.next_frame()
-    viewport = pen.prepare(canvas, context)
-    paint_water(context, viewport, now / 1000.0)
-    for berth, shown in figure.figures(session.game) {
-      if shown is some(found) {
-        paint_starfish(context, Body.at_rest(berth, found), now / 1000.0)
-      }
-    }
-  }
-}
+live figures = figure.figures(session.game, session.draft, session.lexicon)
 
-type Backdrop = sand | rocks(room: Int)
+// With reduced motion, each frame counts for this long, so that everything has arrived.
+const settling_seconds = 10.0
+
+type Backdrop = sand | rocks
 
 fn keep_painted(canvas: HTMLCanvasElement, backdrop: Backdrop) {
   context = canvas.get_context("2d") else return
   loop {
     viewport = pen.prepare(canvas, context)
     match backdrop {
-      :sand => paint_sand(context, viewport)
-      :rocks(room) => paint_rocks(context, viewport, room)
+      :sand => paint_sand(context, viewport, session.level.room)
+      :rocks => paint_rocks(context, viewport)
     }
 
     await Window.wait_for(["resize"])
@@ -38,21 +29,33 @@ fn keep_painted(canvas: HTMLCanvasElement, backdrop: Backdrop) {
 }
 
 pub view Stage() {
-  live room = session.level.room
+  var scene = Scene(@figures)
+
+  fn animate(canvas: HTMLCanvasElement) {
+    context = canvas.get_context("2d") else return
+    var last_frame = await Window.next_frame()
+    loop {
+      now = await Window.next_frame()
+      is_still = Window.matches_media("(prefers-reduced-motion: reduce)")
+      viewport = pen.prepare(canvas, context)
+      @scene.show(@figures, session.latest_move, viewport.corner() * 1.4)
+      @scene.advance(if is_still { settling_seconds } else { (now - last_frame) / 1000.0 })
+      last_frame = now
+
+      clock = if is_still { 0.0 } else { now / 1000.0 }
+      paint_water(context, viewport, clock)
+      paint_scene(context, @scene, clock)
+    }
+  }
 
   <div class="stage">
-    <canvas aria-hidden="true" on.mount={await keep_painted(element, :sand)}></canvas>
+    <canvas id="sand" aria-hidden="true" on.mount={await keep_painted(element, :sand)}></canvas>
     <canvas
       id="pool"
       role="img"
       aria-label="The tide pool"
       on.mount={await animate(element)}
     ></canvas>
-    <canvas
-      id="rocks"
-      aria-hidden="true"
-      key={@room}
-      on.mount={await keep_painted(element, :rocks(@room))}
-    ></canvas>
+    <canvas id="rocks" aria-hidden="true" on.mount={await keep_painted(element, :rocks)}></canvas>
   </div>
 }

@@ -1,5 +1,6 @@
-import test_tabs { BrowserTab, TestColor, css, open_tab, wait }
+import test_tabs { BrowserTab, TestColor, css, wait }
 import ./picture/point { Point, polar }
+import ./player { choose_cut, open_game, snip }
 
 with test_tabs
 
@@ -23,12 +24,12 @@ const blue = Point { x: 0.0, y: 180.0 }
 
 // A point on an arm that's beside its letters.
 fn on_arm(center: Point, degrees: F64, along: F64) -> Point {
-  center + Point { x: along, y: 13.0 }.rotated(degrees.to_radians())
+  center + Point { x: along, y: 14.0 }.rotated(degrees.to_radians())
 }
 
 test "each starfish is drawn in its berth, with its wanted arms in gold" {
-  tab = open_tab("/")
-  wait(100ms)
+  tab = open_game()
+  wait(1s)
 
   // PLANET is the one space word on the red starfish.
   expect paint_at(tab, on_arm(red, -18.0, 62.0)) == "gold"
@@ -39,4 +40,33 @@ test "each starfish is drawn in its berth, with its wanted arms in gold" {
   expect paint_at(tab, purple + polar(180.0.to_radians(), 32.0)) == "purple"
   expect paint_at(tab, on_arm(purple, 180.0, 62.0)) == "water"
   expect paint_at(tab, blue) == "water"
+}
+
+// A starfish with one arm has its body a little to the left of its berth.
+const comet = blue - Point { x: 35.0 }
+
+test "a loose piece drifts to the free berth, turns gold, and goes back on Cancel" {
+  tab = open_game()
+  choose_cut(tab, "PLAN|ET")
+  wait(3s)
+  expect paint_at(tab, on_arm(comet, 0.0, 47.0)) == "blue"
+  expect paint_at(tab, on_arm(red, 0.0, 62.0)) == "red"
+  tab.type("Loose piece", "com")
+  wait(3s)
+  expect paint_at(tab, on_arm(comet, 0.0, 47.0)) == "gold"
+  tab.click("Cancel")
+  wait(3s)
+  expect paint_at(tab, on_arm(comet, 0.0, 47.0)) == "water"
+  expect paint_at(tab, on_arm(red, -18.0, 62.0)) == "gold"
+}
+
+test "with reduced motion, the winner is in the middle at once" {
+  tab = open_game()
+  tab.set_reduced_motion(true)
+  snip(tab, "PLAN|ET", "k", "com")
+  tab.click("Join Blue to Purple")
+  wait(500ms)
+  expect [-90.0, -18.0, 54.0, 126.0, 198.0].all(angle => {
+    paint_at(tab, Point { y: 10.0 } + on_arm(Point {}, angle, 62.0) * 1.55) == "gold"
+  })
 }

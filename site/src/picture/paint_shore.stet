@@ -27,7 +27,8 @@ fn lump(edit rng: Rng, radius: F64) -> List<Point> {
   List.filled_by(8, i => polar(turn + tau * F64(i) / 8.0, radius * between(edit rng, 0.84, 1.16)))
 }
 
-pub fn paint_sand(pen: Pen, viewport: Viewport) {
+// Boulders fill each berth that a pool with this much room doesn't have.
+pub fn paint_sand(pen: Pen, viewport: Viewport, room: Int) {
   // The seed is fixed, so the pool looks the same each time that it's painted.
   var rng = random.new(7)
   corner = viewport.corner()
@@ -62,6 +63,7 @@ pub fn paint_sand(pen: Pen, viewport: Viewport) {
   }
 
   paint_channel(pen, corner)
+  for berth in layout.berths[room..] { paint_boulders(pen, edit rng, berth) }
 }
 
 fn paint_channel(pen: Pen, corner: Point) {
@@ -72,16 +74,15 @@ fn paint_channel(pen: Pen, corner: Point) {
   pen.fill_rect(corner.x - 270.0, corner.y - 270.0, 270, 270)
 }
 
-// A boulder fills each berth that this pool doesn't have.
-pub fn paint_rocks(pen: Pen, viewport: Viewport, room: Int) {
+fn paint_boulders(pen: Pen, edit rng: Rng, berth: Point) {
+  paint_rock(pen, edit rng, berth + Point { x: -135.0, y: 125.0 }, 70.0)
+  paint_rock(pen, edit rng, berth + Point { x: 0.0, y: 70.0 }, 135.0)
+  paint_rock(pen, edit rng, berth + Point { x: 115.0, y: 165.0 }, 58.0)
+}
+
+pub fn paint_rocks(pen: Pen, viewport: Viewport) {
   var rng = random.new(11)
   corner = viewport.corner()
-  for spot in layout.berths[room..] {
-    paint_rock(pen, edit rng, spot + Point { x: -125.0, y: 125.0 }, 70.0)
-    paint_rock(pen, edit rng, spot + Point { x: 0.0, y: 70.0 }, 135.0)
-    paint_rock(pen, edit rng, spot + Point { x: 105.0, y: 165.0 }, 58.0)
-  }
-
   for spot in rim(edit rng, corner) {
     if (spot - corner).length() < 190.0 { continue }
     is_in_corner = spot.x.abs() > corner.x - 90.0 and spot.y.abs() > corner.y - 90.0

@@ -48,6 +48,7 @@ pub fn paint_starfish(pen: Pen, body: Body, seconds: F64) {
   placed(pen, body.position, 0.0, () => {
     pen.scale(body.size, body.size)
     for place in body.figure.limbs.size..place_count {
+      if body.figure.role is :loose(_, _) { break }
       placed(pen, Point {}, body.arm_angle(place), () => paint_empty_place(pen))
     }
 
@@ -130,12 +131,18 @@ fn paint_word(pen: Pen, spine: Spine, limb: Limb) {
   pen.text_align = :center
   pen.text_baseline = :middle
   pen.font = "bold 22px {font_family}"
-  pen.fill_style = if limb.is_wanted { "#4a2a05" } else { "#ffffff" }
-  for index, letter in limb.word.upper_ascii().bytes {
-    along = layout.letter_distance(index)
-    center = spine.point(along)
-    pen.fill_text("{Char(letter)}", center.x, center.y + 1.0, 19)
+  for index, letter in limb.letters {
+    center = spine.point(layout.letter_distance(index))
+    pen.fill_style = ink(limb.is_wanted, letter.is_new)
+    pen.fill_text("{letter.sign}", center.x, center.y + 1.0, 19)
   }
+}
+
+table ink(is_wanted: Bool, is_new: Bool) -> Str {
+  true  | false => "#4a2a05"
+  true  | true  => "#0b6b78"
+  false | false => "#ffffff"
+  false | true  => "#a6fbe4"
 }
 
 fn paint_crown(pen: Pen, angle: F64) {

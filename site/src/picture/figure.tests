@@ -1,0 +1,39 @@
+import ../levels { levels }
+import ../words { load_lexicon }
+
+// New letters are written in lowercase, and a wanted word has a star.
+fn spelled(limb: Limb) -> Text {
+  letters = limb.letters.map(letter => if letter.is_new {
+    "{letter.sign}".lower_ascii()
+  } else {
+    "{letter.sign}"
+  })
+
+  letters.join("") + if limb.is_wanted { "*" } else { "" }
+}
+
+fn drawn(stump_typed: Str, piece_typed: Str) -> List<Text> {
+  cut = Cut { stump: "plan", piece: "et" }
+  open = Draft { arm: Arm { berth: 0, place: 1 }, word: "planet", cut, stump_typed, piece_typed }
+  figures(levels[0].start(), open, load_lexicon())
+    .map(figure => figure?.limbs.map(spelled).join(" ") else "")
+}
+
+test "a cut arm and its loose piece show the letters that have been typed" {
+  expect drawn("", "") == ["BUCKET PLAN? SPADE CANDLE SHELL", "MOON* STAR* ORBIT* VENUS*", "?ET"]
+  expect drawn("k", "co")[0] == "BUCKET PLANk SPADE CANDLE SHELL"
+  expect drawn("k", "co")[2] == "coET"
+  expect drawn("k", each("com", "comet"))[2] == "comET*"
+}
+
+test "the old word isn't shown as wanted, and nonsense can't outgrow the berth" {
+  expect drawn("planet", "é字zzzzzz")
+    == ["BUCKET PLANet SPADE CANDLE SHELL", "MOON* STAR* ORBIT* VENUS*", "é字zzzzET"]
+}
+
+test "anything at all can be typed" (stump_typed: Text, piece_typed: Text) {
+  lexicon = words.lexicon_of("plank planet comet")
+  cut = Cut { stump: "plan", piece: "et" }
+  open = Draft { arm: Arm { berth: 0, place: 1 }, word: "planet", cut, stump_typed, piece_typed }
+  expect figures(levels[0].start(), open, lexicon).all(figure => figure is not none)
+}
