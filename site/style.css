@@ -33,6 +33,10 @@ body { margin: 0; background: var(--paper) }
 .stage { position: relative; background: #2aa3a6 }
 .stage canvas { position: absolute; inset: 0; width: 100%; height: 100% }
 #rocks { pointer-events: none }
+#pool { touch-action: none }
+#pool.over { cursor: grab }
+#pool.cutting { cursor: crosshair }
+#pool.dragging { cursor: grabbing }
 
 /* The panel */
 

@@ -1,5 +1,6 @@
 // Steps that the page's tests share.
 import test_tabs { BrowserTab, css, open_blank_tab }
+import ./picture/point { Point }
 
 // These tests don't watch the animation, so a few frames are enough.
 pub fn open_game() -> BrowserTab {
@@ -26,3 +27,14 @@ pub fn snip(tab: BrowserTab, cut: Str, stump: Str, piece: Str) {
 pub fn animals(tab: BrowserTab) -> List<Text> {
   ["red", "purple", "blue"].map(color => tab.texts(css(".species-{color} .arms .arm")).join(" "))
 }
+
+// The pixel of the canvas at a point of the pool, which is fitted to 890 by 810 units.
+pub fn pixel_of(tab: BrowserTab, spot: Point) -> Point {
+  box = tab.bounding_box(css("#pool"))
+  Point { x: box.width, y: box.height } / 2.0 + spot * min(box.width / 890.0, box.height / 810.0)
+}
+
+// The middle of each berth.
+pub const red = Point { x: -205.0, y: -140.0 }
+pub const purple = Point { x: 205.0, y: -140.0 }
+pub const blue = Point { x: 0.0, y: 180.0 }

@@ -1,14 +1,8 @@
 import test_tabs { BrowserTab, TestColor, css, wait }
 import ./picture/point { Point, polar }
-import ./player { choose_cut, open_game, snip }
+import ./player { blue, choose_cut, open_game, pixel_of, purple, red, snip }
 
 with test_tabs
-
-// The pixel of the canvas at a point of the pool, which is fitted to 890 by 810 units.
-fn pixel_of(tab: BrowserTab, spot: Point) -> Point {
-  box = tab.bounding_box(css("#pool"))
-  Point { x: box.width, y: box.height } / 2.0 + spot * min(box.width / 890.0, box.height / 810.0)
-}
 
 fn paint_at(tab: BrowserTab, spot: Point) -> Str {
   pixel = pixel_of(tab, spot)
@@ -17,10 +11,6 @@ fn paint_at(tab: BrowserTab, spot: Point) -> Str {
   if r > 230 and g > 180 and b < 130 { return "gold" }
   if r > b + 60 { "red" } else if r > g + 20 { "purple" } else if b > r + 60 { "blue" } else { "?" }
 }
-
-const red = Point { x: -205.0, y: -140.0 }
-const purple = Point { x: 205.0, y: -140.0 }
-const blue = Point { x: 0.0, y: 180.0 }
 
 // A point on an arm that's beside its letters.
 fn on_arm(center: Point, degrees: F64, along: F64) -> Point {

@@ -51,7 +51,7 @@ pub view RegrowthField(cut: Cut, side: Side, typed: Str, is_blocking: Bool) {
         value={typed}
         on.input={session.set_typed(side, value)}
         maxlength={longest_word}
-        placeholder={if side == :stump { "new ending" } else { "new beginning" }}
+        placeholder={if side == :stump { "… a new ending" } else { "a new beginning …" }}
         autocomplete="off"
         autocapitalize="none"
         spellcheck="false"

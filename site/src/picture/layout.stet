@@ -34,7 +34,7 @@ const tip_length = 17.0
 
 // What shows in an empty place, and the same on a loose piece, which has no body yet.
 pub const nub_length = 46.0
-pub const bud_length = 20.0
+pub const bud_length = 33.0
 
 // How far along an arm a cut after this many letters is.
 pub fn gap_distance(letters: Int) -> F64 { word_start + F64(letters) * letter_width }

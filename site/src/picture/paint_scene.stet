@@ -9,7 +9,12 @@ import ./scene { Bubble, Scene, bubble_seconds }
 pub fn paint_scene(pen: Pen, scene: Scene, seconds: F64) {
   for leaver in scene.leavers { paint_starfish(pen, leaver.body, seconds) }
 
-  bodies = scene.bodies.filter_map(body => body).sorted_by(body => body.figure.role == :champion)
+  // One that's away from its berth is crawling or being carried, so it passes over the others.
+  bodies = scene.bodies.filter_map(body => body).sorted_by(body => {
+    body.figure.role == :champion
+      or (body.position - body.figure.position(body.berth)).length() > 20.0
+  })
+
   for body in bodies {
     if body.figure.role == :champion { paint_rays(pen, body, seconds) }
     paint_starfish(pen, body, seconds)

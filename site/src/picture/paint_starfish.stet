@@ -30,7 +30,8 @@ fn Spine.half_width(self, along: F64) -> F64 {
 }
 
 fn Spine.outline(self) -> List<Point> {
-  stops = [0.25, 0.6, 0.93].map(share => 31.0 + (@length - 31.0) * share)
+  root = min(31.0, @length * 0.7)
+  stops = [0.25, 0.6, 0.93].map(share => root + (@length - root) * share)
   [polar(-layout.arm_spacing / 2.0, waist * min(0.4 + @length / 140.0, 1.0))]
     + stops.map(along => @point(along, -@half_width(along)))
     + [@point(@length + 7.0)]

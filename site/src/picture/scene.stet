@@ -5,6 +5,7 @@ import random { Rng }
 import ../pool { Arm, Move }
 import ./body { Body, share }
 import ./figure { Figure }
+import ./hand { Grip }
 import ./layout
 import ./point { Point, polar }
 
@@ -100,9 +101,15 @@ fn Scene.fizz(edit self, position: Point, count: Int, speed: F64, is_gold: Bool 
   }
 }
 
-pub fn Scene.advance(edit self, seconds: F64) {
+// A starfish that's being dragged follows the grip, and the others go to their berths.
+pub fn Scene.advance(edit self, seconds: F64, grip: Grip?) {
   for edit resident in @bodies {
-    if edit resident is some(body) { body.settle(seconds) }
+    if edit resident is some(body) {
+      body.settle(seconds)
+      if grip is some(held) and held.is_drag and held.touch.berth() == body.berth {
+        body.position = body.figure.position(body.berth) + held.spot - held.start
+      }
+    }
   }
 
   for edit leaver in @leavers { leaver.advance(seconds) }

@@ -1,0 +1,86 @@
+import test_tabs { BrowserTab, css, wait }
+import ./picture/point { polar }
+import ./player { animals, blue, open_game, pixel_of, purple, red, snip }
+
+with test_tabs
+
+const sea = Point { x: 420.0, y: 360.0 }
+
+fn point_at(tab: BrowserTab, target: Point) {
+  pixel = pixel_of(tab, target)
+  tab.point_at(css("#pool"), pixel.x, pixel.y)
+}
+
+fn drag(tab: BrowserTab, from: Point, to: Point) {
+  point_at(tab, from)
+  tab.pointer_down()
+  point_at(tab, to)
+  tab.pointer_up()
+}
+
+// PLANET points 18 degrees above the level. Its letters begin 27 units out, and are 20 wide.
+fn on_planet(letters: F64) -> Point { red + polar((-18.0).to_radians(), 27.0 + 20.0 * letters) }
+
+test "a click on an arm makes the nearest cut that's offered" {
+  tab = open_game()
+  drag(tab, on_planet(3.3), on_planet(3.4))
+  expect tab.texts(css(".spelling b")) == ["PLA", "NET"] and tab.is_focused("Stump")
+  tab.type("Stump", "y")
+  drag(tab, on_planet(2.0), on_planet(2.0))
+  expect tab.value("Stump") == "y"
+  tab.press("escape")
+  wait(3s)
+  drag(tab, on_planet(5.2), on_planet(5.2))
+  expect tab.texts(css(".spelling b")) == ["PLAN", "ET"]
+}
+
+test "a starfish that's dropped on another joins it, if their arms fit" {
+  tab = open_game()
+  snip(tab, "PLAN|ET", "k", "com")
+  wait(3s)
+  before = animals(tab)
+  drag(tab, blue, red)
+  expect animals(tab) == before
+  wait(3s)
+  drag(tab, blue, purple)
+  expect animals(tab)[1..] == ["MOON STAR ORBIT VENUS COMET", ""]
+}
+
+test "a starfish that's dragged out to sea is released, unless it's the last" {
+  tab = open_game()
+  drag(tab, on_planet(3.0), blue)
+  expect tab.count(css(".cutter")) == 0 and tab.is_disabled("Undo")
+  wait(3s)
+  drag(tab, red, sea)
+  drag(tab, purple, sea)
+  expect animals(tab) == ["", "MOON STAR ORBIT VENUS", ""]
+}
+
+test "Escape calls off a drag" {
+  tab = open_game()
+  point_at(tab, red)
+  tab.pointer_down()
+  point_at(tab, sea)
+  tab.press("escape")
+  tab.pointer_up()
+  expect tab.is_disabled("Undo")
+}
+
+test "an interrupted touch does nothing, and a second finger doesn't take over" {
+  tab = open_game()
+  (start, other, end) = (pixel_of(tab, red), pixel_of(tab, purple), pixel_of(tab, sea))
+  tab.finger_down(css("#pool"), start.x, start.y)
+  tab.finger_move(css("#pool"), end.x, end.y)
+  tab.cancel_touch()
+  expect tab.is_disabled("Undo")
+
+  wait(3s)
+  tab.finger_down(css("#pool"), start.x, start.y)
+  tab.finger_down(css("#pool"), other.x, other.y, finger: 2)
+  tab.finger_move(css("#pool"), end.x, end.y, finger: 2)
+  tab.finger_up(finger: 2)
+  expect tab.is_disabled("Undo")
+  tab.finger_move(css("#pool"), end.x, end.y)
+  tab.finger_up()
+  expect animals(tab) == ["", "MOON STAR ORBIT VENUS", ""]
+}
