@@ -193,3 +193,29 @@ body { margin: 0; background: var(--paper) }
 
 .tools { display: flex; gap: 0.5rem; margin-top: auto }
 .tools button { flex: auto; white-space: nowrap }
+
+/* The header's buttons, and their dialogs */
+
+.app > header button { color: inherit }
+.app > header button:hover { background: rgb(255 255 255 / 0.14) }
+.victory button { border: 0; background: var(--gold); color: var(--gold-ink); font-weight: bold }
+
+dialog { width: 46rem; max-width: calc(100vw - 1.5rem); background: var(--paper) }
+dialog > header { display: flex; align-items: center; justify-content: space-between }
+dialog h2 { margin: 0; font-size: 1.4rem }
+
+.pools { display: grid; grid-template-columns: repeat(auto-fill, minmax(13rem, 1fr)); gap: 0.6rem }
+
+.pools button {
+  display: grid;
+  grid-template-columns: 100%;
+  gap: 0.15rem;
+  padding: 0.7rem 0.8rem;
+  border-radius: var(--radius);
+  background: #fff;
+  box-shadow: 0 0 0 1px var(--line);
+  text-align: start;
+}
+
+.pools button:hover, .pools [aria-current="true"] { box-shadow: 0 0 0 2px var(--primary) }
+.pools button > span { display: flex; align-items: center; justify-content: space-between; margin-top: 0.3rem }

@@ -1,3 +1,5 @@
+import icons { Icon }
+import ./chooser { Chooser }
 import ./panel/cutter
 import ./panel/panel { Panel }
 import ./pointer
@@ -5,6 +7,8 @@ import ./session
 import ./stage { Stage }
 
 view Page() {
+  var is_choosing = false
+
   <div
     class="app light"
     on.keydown.escape={
@@ -12,10 +16,16 @@ view Page() {
       cutter.put_down()
     }
   >
-    <header><h1>"A Starfish Grows Back"</h1></header>
-    <main>
-      <Stage key={session.level.id}/>
-      <Panel/>
+    <header>
+      <h1>"A Starfish Grows Back"</h1>
+      <button class="ghost" on.click={@is_choosing = true}>
+        <Icon name={icons.map}/><span>"Pools"</span>
+      </button>
+    </header>
+    <main key={session.level.id}>
+      <Stage/>
+      <Panel on.browse={@is_choosing = true}/>
     </main>
+    if @is_choosing { <Chooser on.close={@is_choosing = false}/> }
   </div>
 }

@@ -27,6 +27,12 @@ fn starfish_of(text: Str) -> Starfish {
   Starfish.of(text.words().list().map(word => Text(word))) else panic("{text} isn't a starfish")
 }
 
+pub fn level_with_id(id: Str) -> Level? { levels.first_where(level => level.id == id) }
+
+pub fn Level.next(self) -> Level? {
+  levels.get((try levels.find_where(level => level.id == @id)) + 1)
+}
+
 pub const levels: List<Level> = [
   Level {
     id: "first-snip",

@@ -1,13 +1,18 @@
 // The game that's being played, and the snip that's being prepared.
+import storage
 import ./draft { Draft }
 import ./growth { Side }
-import ./levels { levels }
+import ./levels { Level, level_with_id, levels }
+import ./logbook as book { Logbook }
 import ./pool { Arm, Move }
 import ./words { load_lexicon }
 
 pub var lexicon = load_lexicon()
-pub live level = levels[0]
-var moves: List<Move> = []
+live logbook = storage.slot("logbook", Logbook {}, on.outside_change: drop_unsaved())
+
+live level_id = @logbook.value.current
+live moves = @logbook.value.moves.get(@level.id) else []
+pub live level = level_with_id(@level_id) else levels[0]
 pub live game = @level.start().replayed(@moves, @lexicon)
 pub var draft: Draft? = none
 
@@ -20,6 +25,10 @@ pub fn play(move: Move) {
   if not next.play(move, @lexicon) { return }
   keep(next.moves)
   @latest_move = move
+  if next.is_won() {
+    (id, snips) = (copy @level.id, next.snips())
+    @logbook.change(it => it.record_win(id, snips))
+  }
 }
 
 pub fn undo() {
@@ -29,9 +38,23 @@ pub fn undo() {
 pub fn start_over() { keep([]) }
 
 fn keep(take played: List<Move>) {
+  drop_unsaved()
+  id = copy @level.id
+  @logbook.change(it => it.moves[id] = played)
+}
+
+// Each pool keeps its own moves, so the player can leave one and come back.
+pub fn open(id: Str) {
+  drop_unsaved()
+  @logbook.change(it => it.current = id)
+}
+
+pub fn best_snips(level: Level) -> Int? { @logbook.value.best.get(level.id) }
+
+// Drops whatever belongs to the pool as it was, since it's about to be different.
+fn drop_unsaved() {
   @draft = none
   @latest_move = none
-  @moves = played
 }
 
 // Picks up an arm to cut, or puts it down if it's the one that's held.
@@ -51,7 +74,7 @@ pub fn choose_cut(arm: Arm, at: Int) {
 }
 
 pub fn set_typed(side: Side, text: Str) {
-  if edit @draft is some(open) { open.set_typed(side, text) }
+  if edit @draft is some(held) { held.set_typed(side, text) }
 }
 
 pub fn cancel() { @draft = none }

@@ -6,10 +6,10 @@ import ../session
 import ../starfish { place_count }
 import ./roster { Roster }
 
-pub view Panel() {
+pub view Panel(on.browse) {
   <div class="panel">
     <Goal/>
-    if session.game.is_won() { <Victory/> } else { <Notice/> }
+    if session.game.is_won() { <Victory on.browse={on.browse()}/> } else { <Notice/> }
     <Roster/>
     <div class="tools">
       <button disabled={session.game.moves.is_empty()} on.click={session.undo()}>
@@ -44,7 +44,7 @@ view Notice() {
   <p class="notice" role="status">{advice(session.game, session.lexicon) else session.level.tip}</p>
 }
 
-view Victory() {
+view Victory(on.browse) {
   live snips = session.game.snips()
   live par = session.level.par
 
@@ -52,6 +52,11 @@ view Victory() {
     <Pearls count={pearls(@snips, @par)}/>
     <h2>"The pool has its five"</h2>
     <p role="status">{summary(@snips, @par)}</p>
+    if session.level.next() is some(next) {
+      <button autofocus on.click={session.open(next.id)}>"Next pool"</button>
+    } else {
+      <button autofocus on.click={on.browse()}>"Choose another pool"</button>
+    }
   </div>
 }
 

@@ -1,0 +1,64 @@
+import test_tabs { BrowserTab, css, role }
+import ./player { animals, choose_cut, open_game, snip }
+
+with test_tabs
+
+fn open_pool(tab: BrowserTab, title: Str) {
+  tab.click("Pools")
+  tab.click(css(".pools button", showing: title))
+}
+
+test "a game outlasts a reload and a visit to another pool" {
+  tab = open_game()
+  snip(tab, "PLAN|ET", "k", "com")
+  open_pool(tab, "Two for one")
+  tab.reload()
+  expect animals(tab) == ["OTTER WALLET ZEBRA HORSE", "", ""]
+  open_pool(tab, "First snip")
+  expect animals(tab)[2] == "COMET"
+  tab.click("Undo")
+  expect animals(tab)[0] == "BUCKET PLANET SPADE CANDLE SHELL"
+}
+
+test "a win is recorded, a worse one doesn't replace it, and the next pool follows" {
+  tab = open_game()
+  snip(tab, "PLAN|ET", "k", "com")
+  tab.click("Join Blue to Purple")
+  tab.click("Start over")
+  snip(tab, "CAND|LE", "y", "app")
+  tab.click("Release Blue")
+  snip(tab, "PLAN|ET", "k", "rock")
+  tab.click("Join Blue to Purple")
+  tab.click("Next pool")
+  expect tab.is_visible("The pool wants five mammals")
+  tab.click("Pools")
+  expect tab.texts(css(".pools button", showing: "First snip"))
+    == ["First snip Five space words Best 1, par 1"]
+  expect tab.texts(css(".pools [aria-current=true]")) == ["Two for one Five mammals Par 1"]
+  expect tab.count(role(:img, "3 of 3 pearls")) == 1
+}
+
+test "a move in another tab shows here, and drops the snip that was being typed" {
+  (tab, other) = (open_game(), open_game())
+  choose_cut(tab, "PLAN|ET")
+  snip(other, "PLAN|ET", "t", "rock")
+  expect animals(tab) == ["BUCKET PLANT SPADE CANDLE SHELL", "MOON STAR ORBIT VENUS", "ROCKET"]
+  expect tab.count(css(".cutter")) == 0
+}
+
+test "a saved move that breaks the rules is left out" {
+  tab = open_game()
+  snip(tab, "PLAN|ET", "k", "com")
+  saved = tab.stored(:local, "logbook") else panic("nothing was saved")
+  tab.store(:local, "logbook", saved.replace("comet", "earth"))
+  tab.reload()
+  expect animals(tab) == ["BUCKET PLANET SPADE CANDLE SHELL", "MOON STAR ORBIT VENUS", ""]
+}
+
+test "the game goes on when storage is full" {
+  tab = open_game()
+  tab.set_storage_full(true)
+  snip(tab, "PLAN|ET", "k", "com")
+  tab.click("Join Blue to Purple")
+  expect tab.is_visible("You took 1 snip, right on par.")
+}
