@@ -33,7 +33,7 @@ argument aria arid aries arise ark arm armada armband armchair armful armor armo
 army aroma aromatic arose around arouse arpeggio arrange array arrest arrival arrive arrogant arrow
 arsenal arsenic arson art artery artful article artisan artist artistic artwork arty arugula ascend
 ascent ascot ascribe ash ashamed ashen ashore ashtray aside ask askew asleep asp aspect aspen
-asphalt aspire aspirin ass assail assassin assault assemble assembly assent assert assess asset
+asphalt aspire aspirin assail assassin assault assemble assembly assent assert assess asset
 assign assist assume assure aster asterisk astern asteroid asthma astonish astound astral astray
 astride astute asunder asylum ate athlete athletic atlas atoll atom atomic atone atop atrium attach
 attack attain attempt attend attest attic attire attitude attorney attract attune auburn auction
@@ -137,7 +137,7 @@ clinch cling clingy clinic clinical clink clip clipper clipping clique cloak clo
 clod clog cloister clomp clone close closely closer closet closure clot cloth clothe clothes
 clothing cloud cloudy clout clove clover clown cloy club cluck clue clueless clump clumsy clung
 clunk clunky cluster clutch clutter coach coal coarse coast coastal coaster coat coating coax cob
-cobalt cobble cobbler cobra cobweb coccyx cochlea cock cockatoo cockerel cockle cockpit cocktail
+cobalt cobble cobbler cobra cobweb coccyx cochlea cockatoo cockerel cockle cockpit cocktail
 cocky cocoa coconut cocoon cod coda coddle code coder codex codfish coerce coexist coffee coffer
 coffin cog cogent cognac cohere coherent cohesion cohort coil coin coinage coincide coke cola
 colander cold coldly coleslaw colic collage collapse collar collard collate collect college collide
@@ -758,7 +758,7 @@ septic sequel sequence sequin sequoia seraph serenade serene serenely serenity s
 serial series serif serious sermon serpent serrated serum serval servant serve server service
 servile serving sesame session set setback settee setter setting settle settler setup seven seventh
 seventy sever several severe severely severity sew sewage sewer sewing sewn sextant sextet sexton
-shabby shack shackle shad shade shadow shadowy shady shaft shag shaggy shah shake shaken shaker
+shabby shack shackle shad shade shadow shadowy shady shaft shaggy shah shake shaken shaker
 shakily shaky shale shall shallot shallow sham shaman shamble shambles shame shameful shampoo
 shamrock shank shanty shape shapely shard share shark sharp sharpen sharply shatter shave shaven
 shaver shawl she sheaf shear shears sheath sheathe shed sheen sheep sheepdog sheepish sheer sheet
@@ -892,7 +892,7 @@ tick ticker ticket tickle ticklish tidal tidbit tide tidily tidiness tidings tid
 tiger tight tighten tightly tights tigress tilde tile till tiller tilt timber timbre time timeless
 timeline timely timeout timer timeworn timid timidity timidly timing timorous timpani tin tincture
 tinder tine tinfoil ting tinge tingle tingly tinker tinkle tinny tinsel tinsmith tint tiny tip
-tipper tipple tipster tipsy tiptoe tiptop tirade tire tired tireless tiresome tissue tit titan
+tipper tipple tipster tipsy tiptoe tiptop tirade tire tired tireless tiresome tissue titan
 titanic titanium tithe title titmouse titter titular tizzy toad toady toast toaster toasty tobacco
 toboggan toccata today toddle toddler toddy toe toehold toenail toffee tofu toga together toggle
 toil toilet toiletry token told tolerant tolerate toll tollgate tom tomahawk tomato tomb tomboy

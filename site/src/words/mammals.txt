@@ -1,4 +1,4 @@
-aardvark alpaca anteater antelope ape ass baboon badger bat beagle bear beaver beluga bison boar
+aardvark alpaca anteater antelope ape baboon badger bat beagle bear beaver beluga bison boar
 bobcat bonobo bronco buck buffalo bull bulldog bullock bunny burro calf camel capybara caribou cat
 cattle chamois cheetah chimp chipmunk civet collie colt corgi cougar cow coyote coypu cub deer dhole
 dingo doe dog dolphin donkey dormouse dugong echidna eland elephant elk ermine ewe fawn ferret filly

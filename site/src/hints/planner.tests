@@ -1,0 +1,34 @@
+import ../levels { Level, levels }
+import ../subjects { Subject }
+import ../words { load_lexicon }
+
+fn game_with(animals: List<Text>, subject: Subject, room: Int = 3) -> Game {
+  Level { id: "test", title: "Test", subject, animals, room, par: 1, tip: "" }.start()
+}
+
+fn planned_snips(game: Game) -> Int? {
+  plan(game, load_lexicon()).map(moves => moves.count(move => move is :snip(_)))
+}
+
+test "every pool has a plan that's as good as par" {
+  set_time_limit(120s)
+  for level in levels { expect planned_snips(level.start()) == level.par }
+}
+
+test "a plan joins when that's all that it takes" {
+  game = game_with(["sun moon", "star comet", "orbit"], :sky)
+  expect plan(game, load_lexicon())?.size == 2 and planned_snips(game) == 0
+}
+
+test "a plan gives up on a starfish that has an arm that can't be cut" {
+  expect planned_snips(game_with(["sun moon star comet oyster"], :sky, room: 2)) is not none
+}
+
+test "there's no plan when nothing can be cut" {
+  expect planned_snips(game_with(["oyster enzyme"], :sky)) is none
+}
+
+test "a plan gives up on a starfish that has an arm with a useless first letter" {
+  // No weather word begins with L.
+  expect planned_snips(game_with(["winter lantern forest"], :weather)) == 5
+}
