@@ -58,4 +58,79 @@ pub const levels: List<Level> = [
     par: 2,
     tip: "Every snip needs room for a new starfish. Join two, or release one, to make some.",
   },
+  Level {
+    id: "anatomy",
+    title: "Anatomy lesson",
+    subject: :body,
+    animals: ["spider throne butter"],
+    par: 3,
+    tip: "Try a few cuts before you commit. Each one shows how many wanted words its two parts can grow into.",
+  },
+  Level {
+    id: "tight-squeeze",
+    title: "Tight squeeze",
+    subject: :produce,
+    animals: ["captain parrot letter"],
+    room: 2,
+    par: 3,
+    tip: "A boulder has rolled in, and there's only room for two. Each new starfish has to join or go before you snip again.",
+  },
+  Level {
+    id: "two-broods",
+    title: "Two broods",
+    subject: :birds,
+    animals: ["carrot magnet", "jungle cactus"],
+    par: 3,
+    tip: "Think before you join. An unwanted arm takes up a place, and costs a snip to put right.",
+  },
+  Level {
+    id: "second-growth",
+    title: "Second growth",
+    subject: :vehicles,
+    animals: ["dragon kettle"],
+    room: 2,
+    par: 3,
+    tip: "Two arms make only four words. But a word that has regrown can be cut again, even a wanted one.",
+  },
+  Level {
+    id: "solo",
+    title: "Solo",
+    subject: :music,
+    animals: ["treasure"],
+    par: 4,
+    tip: "A whole starfish can grow from a single arm. Choose regrowths that will cut well in their turn.",
+  },
+  Level {
+    id: "tough-shell",
+    title: "Tough shell",
+    subject: :clothes,
+    animals: ["castle sunset oyster turtle bucket"],
+    par: 5,
+    tip: "OYSTER can't be cut anywhere, so this starfish can never win. Breed one that can.",
+  },
+  Level {
+    id: "change-of-air",
+    title: "Change in the air",
+    subject: :weather,
+    animals: ["winter lantern forest"],
+    par: 5,
+    tip: "However often you cut an arm, it keeps its first letter. No weather word here begins with L.",
+  },
+  Level {
+    id: "stepping-stones",
+    title: "Stepping stones",
+    subject: :garden,
+    animals: ["picnic parasol blanket"],
+    par: 5,
+    tip: "No cut here gives a wanted word at once. Grow something that's easier to cut, and go on from there.",
+  },
+  Level {
+    id: "low-tide",
+    title: "Low tide",
+    subject: :sea,
+    animals: ["mirror teapot", "chimney cactus enzyme"],
+    room: 2,
+    par: 5,
+    tip: "The pool is small, and its words are stubborn. It may take a snip or two just to get going.",
+  },
 ]

@@ -1,3 +1,4 @@
+import ./growth { Side }
 import ./pool { Arm, Move, Snip }
 import ./words { load_lexicon }
 
@@ -28,6 +29,15 @@ const solutions: List<Text> = [
   "plan|et plank comet, join 2 1",
   "wal|let walrus piglet, join 1 0",
   "cr|own cream brown, gar|den garnet golden, join 1 0, join 2 0",
+  "spi|der spine shoulder, thr|one throat bone, join 1 0, join 2 0, b|utter brain clutter",
+  "cap|tain capsicum plantain, join 1 0, par|rot parsnip carrot, join 1 0, lett|er lettuce water",
+  "car|rot cardinal parrot, join 2 0, mag|net magpie cygnet, join 2 0, jun|gle junk eagle, join 2 0",
+  "dra|gon dray wagon, join 1 0, ket|tle ketch shuttle, join 1 0, dr|ay dragster subway, join 1 0",
+  "tr|easure trio measure, join 1 0, t|rio tone oratorio, join 1 0, t|one trio trombone, join 1 0, tr|io trumpet adagio, join 1 0",
+  "sun|set sunhat corset, tur|tle turban mantle, join 2 1, bu|cket buck jacket, join 2 1, bu|ck bulk sock, join 2 1, turb|an turbo cardigan, join 2 1",
+  "win|ter wind twister, for|est fort tempest, join 2 1, win|d windy cloud, join 2 1, win|dy wind cloudy, join 2 1, win|d wink cold, join 2 1",
+  "pic|nic pick conic, coni|c conifer lilac, join 2 1, pi|ck pine shamrock, join 2 1, p|ine palm vine, join 2 1, pa|lm pansy elm, join 2 1",
+  "release 1, tea|pot teal spot, join 1 0, t|eal tuna seal, join 1 0, sp|ot sponge turbot, join 1 0, mi|rror mice error, release 1, m|ice mussel plaice",
 ]
 
 test "every pool can be won in par" {
@@ -46,5 +56,19 @@ test "every pool has its own id, and begins with words from the list" {
   expect Set.of(levels.map(level => level.id)).size == levels.size
   for level in levels {
     for word in level.animals.join(" ").words() { expect lexicon.words.has(word) }
+  }
+}
+
+test "the tips tell the truth about their words" {
+  lexicon = load_lexicon()
+  expect lexicon.offered_cuts("oyster") == []
+  for word in Subject.weather.words() { expect not word.starts_with("l") }
+
+  plants = Subject.garden.words()
+  for word in ["picnic", "parasol", "blanket"] {
+    for at in lexicon.offered_cuts(word) {
+      cut = growth.split(word, at) else panic("{word} has no such cut")
+      expect Side.all.all(side => not lexicon.regrowths(cut, side).any(grown => plants.has(grown)))
+    }
   }
 }
