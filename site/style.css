@@ -46,6 +46,7 @@ body { margin: 0; background: var(--paper) }
   gap: 0.75rem;
   padding: 1rem;
   overflow-y: auto;
+  scroll-padding: 1rem 0 4.5rem;
   background: var(--paper);
 }
 
@@ -176,6 +177,8 @@ body { margin: 0; background: var(--paper) }
 
 .notice { padding: 0.55rem 0.75rem; border-radius: var(--radius); background: #dcefe9; font-size: 0.85rem }
 
+.notice.hint { background: #ffeeb8 }
+
 .victory {
   display: grid;
   justify-items: center;
@@ -191,7 +194,17 @@ body { margin: 0; background: var(--paper) }
 .victory .pearls { gap: 0.3em; font-size: 2rem }
 .victory .pearls i:not(.lit) { background: rgb(255 255 255 / 0.14) }
 
-.tools { display: flex; gap: 0.5rem; margin-top: auto }
+.tools {
+  position: sticky;
+  bottom: -1rem;
+  display: flex;
+  gap: 0.5rem;
+  margin: auto -1rem -1rem;
+  padding: 0.6rem 1rem;
+  border-top: 1px solid var(--line);
+  background: var(--paper);
+}
+
 .tools button { flex: auto; white-space: nowrap }
 
 /* The header's buttons, and their dialogs */

@@ -1,12 +1,7 @@
-import test_tabs { BrowserTab, css, role }
-import ./player { animals, choose_cut, open_game, snip }
+import test_tabs { css, role }
+import ./player { animals, choose_cut, open_game, open_pool, snip }
 
 with test_tabs
-
-fn open_pool(tab: BrowserTab, title: Str) {
-  tab.click("Pools")
-  tab.click(css(".pools button", showing: title))
-}
 
 test "a game outlasts a reload and a visit to another pool" {
   tab = open_game()

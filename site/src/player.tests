@@ -38,3 +38,8 @@ pub fn pixel_of(tab: BrowserTab, spot: Point) -> Point {
 pub const red = Point { x: -205.0, y: -140.0 }
 pub const purple = Point { x: 205.0, y: -140.0 }
 pub const blue = Point { x: 0.0, y: 180.0 }
+
+pub fn open_pool(tab: BrowserTab, title: Str) {
+  tab.click("Pools")
+  tab.click(css(".pools button", showing: title))
+}

@@ -2,6 +2,7 @@
 import icons { Icon }
 import ../advice { advice }
 import ../game { pearls }
+import ../hints/hint
 import ../session
 import ../starfish { place_count }
 import ./roster { Roster }
@@ -12,6 +13,10 @@ pub view Panel(on.browse) {
     if session.game.is_won() { <Victory on.browse={on.browse()}/> } else { <Notice/> }
     <Roster/>
     <div class="tools">
+      <button disabled={session.game.is_won()} on.click={hint.ask()}>
+        <Icon name={icons.lightbulb}/>
+        if hint.can_spell { "Spell it" } else { "Hint" }
+      </button>
       <button disabled={session.game.moves.is_empty()} on.click={session.undo()}>
         <Icon name={icons.undo_2}/>"Undo"
       </button>
@@ -41,7 +46,9 @@ view Goal() {
 }
 
 view Notice() {
-  <p class="notice" role="status">{advice(session.game, session.lexicon) else session.level.tip}</p>
+  live general = advice(session.game, session.lexicon) else session.level.tip
+
+  <p class="notice" class.hint={hint.message is some(_)} role="status">{hint.message else @general}</p>
 }
 
 view Victory(on.browse) {

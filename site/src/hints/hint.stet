@@ -1,0 +1,81 @@
+// Hints. The first press says which move to make, and for a snip the second spells out the words.
+import ../advice { instruction }
+import ../draft { new_letters }
+import ../panel/cutter
+import ../pool { Move, Snip }
+import ../session
+import ./planner
+
+// A position in one of the pools.
+data Position { level_id: Text, moves: List<Move> }
+
+// The end of the latest plan. It's kept while the player follows it, since a fresh search after
+// each move might set off another way.
+var ending: Position? = none
+var asked_at: Position? = none
+
+live here = Position { level_id: session.level.id, moves: session.game.moves }
+
+live planned: Move? = if @ending is some(end)
+    and end.level_id == @here.level_id
+    and end.moves.starts_with(@here.moves) {
+  end.moves.get(@here.moves.size)
+} else {
+  none
+}
+
+// What the hint says, if one has been asked for since the last move.
+pub live message: Text? = if @asked_at == @here { describe(@planned) } else { none }
+
+// The hinted snip, once its cut is open.
+live open_snip: Snip? = if @asked_at == @here
+    and @planned is some(:snip(snip))
+    and session.draft is some(open)
+    and open.arm == snip.arm
+    and open.cut?.stump.size == snip.at {
+  snip
+} else {
+  none
+}
+
+pub live can_spell = @open_snip is not none
+
+pub fn ask() {
+  if @open_snip is some(snip) { return spell(copy snip) }
+  if @planned is none and planner.plan(session.game, session.lexicon) is some(rest) {
+    var end = copy @here
+    end.moves.extend(rest)
+    @ending = end
+  }
+
+  @asked_at = @here
+  if @planned is some(:snip(snip)) { cutter.begin_cut(snip.arm, snip.at) } else { session.cancel() }
+}
+
+fn spell(snip: Snip) {
+  cut = copy (session.draft?.cut else return)
+  session.set_typed(:stump, new_letters(cut, :stump, snip.stump_word))
+  session.set_typed(:piece, new_letters(cut, :piece, snip.piece_word))
+  cutter.begin_cut(snip.arm, snip.at)
+}
+
+fn describe(move: Move?) -> Text {
+  match move {
+    none => "No way to win turned up from here. Undo, or start over."
+    some(:snip(snip)) => describe_snip(snip)
+    some(other) => "{instruction(other)}."
+  }
+}
+
+fn describe_snip(snip: Snip) -> Text {
+  word = (session.game.pool.word(snip.arm) else "").upper_ascii()
+  wanted = session.game.wanted
+  "Snip {word} after {word.first_bytes(snip.at)}. {outlook(wanted.has(snip.stump_word), wanted.has(snip.piece_word))}"
+}
+
+table outlook(is_stump_wanted: Bool, is_piece_wanted: Bool) -> Str {
+  true  | true  => "Both parts can grow into wanted words."
+  true  | false => "The stump can grow into a wanted word."
+  false | true  => "The loose piece can grow into a wanted word."
+  false | false => "It's a stepping stone to a better cut."
+}

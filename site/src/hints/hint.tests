@@ -1,0 +1,51 @@
+import test_tabs { BrowserTab, css }
+import ../player { animals, open_game, open_pool, snip }
+
+with test_tabs
+
+fn notice(tab: BrowserTab) -> Text { tab.texts(css(".notice")).join("") }
+
+test "a hint opens the cut, and a second press spells the words" {
+  tab = open_game()
+  open_pool(tab, "Two for one")
+  tab.click("Hint")
+  expect notice(tab) == "Snip WALLET after WAL. Both parts can grow into wanted words."
+  expect tab.texts(css(".spelling b")) == ["WAL", "LET"] and tab.value("Stump") == ""
+  tab.click("Spell it")
+  expect tab.texts(css(".verdict")) == ["WALRUS is wanted!", "PIGLET is wanted!"]
+  tab.click("Grow both")
+  expect notice(tab) == "Join Purple to Red, and the pool has its five."
+}
+
+test "following the hints wins a hard pool in par, after a false start" {
+  set_time_limit(120s)
+  tab = open_game()
+  open_pool(tab, "Low tide")
+  tab.click("Hint")
+  expect notice(tab) == "Release Purple."
+  tab.click("Release Red")
+  expect notice(tab).starts_with("The pool is small")
+  tab.click("Undo")
+  for _ in 0..12 {
+    if tab.count(css(".victory")) == 1 { break }
+    tab.click("Hint")
+    if notice(tab).starts_with("Snip") {
+      tab.click("Spell it")
+      tab.click("Grow both")
+    } else {
+      tab.click(notice(tab).replace(".", ""))
+    }
+  }
+
+  expect tab.is_visible("You took 5 snips, right on par.")
+}
+
+test "a hint is for the pool as it is now" {
+  tab = open_game()
+  tab.click("Hint")
+  tab.press("escape")
+  snip(tab, "PLAN|ET", "k", "buck")
+  expect animals(tab)[2] == "BUCKET"
+  tab.click("Hint")
+  expect notice(tab) == "Release Blue."
+}
