@@ -232,3 +232,4 @@ dialog h2 { margin: 0; font-size: 1.4rem }
 
 .pools button:hover, .pools [aria-current="true"] { box-shadow: 0 0 0 2px var(--primary) }
 .pools button > span { display: flex; align-items: center; justify-content: space-between; margin-top: 0.3rem }
+.pools .daily { grid-column: 1 / -1; background: #dcefe9 }

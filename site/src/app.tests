@@ -57,3 +57,13 @@ test "the game goes on when storage is full" {
   tab.click("Join Blue to Purple")
   expect tab.is_visible("You took 1 snip, right on par.")
 }
+
+test "today's tide has its own pool, which outlasts a reload" {
+  tab = open_game()
+  open_pool(tab, "Today's tide")
+  arms = animals(tab)
+  expect tab.texts(css(".eyebrow")) == ["The tide of 2027-03-01"]
+  expect tab.count(css(".arm")) == 3 and tab.count(css(".wanted")) == 0
+  tab.reload()
+  expect animals(tab) == arms
+}

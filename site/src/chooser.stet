@@ -1,11 +1,15 @@
 // The dialog for choosing a pool.
+import locale
 import widgets/dialog
+import ./daily
 import ./game { pearls }
 import ./levels { Level, levels }
 import ./panel/panel { Pearls }
 import ./session
 
 pub view Chooser(on.close) {
+  var todays = locale.local_date(Clock.now()).map(date => daily.level_on(date))
+
   fn choose(level: Level) {
     session.open(level.id)
     on.close()
@@ -17,15 +21,16 @@ pub view Chooser(on.close) {
       <button class="ghost" on.click={on.close()}>"Close"</button>
     </header>
     <div class="pools">
+      if @todays is some(level) { <Choice class="daily" level={Level { ..level, title: "Today's tide" }} on.choose={choose(level)}/> }
       for level in levels { <Choice level={level} on.choose={choose(level)}/> }
     </div>
   </dialog.Dialog>
 }
 
-view Choice(level: Level, on.choose) {
+view Choice(level: Level, on.choose, ...button) {
   live best = session.best_snips(level)
 
-  <button class="plain" aria-current={level.id == session.level.id} on.click={on.choose()}>
+  <button class="plain" aria-current={level.id == session.level.id} on.click={on.choose()} ...>
     <b>{level.title}</b>
     <small>"Five {level.subject.title}"</small>
     <span>

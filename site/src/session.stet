@@ -1,5 +1,6 @@
 // The game that's being played, and the snip that's being prepared.
 import storage
+import ./daily
 import ./draft { Draft }
 import ./growth { Side }
 import ./levels { Level, level_with_id, levels }
@@ -12,7 +13,7 @@ live logbook = storage.slot("logbook", Logbook {}, on.outside_change: drop_unsav
 
 live level_id = @logbook.value.current
 live moves = @logbook.value.moves.get(@level.id) else []
-pub live level = level_with_id(@level_id) else levels[0]
+pub live level = level_with_id(@level_id) else daily.level_with_id(@level_id) else levels[0]
 pub live game = @level.start().replayed(@moves, @lexicon)
 pub var draft: Draft? = none
 

@@ -1,0 +1,76 @@
+// A new pool for each day, which is the same for everyone.
+import random
+import time { Date }
+import ./growth { Cut, split }
+import ./levels { Level }
+import ./subjects { Subject }
+
+const id_prefix = "daily-"
+
+// A snip gives at most two new words, so five can't be had in fewer than three.
+const arm_count = 3
+
+// A shorter word leaves too few cuts to choose from.
+const shortest_arm = 5
+
+// An unwanted word, with a cut that turns it into two wanted ones.
+data Sprout { cut: Cut, stump_word: Text, piece_word: Text }
+
+pub fn level_on(date: Date) -> Level {
+  Level {
+    id: "{id_prefix}{date}",
+    title: "The tide of {date}",
+    subject: subject_on(date),
+    animals: [sprouts_on(date).map(sprout => sprout.cut.word()).join(" ")],
+    par: arm_count,
+    tip: "The tide brings a new starfish every day. Each of its arms has a cut that gives two wanted words.",
+  }
+}
+
+pub fn level_with_id(id: Str) -> Level? { level_on(try Date.parse(try id.strip_prefix(id_prefix))) }
+
+fn subject_on(date: Date) -> Subject { Subject.all[date.day_number().floor_mod(Subject.all.size)] }
+
+// The arms come from the other subjects, whose words are things that a player can picture.
+fn sprouts_on(date: Date) -> List<Sprout> {
+  var rng = random.new(date.day_number())
+  wanted = subject_on(date).words()
+  var stock = Set<Text>()
+  for subject in Subject.all { stock.add_all(subject.words()) }
+
+  var parents = List<Text>(), unused = List<Text>()
+  for word in stock {
+    if wanted.has(word) {
+      unused.push(word)
+    } else if word.size >= shortest_arm {
+      parents.push(word)
+    }
+  }
+
+  rng.shuffle(edit parents)
+  var sprouts = List<Sprout>()
+  for parent in parents {
+    sprout = sprout_from(parent, unused) else continue
+    unused.retain(word => word != sprout.stump_word and word != sprout.piece_word)
+    sprouts.push(sprout)
+    if sprouts.size == arm_count { return sprouts }
+  }
+
+  panic("a subject has too few words that can be grown in pairs")
+}
+
+// Each part keeps at least two letters, since a single one gives the player too little to go on.
+fn sprout_from(parent: Str, prizes: [Text]) -> Sprout? {
+  for at in 2..parent.size - 1 {
+    cut = try split(parent, at)
+    stump_word =
+      prizes.first_where(word => word.size > at and word.starts_with(cut.stump)) else continue
+    piece_word = prizes.first_where(word => {
+      word.size > cut.piece.size and word.ends_with(cut.piece) and word != stump_word
+    }) else continue
+
+    return Sprout { cut, stump_word, piece_word }
+  }
+
+  none
+}

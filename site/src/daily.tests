@@ -1,0 +1,37 @@
+import ./pool { Arm, Snip }
+import ./words { load_lexicon }
+
+const new_year = Date { year: 2027, month: 1, day: 1 }
+
+fn expect_won_in_par(date: Date, lexicon: growth.Lexicon) {
+  var game = level_on(date).start()
+  expect game.progress() == 0
+  for place, sprout in sprouts_on(date) {
+    Sprout { cut, stump_word, piece_word } = sprout
+    snip = Snip { arm: Arm { berth: 0, place }, at: cut.stump.size, stump_word, piece_word }
+    expect game.play(:snip(snip), lexicon)
+    if place < 2 { expect game.play(:join(1, 0), lexicon) }
+  }
+
+  expect game.is_won() and game.snips() == level_on(date).par
+}
+
+test "each day's pool for a year can be won in par" {
+  set_time_limit(120s)
+  lexicon = load_lexicon()
+  for days in 0..366 {
+    expect_won_in_par(new_year.plus_days(days) else panic("no such day"), lexicon)
+  }
+}
+
+test "so can those of days long gone and far ahead" {
+  expect_won_in_par(Date { year: each(1, 1969, 9999), month: 12, day: 31 }, load_lexicon())
+}
+
+test "a day's pool is found again by its id, and differs from the next with its subject" {
+  level = level_on(new_year)
+  later = level_on(Date { year: 2027, month: 1, day: 13 })
+  expect level_with_id(level.id) == level
+  expect later.subject == level.subject and later.animals != level.animals
+  expect level_with_id(each("daily-2027-02-30", "daily-", "solo")) is none
+}
