@@ -67,3 +67,11 @@ test "today's tide has its own pool, which outlasts a reload" {
   tab.reload()
   expect animals(tab) == arms
 }
+
+test "the sound can be turned off, and stays off" {
+  tab = open_game()
+  expect tab.attribute("Sound", "aria-pressed") == "true"
+  tab.click("Sound")
+  tab.reload()
+  expect tab.attribute("Sound", "aria-pressed") == "false"
+}

@@ -6,6 +6,7 @@ import ./growth { Side }
 import ./levels { Level, level_with_id, levels }
 import ./logbook as book { Logbook }
 import ./pool { Arm, Move }
+import ./sound
 import ./words { load_lexicon }
 
 pub var lexicon = load_lexicon()
@@ -29,6 +30,9 @@ pub fn play(move: Move) {
   if next.is_won() {
     (id, snips) = (copy @level.id, next.snips())
     @logbook.change(it => it.record_win(id, snips))
+    sound.play_win()
+  } else {
+    sound.play_move(move)
   }
 }
 
@@ -72,6 +76,7 @@ pub fn choose_cut(arm: Arm, at: Int) {
   if @draft?.arm == arm and @draft?.cut == cut { return }
   has_room = @game.pool.free_berth() is not none
   @draft = Draft { arm, word, cut: if has_room { cut } else { none } }
+  if has_room { sound.play_cut() }
 }
 
 pub fn set_typed(side: Side, text: Str) {
