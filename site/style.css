@@ -14,6 +14,7 @@
 }
 
 body { margin: 0; background: var(--paper) }
+h2 { font-family: var(--font-heading) }
 
 .app { display: grid; grid-template: auto minmax(0, 1fr) / minmax(0, 1fr); height: 100dvh }
 
@@ -46,7 +47,7 @@ body { margin: 0; background: var(--paper) }
   gap: 0.75rem;
   padding: 1rem;
   overflow-y: auto;
-  scroll-padding: 1rem 0 4.5rem;
+  scroll-padding: 1rem 0 6.5rem;
   background: var(--paper);
 }
 
@@ -60,7 +61,7 @@ body { margin: 0; background: var(--paper) }
 .roster > li { min-width: 0; margin: 0; padding: 0.6rem 0.75rem; border-radius: var(--radius) }
 .vacancy { border: 2px dashed var(--line); color: var(--muted-foreground); text-align: center }
 
-.animal { display: grid; gap: 0.5rem; background: #fff; box-shadow: 0 0 0 1px var(--line) }
+.animal { display: grid; grid-template-columns: 100%; gap: 0.5rem; background: #fff; box-shadow: 0 0 0 1px var(--line) }
 .animal > header { display: flex; flex-wrap: wrap; align-items: center; gap: 0.3rem }
 .animal h3 { margin-right: auto; color: var(--skin); font: bold 0.95rem var(--font-sans) }
 
@@ -84,11 +85,11 @@ body { margin: 0; background: var(--paper) }
 .arm:hover:enabled { filter: brightness(1.08) }
 .arm.wanted { background: var(--gold); color: var(--gold-ink) }
 .arm[aria-expanded="true"] { box-shadow: 0 0 0 2px #fff, 0 0 0 4px var(--deep) }
-.empty-place { width: 2.4rem; height: 2rem; border: 2px dashed var(--line); border-radius: 1rem }
+.empty-place { width: 2rem; height: 2rem; border: 2px dashed var(--line); border-radius: 1rem }
 
 /* Cutting and regrowing */
 
-.cutter { display: grid; gap: 0.5rem; padding-top: 0.6rem; border-top: 1px solid var(--line) }
+.cutter { display: grid; grid-template-columns: 100%; gap: 0.5rem; padding-top: 0.6rem; border-top: 1px solid var(--line) }
 .cutter > p { color: var(--muted-foreground); font-size: 0.85rem; text-align: center }
 .cutter form { display: grid; gap: 0.2rem }
 .cutter footer { display: flex; justify-content: end; gap: 0.5rem; margin: 0; padding: 0; border: 0 }
@@ -108,7 +109,7 @@ body { margin: 0; background: var(--paper) }
   color: var(--skin);
 }
 
-.scissors svg { rotate: -90deg }
+.scissors svg { width: 1.05rem; height: 1.05rem; margin: 0; rotate: -90deg }
 .scissors:hover, .scissors[aria-pressed="true"] { background: var(--skin); color: #fff }
 
 .regrowth { display: grid; gap: 0.2rem }
@@ -160,7 +161,7 @@ body { margin: 0; background: var(--paper) }
 /* The goal, and reaching it */
 
 .goal { display: grid; gap: 0.3rem }
-.goal h2 { font-size: 1.5rem; line-height: 1.15 }
+.goal h2 { font-size: 1.7rem; line-height: 1.15 }
 .goal em { color: var(--primary-text) }
 .eyebrow { color: var(--muted-foreground); font-size: 0.75rem; letter-spacing: 0.1em; text-transform: uppercase }
 .figures { display: flex; flex-wrap: wrap; align-items: center; gap: 0.1rem 0.4rem; font-size: 0.8rem }
@@ -177,7 +178,8 @@ body { margin: 0; background: var(--paper) }
 
 .notice { padding: 0.55rem 0.75rem; border-radius: var(--radius); background: #dcefe9; font-size: 0.85rem }
 
-.notice.hint { background: #ffeeb8 }
+.hint { flex: 100%; color: var(--gold-ink); font-size: 0.85rem; font-weight: bold }
+.hint:empty { position: absolute }
 
 .victory {
   display: grid;
@@ -198,6 +200,7 @@ body { margin: 0; background: var(--paper) }
   position: sticky;
   bottom: -1rem;
   display: flex;
+  flex-wrap: wrap;
   gap: 0.5rem;
   margin: auto -1rem -1rem;
   padding: 0.6rem 1rem;
@@ -209,7 +212,7 @@ body { margin: 0; background: var(--paper) }
 
 /* The header's buttons, and their dialogs */
 
-.app > header button { color: inherit }
+.app > header button { background: none; color: inherit }
 .app > header button:hover { background: rgb(255 255 255 / 0.14) }
 .victory button { border: 0; background: var(--gold); color: var(--gold-ink); font-weight: bold }
 
@@ -233,3 +236,34 @@ dialog h2 { margin: 0; font-size: 1.4rem }
 .pools button:hover, .pools [aria-current="true"] { box-shadow: 0 0 0 2px var(--primary) }
 .pools button > span { display: flex; align-items: center; justify-content: space-between; margin-top: 0.3rem }
 .pools .daily { grid-column: 1 / -1; background: #dcefe9 }
+
+.help { width: 36rem }
+.help p { margin: 0.9rem 0 0 }
+.help dl { display: grid; grid-template-columns: auto 1fr; gap: 0.5rem 1rem; margin: 0.9rem 0 0 }
+.help dt { color: var(--primary-text); font-size: inherit; font-weight: bold }
+.help dd { margin: 0 }
+.help .muted { font-size: 0.8rem }
+.example { display: flex; flex-wrap: wrap; align-items: center; justify-content: center; gap: 0.5rem }
+.example .arm { display: inline-flex; align-items: center }
+
+/* An upright phone has the pool above the panel, which scrolls beneath it. */
+@media (max-width: 52rem) and (orientation: portrait) {
+  .app > main { grid-template: min(90vw, 42dvh) minmax(0, 1fr) / minmax(0, 1fr) }
+  .panel { gap: 0.6rem }
+  .eyebrow { display: none }
+  .goal h2 { font-size: 1.3rem }
+}
+
+@media (max-width: 52rem) and (orientation: landscape) {
+  .app > main { grid-template-columns: 1fr 1fr }
+  .goal h2 { font-size: 1.3rem }
+}
+
+/* The buttons' words are still there for screen readers. */
+@media (max-width: 40rem) {
+  .app > header { gap: 0; padding: 0.2rem 0.4rem 0.2rem 0.75rem }
+  .app > header h1 { font-size: 1.1rem; white-space: nowrap }
+  .app > header button { padding-inline: 0.6rem }
+  .app > header span { position: absolute; width: 1px; overflow: hidden; clip-path: inset(50%) }
+  .tools button { padding-inline: 0.4rem; font-size: 0.85rem }
+}

@@ -1,5 +1,6 @@
 import icons { Icon }
 import ./chooser { Chooser }
+import ./help { Help }
 import ./panel/cutter
 import ./panel/panel { Panel }
 import ./pointer
@@ -7,8 +8,10 @@ import ./session
 import ./sound
 import ./stage { Stage }
 
+type Sheet = chooser | help
+
 view Page() {
-  var is_choosing = false
+  var sheet: Sheet? = none
 
   <div
     class="app light"
@@ -19,8 +22,11 @@ view Page() {
   >
     <header>
       <h1>"A Starfish Grows Back"</h1>
-      <button class="ghost" on.click={@is_choosing = true}>
+      <button class="ghost" on.click={@sheet = :chooser}>
         <Icon name={icons.map}/><span>"Pools"</span>
+      </button>
+      <button class="ghost" on.click={@sheet = :help}>
+        <Icon name={icons.life_buoy}/><span>"How to play"</span>
       </button>
       <button
         class="ghost icon"
@@ -33,8 +39,9 @@ view Page() {
     </header>
     <main key={session.level.id}>
       <Stage/>
-      <Panel on.browse={@is_choosing = true}/>
+      <Panel on.browse={@sheet = :chooser}/>
     </main>
-    if @is_choosing { <Chooser on.close={@is_choosing = false}/> }
+    if @sheet == :chooser { <Chooser on.close={@sheet = none}/> }
+    if @sheet == :help { <Help on.close={@sheet = none}/> }
   </div>
 }

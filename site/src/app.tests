@@ -75,3 +75,28 @@ test "the sound can be turned off, and stays off" {
   tab.reload()
   expect tab.attribute("Sound", "aria-pressed") == "false"
 }
+
+test "closing the help with Escape leaves a half-typed snip alone" {
+  tab = open_game()
+  choose_cut(tab, "PLAN|ET")
+  tab.type("Stump", "k")
+  tab.click("How to play")
+  expect tab.has_text(role(:dialog), "Every arm is a word.")
+  tab.press("escape")
+  expect tab.count(role(:dialog)) == 0 and tab.value("Stump") == "k"
+}
+
+test "it fits a small phone, with the pool in sight while a word is typed" {
+  tab = open_game()
+  tab.resize(340, 640)
+  open_pool(tab, "Solo")
+  choose_cut(tab, "TRE|ASURE")
+  expect not tab.overflows_horizontally(css("html, .panel"))
+  pool = tab.bounding_box(css("#pool"))
+  expect pool.y >= 0.0 and pool.height > 220.0 and not pool.overlaps(tab.bounding_box("Stump"))
+}
+
+test "random use doesn't break it" {
+  set_time_limit(240s)
+  open_game().run_random_steps(60)
+}

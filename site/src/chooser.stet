@@ -21,7 +21,13 @@ pub view Chooser(on.close) {
       <button class="ghost" on.click={on.close()}>"Close"</button>
     </header>
     <div class="pools">
-      if @todays is some(level) { <Choice class="daily" level={Level { ..level, title: "Today's tide" }} on.choose={choose(level)}/> }
+      if @todays is some(level) {
+        <Choice
+          class="daily"
+          level={Level { ..level, title: "Today's tide" }}
+          on.choose={choose(level)}
+        />
+      }
       for level in levels { <Choice level={level} on.choose={choose(level)}/> }
     </div>
   </dialog.Dialog>

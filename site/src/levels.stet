@@ -40,7 +40,7 @@ pub const levels: List<Level> = [
     subject: :sky,
     animals: ["bucket planet spade candle shell", "moon star orbit venus"],
     par: 1,
-    tip: "One starfish is an arm short. Snip PLANET after PLAN, and grow the loose ET into something with a tail.",
+    tip: "Purple is one arm short. Click PLANET just after PLAN to snip it. Regrow the stump as PLANK, and the loose ET as something with a tail.",
   },
   Level {
     id: "two-for-one",
@@ -131,6 +131,6 @@ pub const levels: List<Level> = [
     animals: ["mirror teapot", "chimney cactus enzyme"],
     room: 2,
     par: 5,
-    tip: "The pool is small, and its words are stubborn. It may take a snip or two just to get going.",
+    tip: "The pool is full already, and its words are stubborn. Will you join these two, or let one go?",
   },
 ]

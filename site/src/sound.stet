@@ -29,7 +29,12 @@ fn play_notes(notes: [Int], gap: F64 = 0.1) {
   if @audio is none and window.supports("AudioContext") { @audio = AudioContext() }
   context = @audio else return
   for index, note in notes {
-    pluck(context, 392.0 * (F64(note) / 12.0).exp2(), context.current_time + F64(index) * gap, gap * 6.0)
+    pluck(
+      context,
+      392.0 * (F64(note) / 12.0).exp2(),
+      context.current_time + F64(index) * gap,
+      gap * 6.0,
+    )
   }
 }
 

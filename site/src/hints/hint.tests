@@ -3,18 +3,20 @@ import ../player { animals, open_game, open_pool, snip }
 
 with test_tabs
 
-fn notice(tab: BrowserTab) -> Text { tab.texts(css(".notice")).join("") }
+fn hint_text(tab: BrowserTab) -> Text { tab.texts(css(".hint")).join("") }
 
 test "a hint opens the cut, and a second press spells the words" {
   tab = open_game()
   open_pool(tab, "Two for one")
   tab.click("Hint")
-  expect notice(tab) == "Snip WALLET after WAL. Both parts can grow into wanted words."
+  expect hint_text(tab) == "Snip WALLET after WAL. Both parts can grow into wanted words."
   expect tab.texts(css(".spelling b")) == ["WAL", "LET"] and tab.value("Stump") == ""
   tab.click("Spell it")
   expect tab.texts(css(".verdict")) == ["WALRUS is wanted!", "PIGLET is wanted!"]
   tab.click("Grow both")
-  expect notice(tab) == "Join Purple to Red, and the pool has its five."
+  expect hint_text(tab) == ""
+  tab.click("Hint")
+  expect hint_text(tab) == "Join Purple to Red."
 }
 
 test "following the hints wins a hard pool in par, after a false start" {
@@ -22,18 +24,18 @@ test "following the hints wins a hard pool in par, after a false start" {
   tab = open_game()
   open_pool(tab, "Low tide")
   tab.click("Hint")
-  expect notice(tab) == "Release Purple."
+  expect hint_text(tab) == "Release Purple."
   tab.click("Release Red")
-  expect notice(tab).starts_with("The pool is small")
+  expect hint_text(tab) == ""
   tab.click("Undo")
   for _ in 0..12 {
     if tab.count(css(".victory")) == 1 { break }
     tab.click("Hint")
-    if notice(tab).starts_with("Snip") {
+    if hint_text(tab).starts_with("Snip") {
       tab.click("Spell it")
       tab.click("Grow both")
     } else {
-      tab.click(notice(tab).replace(".", ""))
+      tab.click(hint_text(tab).replace(".", ""))
     }
   }
 
@@ -47,5 +49,5 @@ test "a hint is for the pool as it is now" {
   snip(tab, "PLAN|ET", "k", "buck")
   expect animals(tab)[2] == "BUCKET"
   tab.click("Hint")
-  expect notice(tab) == "Release Blue."
+  expect hint_text(tab) == "Release Blue."
 }

@@ -12,18 +12,24 @@ pub view Panel(on.browse) {
     <Goal/>
     if session.game.is_won() { <Victory on.browse={on.browse()}/> } else { <Notice/> }
     <Roster/>
-    <div class="tools">
-      <button disabled={session.game.is_won()} on.click={hint.ask()}>
-        <Icon name={icons.lightbulb}/>
-        if hint.can_spell { "Spell it" } else { "Hint" }
-      </button>
-      <button disabled={session.game.moves.is_empty()} on.click={session.undo()}>
-        <Icon name={icons.undo_2}/>"Undo"
-      </button>
-      <button disabled={session.game.moves.is_empty()} on.click={session.start_over()}>
-        <Icon name={icons.rotate_ccw}/>"Start over"
-      </button>
-    </div>
+    <Tools/>
+  </div>
+}
+
+// These stay in sight as the panel scrolls, so a hint is shown here and not with the notice.
+view Tools() {
+  <div class="tools">
+    <p class="hint" role="status">{hint.message else ""}</p>
+    <button disabled={session.game.is_won()} on.click={hint.ask()}>
+      <Icon name={icons.lightbulb}/>
+      if hint.can_spell { "Spell it" } else { "Hint" }
+    </button>
+    <button disabled={session.game.moves.is_empty()} on.click={session.undo()}>
+      <Icon name={icons.undo_2}/>"Undo"
+    </button>
+    <button disabled={session.game.moves.is_empty()} on.click={session.start_over()}>
+      <Icon name={icons.rotate_ccw}/>"Start over"
+    </button>
   </div>
 }
 
@@ -46,9 +52,13 @@ view Goal() {
 }
 
 view Notice() {
-  live general = advice(session.game, session.lexicon) else session.level.tip
+  live pressing = if session.game.moves.is_empty() {
+    none
+  } else {
+    advice(session.game, session.lexicon)
+  }
 
-  <p class="notice" class.hint={hint.message is some(_)} role="status">{hint.message else @general}</p>
+  <p class="notice" role="status">{@pressing else session.level.tip}</p>
 }
 
 view Victory(on.browse) {

@@ -1,5 +1,5 @@
 import test_tabs { BrowserTab, css, role }
-import ../player { animals, choose_cut, open_game, snip }
+import ../player { animals, choose_cut, open_game, open_pool, snip }
 
 with test_tabs
 
@@ -73,4 +73,16 @@ test "another move drops a half-typed snip" {
   tab.type("Stump", "k")
   tab.click("Release Purple")
   expect tab.count(css(".cutter")) == 0 and animals(tab)[0] == "BUCKET PLANET SPADE CANDLE SHELL"
+}
+
+test "a snip can win, and the keyboard goes on to the next pool" {
+  tab = open_game()
+  open_pool(tab, "Two for one")
+  snip(tab, "OT|TER", "her", "hams")
+  tab.click("Join Purple to Red")
+  snip(tab, "WAL|LET", "rus", "out")
+  tab.click("Release Purple")
+  expect figures(tab) == ["4 of 5 on one starfish", "2 snips · par 1"]
+  snip(tab, "O|THER", "rca", "mo")
+  expect tab.is_visible("You took 3 snips, 2 over par.") and tab.is_focused("Next pool")
 }
