@@ -120,7 +120,7 @@ pub const levels: List<Level> = [
     id: "stepping-stones",
     title: "Stepping stones",
     subject: :garden,
-    animals: ["picnic parasol blanket"],
+    animals: ["picnic biscuit blanket"],
     par: 5,
     tip: "No cut here gives a wanted word at once. Grow something that's easier to cut, and go on from there.",
   },

@@ -65,7 +65,7 @@ test "the tips tell the truth about their words" {
   for word in Subject.weather.words() { expect not word.starts_with("l") }
 
   plants = Subject.garden.words()
-  for word in ["picnic", "parasol", "blanket"] {
+  for word in ["picnic", "biscuit", "blanket"] {
     for at in lexicon.offered_cuts(word) {
       cut = growth.split(word, at) else panic("{word} has no such cut")
       expect Side.all.all(side => not lexicon.regrowths(cut, side).any(grown => plants.has(grown)))

@@ -25,7 +25,7 @@ pub table Subject | title: Str                    | list: Str {
   birds           | "birds"                       | bird_words
   weather         | "weather words"               | weather_words
   music           | "music words"                 | music_words
-  vehicles        | "things to ride in or on"     | vehicle_words
+  vehicles        | "vehicles or boats"           | vehicle_words
   garden          | "trees, herbs or flowers"     | garden_words
   sea             | "things that live in the sea" | sea_words
 }

@@ -11,34 +11,34 @@ advise adviser advocate aerial aerobic aerolite aerosol afar affable affair affe
 affix afflict affluent afford affront afield aflame afloat afoot afraid afresh aft after again
 against agape agate agave age aged ageless agency agenda agent aghast agile agility agitate aglow
 ago agog agony agree aground ahead ahoy aid aide ail ailment aim aimless air airborne airbus
-aircraft airfield airglow airline airliner airmail airplane airport airship airtight airway airy
-aisle ajar akin alarm alas albacore albeit albino album alchemy alcohol alcove alder ale alert alga
-algae algebra alias alibi alien alight align alike alive alkali all allay allege allegro allergic
-allergy alley alliance allium allocate allot allow alloy allude allure ally almanac almighty almond
-almost alms aloe aloft aloha alone along aloof aloud alpaca alpha alphabet alpine already alright
-also altair altar alter although altitude alto alum aluminum always amass amateur amaze amazing
-amber ambient ambition amble ambush amen amend amenity amethyst amiable amid amidst amiss ammonia
-amnesia amnesty amoeba amok among amount amp ample amplify amply amulet amuse amusing anagram analog
-analogy analysis analyst analyze anarchy anatomy ancestor ancestry anchor anchovy ancient and
-andante android anecdote anemone anew angel angelic anger angle angler angrily angry angst anguish
-angular animal animate anise ankle anklet annex annotate announce annoy annual annul anoint anomaly
-anon anorak another answer ant antares ante anteater antelope antenna anthem anthill antic antidote
-antique antler antonym anvil anxiety anxious any anybody anyhow anymore anyone anything anytime
-anyway anywhere aorta apace apart apathy ape aperture apex aphelion aphid apiary apiece aplomb
-apogee apollo apology apostle appall apparel apparent appeal appear appease append appendix appetite
-applaud applause apple apply appoint appraise approach approval approve apricot april apron apt
-aptitude aptly aqua aquarium aquarius aquatic aqueduct arable arbor arc arcade arcane arch archaic
-archer archery archive archway arctic ardent ardor arduous are area arena argon arguable argue
-argument aria arid aries arise ark arm armada armband armchair armful armor armory armpit armrest
-army aroma aromatic arose around arouse arpeggio arrange array arrest arrival arrive arrogant arrow
-arsenal arsenic arson art artery artful article artisan artist artistic artwork arty arugula ascend
-ascent ascot ascribe ash ashamed ashen ashore ashtray aside ask askew asleep asp aspect aspen
-asphalt aspire aspirin assail assassin assault assemble assembly assent assert assess asset
-assign assist assume assure aster asterisk astern asteroid asthma astonish astound astral astray
-astride astute asunder asylum ate athlete athletic atlas atoll atom atomic atone atop atrium attach
-attack attain attempt attend attest attic attire attitude attorney attract attune auburn auction
-audacity audible audience audio audit audition auditor auger augment august auk aunt aura aurora
-austere author autism auto automate autumn avail avarice avatar avenge avenue average averse
+aircraft airfield airglow airline airliner airlock airmail airplane airport airship airtight airway
+airy aisle ajar akin alarm alas albacore albeit albino album alchemy alcohol alcove alder ale alert
+alga algae algebra alias alibi alien alight align alike alive alkali all allay allege allegro
+allergic allergy alley alliance allium allocate allot allow alloy allude allure ally almanac
+almighty almond almost alms aloe aloft aloha alone along aloof aloud alpaca alpha alphabet alpine
+already alright also altair altar alter although altitude alto alum aluminum always amass amateur
+amaze amazing amber ambient ambition amble ambush amen amend amenity amethyst amiable amid amidst
+amiss ammonia amnesia amnesty amoeba amok among amount amp ample amplify amply amulet amuse amusing
+anagram analog analogy analysis analyst analyze anarchy anatomy ancestor ancestry anchor anchovy
+ancient and andante android anecdote anemone anew angel angelic anger angle angler angrily angry
+angst anguish angular animal animate anise ankle anklet annex annotate announce annoy annual annul
+anoint anomaly anon anorak another answer ant antares ante anteater antelope antenna anthem anthill
+antic antidote antique antler antonym anvil anxiety anxious any anybody anyhow anymore anyone
+anything anytime anyway anywhere aorta apace apart apathy ape aperture apex aphelion aphid apiary
+apiece aplomb apogee apollo apology apostle appall apparel apparent appeal appear appease append
+appendix appetite applaud applause apple apply appoint appraise approach approval approve apricot
+april apron apt aptitude aptly aqua aquarium aquarius aquatic aqueduct arable arbor arc arcade
+arcane arch archaic archer archery archive archway arctic ardent ardor arduous are area arena argon
+arguable argue argument aria arid aries arise ark arm armada armband armchair armful armor armory
+armpit armrest army aroma aromatic arose around arouse arpeggio arrange array arrest arrival arrive
+arrogant arrow arsenal arsenic arson art artery artful article artisan artist artistic artwork arty
+arugula ascend ascent ascot ascribe ash ashamed ashen ashore ashtray aside ask askew asleep asp
+aspect aspen asphalt aspire aspirin assail assassin assault assemble assembly assent assert assess
+asset assign assist assume assure aster asterisk astern asteroid asthma astonish astound astral
+astray astride astute asunder asylum ate athlete athletic atlas atoll atom atomic atone atop atrium
+attach attack attain attempt attend attest attic attire attitude attorney attract attune auburn
+auction audacity audible audience audio audit audition auditor auger augment august auk aunt aura
+aurora austere author autism auto automate autumn avail avarice avatar avenge avenue average averse
 aversion avert aviary aviation aviator avid avocado avocet avoid avow await awake awaken award aware
 awash away awe awesome awful awfully awhile awkward awl awning awoke awry axe axiom axis axle aye
 azalea azimuth azure
@@ -94,9 +94,10 @@ bug bugbear buggy bugle bugler build builder building built bulb bulge bulk bulk
 bulldoze bullet bulletin bullfrog bullion bullock bully bulrush bulwark bum bumble bump bumper bumpy
 bun bunch bundle bung bungalow bungee bungle bunion bunk bunker bunny bunt bunting buoy buoyant bur
 burden burdock bureau burger burglar burglary burgundy burial burka burlap burly burn burner burnish
-burnt burp burr burrito burro burrow burst bury bus bush bushel bushy busily business busk busker
-bust bustard buster bustle busy busybody but butane butcher butler butt butte butter buttery buttock
-button buttress buy buyer buzz buzzard buzzer buzzword bye bygone bylaw byline bypass byte byway
+burnt burp burr burrito burro burrow burst bury bus bush bushbaby bushel bushy busily business busk
+busker bust bustard buster bustle busy busybody but butane butcher butler butt butte butter buttery
+buttock button buttress buy buyer buzz buzzard buzzer buzzword bye bygone bylaw byline bypass byte
+byway
 cab cabal cabana cabaret cabbage cabin cabinet cable caboose cache cackle cactus cad caddy cadence
 cadenza cadet cafe caffeine caftan cage cagey cairn cajole cake calamity calcium calculus calendar
 calf caliber calico call caller callisto callous callow callus calm calmly calorie calve calypso cam
@@ -137,48 +138,48 @@ clinch cling clingy clinic clinical clink clip clipper clipping clique cloak clo
 clod clog cloister clomp clone close closely closer closet closure clot cloth clothe clothes
 clothing cloud cloudy clout clove clover clown cloy club cluck clue clueless clump clumsy clung
 clunk clunky cluster clutch clutter coach coal coarse coast coastal coaster coat coating coax cob
-cobalt cobble cobbler cobra cobweb coccyx cochlea cockatoo cockerel cockle cockpit cocktail
-cocky cocoa coconut cocoon cod coda coddle code coder codex codfish coerce coexist coffee coffer
-coffin cog cogent cognac cohere coherent cohesion cohort coil coin coinage coincide coke cola
-colander cold coldly coleslaw colic collage collapse collar collard collate collect college collide
-collie collude cologne colon colonel colonial colonist colonize colony color colorful colossal colt
-column coma comb combat combine combo combust come comeback comedian comedy comely comet comfort
-comfy comic comical coming comma command commando commence commend comment commerce commit common
-commonly communal commune commute commuter compact company compare compass compel compete compile
-compiler complain complete complex comply compose composer compost compound compress comprise
-compute computer comrade con concave conceal concede conceit conceive concept concern concert
-concerto conch concise conclude concoct concord concrete concur condemn condense condo condone
-condor conduct conduit cone confer confess confetti confide confine confirm conflict conform
-confound confront confuse conga congeal conger congest congress conic conical conifer conjure conk
-connect connive conquer conquest consent conserve consider consign consist console consort conspire
-constant construe consul consult consume consumer contact contain contempt contend content contest
-context continue contort contour contract contrary contrast contrite contrive control convene
-convent converge converse convert convex convey conveyor convict convince convoy convulse coo cook
-cookbook cooker cookery cookie cookout cool coolant cooler coolly coop coot cop cope copepod copier
-copilot coping copious copper copse copter copy copycat coracle coral cord cordial cordless cordon
-corduroy core corgi cork corn corncob cornea corner cornet cornice corny corona coronary coroner
-coronet corporal corps corpse corral correct corridor corrode corrupt corsage corsair corset cortex
-corvette cosmetic cosmic cosmos cost costly costume cot cote cottage cotton couch cougar cough could
-council counsel count counter countess country county coup coupe couple couplet coupon courage
-courier course court courtesy courtier cousin cove coven covenant cover coverage covert covet cow
-coward cowardly cowbell cowbird cowboy cower cowgirl cowhide cowl coworker cowrie cowslip coy coyote
-coypu cozy crab crabby crack cracker crackle crackpot cradle craft crafty crag craggy crake cram
-cramp crane cranium crank cranky cranny crash crass crate crater cravat crave craven craving craw
-crawfish crawl crawler crayfish crayon craze crazy creak creaky cream creamer creamy crease create
-creation creative creator creature credence credible credit creditor credo creed creek creel creep
-creeper creepy cremate creole crepe crept crescent cress crest crevasse crevice crew crib crick
-cricket cried crier crime criminal crimp crimson cringe crinkle crisis crisp crispy criteria critic
-critical critique critter croak crochet crock crockery crocus croft crone crony crook crooked croon
-crooner crop croquet cross crossbar crossbow crossing crouch crouton crow crowbar crowd crown
-crucial crucible crud crude cruel cruelly cruelty cruet cruise cruiser crumb crumble crumbly crummy
-crumpet crumple crunch crunchy crusade crusader crush crust crusty crutch crux cry crybaby crypt
-cryptic crystal cub cubby cube cubic cubicle cubit cuckoo cucumber cud cuddle cuddly cudgel cue cuff
-cuisine culinary cull culprit cult cultural culture culvert cumin cumulus cunning cup cupboard
-cupcake cupful cupid cupola cur curable curate curator curb curd curdle cure curfew curio curious
-curl curler curlew curly currant currency current curry curse cursive cursor cursory curt curtail
-curtain curtly curtsy curve curvy cushion cushy cusp cuss custard custody custom customer cut cute
-cuticle cutlass cutlery cutlet cutoff cutout cutter cutting cyan cyanide cyborg cyclamen cycle
-cyclic cyclist cyclone cyclops cygnet cygnus cylinder cymbal cynic cynical cypress cyst czar
+cobalt cobble cobbler cobra cobweb coccyx cochlea cockatoo cockerel cockle cockpit cocktail cocky
+cocoa coconut cocoon cod coda coddle code coder codex codfish coerce coexist coffee coffer coffin
+cog cogent cognac cohere coherent cohesion cohort coil coin coinage coincide coke cola colander cold
+coldly coleslaw colic collage collapse collar collard collate collect college collide collie collude
+cologne colon colonel colonial colonist colonize colony color colorful colossal colt column coma
+comb combat combine combo combust come comeback comedian comedy comely comet comfort comfy comic
+comical coming comma command commando commence commend comment commerce commit common commonly
+communal commune commute commuter compact company compare compass compel compete compile compiler
+complain complete complex comply compose composer compost compound compress comprise compute
+computer comrade con concave conceal concede conceit conceive concept concern concert concerto conch
+concise conclude concoct concord concrete concur condemn condense condo condone condor conduct
+conduit cone confer confess confetti confide confine confirm conflict conform confound confront
+confuse conga congeal conger congest congress conic conical conifer conjure conk connect connive
+conquer conquest consent conserve consider consign consist console consort conspire constant
+construe consul consult consume consumer contact contain contempt contend content contest context
+continue contort contour contract contrary contrast contrite contrive control convene convent
+converge converse convert convex convey conveyor convict convince convoy convulse coo cook cookbook
+cooker cookery cookie cookout cool coolant cooler coolly coop coot cop cope copepod copier copilot
+coping copious copper copse copter copy copycat coracle coral cord cordial cordless cordon corduroy
+core corgi cork corn corncob cornea corner cornet cornice corny corona coronary coroner coronet
+corporal corps corpse corral correct corridor corrode corrupt corsage corsair corset cortex corvette
+cosmetic cosmic cosmos cost costly costume cot cote cottage cotton couch cougar cough could council
+counsel count counter countess country county coup coupe couple couplet coupon courage courier
+course court courtesy courtier cousin cove coven covenant cover coverage covert covet cow coward
+cowardly cowbell cowbird cowboy cower cowgirl cowhide cowl coworker cowrie cowslip coy coyote coypu
+cozy crab crabby crack cracker crackle crackpot cradle craft crafty crag craggy crake cram cramp
+crane cranium crank cranky cranny crash crass crate crater cravat crave craven craving craw crawfish
+crawl crawler crayfish crayon craze crazy creak creaky cream creamer creamy crease create creation
+creative creator creature credence credible credit creditor credo creed creek creel creep creeper
+creepy cremate creole crepe crept crescent cress crest crevasse crevice crew crib crick cricket
+cried crier crime criminal crimp crimson cringe crinkle crisis crisp crispy criteria critic critical
+critique critter croak crochet crock crockery crocus croft crone crony crook crooked croon crooner
+crop croquet cross crossbar crossbow crossing crouch crouton crow crowbar crowd crown crucial
+crucible crud crude cruel cruelly cruelty cruet cruise cruiser crumb crumble crumbly crummy crumpet
+crumple crunch crunchy crusade crusader crush crust crusty crutch crux cry crybaby crypt cryptic
+crystal cub cubby cube cubic cubicle cubit cuckoo cucumber cud cuddle cuddly cudgel cue cuff cuisine
+culinary cull culprit cult cultural culture culvert cumin cumulus cunning cup cupboard cupcake
+cupful cupid cupola cur curable curate curator curb curd curdle cure curfew curio curious curl
+curler curlew curly currant currency current curry curse cursive cursor cursory curt curtail curtain
+curtly curtsy curve curvy cushion cushy cusp cuss custard custody custom customer cut cute cuticle
+cutlass cutlery cutlet cutoff cutout cutter cutting cyan cyanide cyborg cyclamen cycle cyclic
+cyclist cyclone cyclops cygnet cygnus cylinder cymbal cynic cynical cypress cyst czar
 dab dabble dad daddy daffodil daft dagger dahlia daikon daily dainty dairy dais daisy dale dally dam
 damage damask dame damp dampen damper damsel damson dance dancer dandruff dandy danger dangle dank
 dapper dapple dare daring dark darken darkly darkness darkroom darling darn dart dash dashing data
@@ -520,20 +521,20 @@ modish modular modulate module mogul mohair moist moisten moisture molar molasse
 mole molecule molehill mollify mollusk molt molten mom moment momentum mommy monarch monarchy
 monastic monday monetary money monger mongoose mongrel moniker monitor monk monkey monkfish mono
 monocle monogram monolith monopoly monorail monotone monotony monsoon monster montage month monthly
-monument moo mooch mood moodily moody moon moonbeam moonlit moonrise moonset moor moorhen mooring
-moorland moose moot mop mope moped moppet moral morale moralist morality morally morass moray morbid
-more moreover morgue morn morning moron morose morph morrow morsel mortal mortally mortar mortgage
-mortify mortise mortuary mosaic mosey mosque mosquito moss mossy most mostly mote motel moth
-mothball mother motherly motif motion motivate motive motley motor motorcar motorist motorway mottle
-motto mound mount mountain mourn mourner mournful mouse mousse mousy mouth mouthful movable move
-movement mover movie moving mow mower mown moxie much muck mucky mucus mud muddle muddy mudflat
-mudguard mudslide muesli muff muffin muffle muffler mug mugger muggy mulberry mulch mule mulish mull
-mullet multiple multiply mum mumble mummify mummy mumps munch mundane mural murder murderer murex
-murk murky murmur muscle muscular muse museum mush mushroom mushy music musical musician musk musket
-muskox muskrat musky muslin muss mussel must mustache mustang mustard muster musty mutable mutant
-mutate mutation mute mutilate mutineer mutinous mutiny mutt mutter mutton mutual mutually muzzle
-myna mynah myopia myopic myriad myrrh myrtle myself mystery mystic mystical mystify mystique myth
-mythic mythical
+monument moo mooch mood moodily moody moon moonbeam moonlit moonrise moonset moonwalk moor moorhen
+mooring moorland moose moot mop mope moped moppet moral morale moralist morality morally morass
+moray morbid more moreover morgue morn morning moron morose morph morrow morsel mortal mortally
+mortar mortgage mortify mortise mortuary mosaic mosey mosque mosquito moss mossy most mostly mote
+motel moth mothball mother motherly motif motion motivate motive motley motor motorcar motorist
+motorway mottle motto mound mount mountain mourn mourner mournful mouse mousse mousy mouth mouthful
+movable move movement mover movie moving mow mower mown moxie much muck mucky mucus mud muddle muddy
+mudflat mudguard mudslide muesli muff muffin muffle muffler mug mugger muggy mulberry mulch mule
+mulish mull mullet multiple multiply mum mumble mummify mummy mumps munch mundane mural murder
+murderer murex murk murky murmur muscle muscular muse museum mush mushroom mushy music musical
+musician musk musket muskox muskrat musky muslin muss mussel must mustache mustang mustard muster
+musty mutable mutant mutate mutation mute mutilate mutineer mutinous mutiny mutt mutter mutton
+mutual mutually muzzle myna mynah myopia myopic myriad myrrh myrtle myself mystery mystic mystical
+mystify mystique myth mythic mythical
 nab nacho nadir nag naiad nail naive naked name nameless namely namesake nanny nap nape napkin
 narrate narrator narrow narrowly narwhal nary nasal nascent nastily nasty natal nation national
 native nativity natter natty natural nature naught naughty nausea nauseate nauseous nautical
@@ -758,30 +759,30 @@ septic sequel sequence sequin sequoia seraph serenade serene serenely serenity s
 serial series serif serious sermon serpent serrated serum serval servant serve server service
 servile serving sesame session set setback settee setter setting settle settler setup seven seventh
 seventy sever several severe severely severity sew sewage sewer sewing sewn sextant sextet sexton
-shabby shack shackle shad shade shadow shadowy shady shaft shaggy shah shake shaken shaker
-shakily shaky shale shall shallot shallow sham shaman shamble shambles shame shameful shampoo
-shamrock shank shanty shape shapely shard share shark sharp sharpen sharply shatter shave shaven
-shaver shawl she sheaf shear shears sheath sheathe shed sheen sheep sheepdog sheepish sheer sheet
-sheik shelf shell shellac shelter shelve shepherd sherbet sheriff sherry shield shift shifty
-shilling shim shimmer shimmy shin shinbone shindig shine shiner shingle shiny ship shipload shipmate
-shipment shipping shipyard shire shirk shirt shiver shivery shoal shock shocker shocking shod shoddy
-shoe shoebox shoehorn shoelace shogun shone shoo shook shoot shooter shootout shop shoplift shopper
-shopping shore shorn short shortage shortcut shorten shortly shorts shot shotgun should shoulder
-shout shove shovel show showboat showcase showdown shower showery showman shown showoff showroom
-showy shrank shrapnel shred shredder shrew shrewd shrewdly shriek shrift shrike shrill shrimp shrine
-shrink shrivel shroud shrub shrug shrunk shrunken shuck shudder shuffle shun shunt shush shut
-shutdown shuteye shutout shutter shuttle shy shyly shyness sibling sic sick sickbed sicken sickle
-sickly sickness side sidearm sidebar sidecar sidekick sideline sidelong sideshow sidestep sidewalk
-sideways siding sidle siege sienna sierra siesta sieve sift sifter sigh sight sighting sightsee
-sigma sign signal signet signify signpost silage silence silencer silent silently silica silicon
-silicone silk silken silkworm silky sill silly silo silt silty silver silvery simian similar simile
-simmer simper simple simplify simply simulate sin since sincere sine sinew sinful sing singe singer
-single singlet singly singsong singular sinister sink sinker sinkhole sinner sinuous sinus sip
-siphon sir sire siren sirius sirloin sirocco sisal siskin sister sisterly sit sitar sitcom site
-sitter sitting situate six sixpence sixteen sixth sixtieth sixty sizable size sizzle ska skate
-skater skein skeletal skeleton skeptic sketch sketchy skew skewer ski skid skier skiff skill skilled
-skillet skillful skim skimp skimpy skin skink skinless skinny skip skipjack skipper skirmish skirt
-skit skitter skittish skittle skua skulk skull skullcap skunk sky skydive skydiver skylark skylight
+shabby shack shackle shad shade shadow shadowy shady shaft shaggy shah shake shaken shaker shakily
+shaky shale shall shallot shallow sham shaman shamble shambles shame shameful shampoo shamrock shank
+shanty shape shapely shard share shark sharp sharpen sharply shatter shave shaven shaver shawl she
+sheaf shear shears sheath sheathe shed sheen sheep sheepdog sheepish sheer sheet sheik shelf shell
+shellac shelter shelve shepherd sherbet sheriff sherry shield shift shifty shilling shim shimmer
+shimmy shin shinbone shindig shine shiner shingle shiny ship shipload shipmate shipment shipping
+shipyard shire shirk shirt shiver shivery shoal shock shocker shocking shod shoddy shoe shoebox
+shoehorn shoelace shogun shone shoo shook shoot shooter shootout shop shoplift shopper shopping
+shore shorn short shortage shortcut shorten shortly shorts shot shotgun should shoulder shout shove
+shovel show showboat showcase showdown shower showery showman shown showoff showroom showy shrank
+shrapnel shred shredder shrew shrewd shrewdly shriek shrift shrike shrill shrimp shrine shrink
+shrivel shroud shrub shrug shrunk shrunken shuck shudder shuffle shun shunt shush shut shutdown
+shuteye shutout shutter shuttle shy shyly shyness sibling sic sick sickbed sicken sickle sickly
+sickness side sidearm sidebar sidecar sidekick sideline sidelong sideshow sidestep sidewalk sideways
+siding sidle siege sienna sierra siesta sieve sift sifter sigh sight sighting sightsee sigma sign
+signal signet signify signpost silage silence silencer silent silently silica silicon silicone silk
+silken silkworm silky sill silly silo silt silty silver silvery simian similar simile simmer simper
+simple simplify simply simulate sin since sincere sine sinew sinful sing singe singer single singlet
+singly singsong singular sinister sink sinker sinkhole sinner sinuous sinus sip siphon sir sire
+siren sirius sirloin sirocco sisal siskin sister sisterly sit sitar sitcom site sitter sitting
+situate six sixpence sixteen sixth sixtieth sixty sizable size sizzle ska skate skater skein
+skeletal skeleton skeptic sketch sketchy skew skewer ski skid skier skiff skill skilled skillet
+skillful skim skimp skimpy skin skink skinless skinny skip skipjack skipper skirmish skirt skit
+skitter skittish skittle skua skulk skull skullcap skunk sky skydive skydiver skylark skylight
 skyline skyward slab slack slacken slacker slacks slag slain slake slalom slam slander slang slant
 slap slapdash slash slat slate slather slave slavery slavish slaw slay slayer sleaze sleazy sled
 sledge sleek sleep sleeper sleepily sleepy sleet sleety sleeve sleigh sleight slender slept sleuth
@@ -892,40 +893,39 @@ tick ticker ticket tickle ticklish tidal tidbit tide tidily tidiness tidings tid
 tiger tight tighten tightly tights tigress tilde tile till tiller tilt timber timbre time timeless
 timeline timely timeout timer timeworn timid timidity timidly timing timorous timpani tin tincture
 tinder tine tinfoil ting tinge tingle tingly tinker tinkle tinny tinsel tinsmith tint tiny tip
-tipper tipple tipster tipsy tiptoe tiptop tirade tire tired tireless tiresome tissue titan
-titanic titanium tithe title titmouse titter titular tizzy toad toady toast toaster toasty tobacco
-toboggan toccata today toddle toddler toddy toe toehold toenail toffee tofu toga together toggle
-toil toilet toiletry token told tolerant tolerate toll tollgate tom tomahawk tomato tomb tomboy
-tomcat tome tomorrow ton tonal tone toneless toner tong tongs tongue tonic tonight tonnage tonsil
-too took tool toolbar toolbox toolkit toolshed toot tooth toothy top topaz topcoat tope topic
-topical topknot topmast topmost topology topper topping topple topsail topside topsoil topspin toque
-tor torch tore torment torn tornado torpedo torpid torpor torque torrent torrid torsion torso tort
-torte tortilla tortoise tortuous torture torus toss tossup tot total totality totally tote totem
-totter toucan touch touche touchy tough toughen toupee tour tourism tourist tourney tousle tout tow
-toward towards towboat towel tower towhee towline town township townsman towpath towrope toxic
-toxicity toxin toy trace tracer tracery trachea track tracker tract traction tractor trade trader
-traffic tragedy tragic trail trailer train trainee trainer traipse trait traitor tram tramcar
-trammel tramp trample tramway trance tranquil transact transfer transfix transit transmit transom
-trap trapdoor trapeze trapper trash trashy trauma travail travel traveler traverse travesty trawl
-trawler tray treacle tread treadle treason treasure treasury treat treatise treaty treble tree
-treeless treetop trefoil trek trellis tremble tremolo tremor trench trend trendy trespass tress
-trestle triad triage trial triangle tribal tribe tribunal tribune tribute trice tricep triceps trick
-trickery trickle tricky tricolor tricycle trident tried trifle trigger trike trilby trill trillion
-trillium trilogy trim trimaran trimmer trimming trinity trinket trio trip tripe triple triplet
-tripod tripwire trireme trite triton triumph trivet trivia trivial trod trodden troll trolley
-trombone troop trooper trope trophy tropic tropical trot troth trotter trouble trough trounce troupe
-trouper trousers trout trove trowel truancy truant truce truck trucker trudge true truffle truism
-truly trump trumpet truncate trundle trunk trunks truss trust trustee trustful trusty truth truthful
-try tryout tryst tsar tsunami tub tuba tubby tube tuber tubing tubular tuck tucker tuesday tuft tug
-tugboat tuition tulip tulle tumble tumbler tummy tumor tumult tun tuna tundra tune tuneful tuneless
-tuner tungsten tunic tunnel turban turbine turbo turbot tureen turf turgid turkey turmeric turmoil
-turn turncoat turner turnip turnkey turnoff turnout turnover turnpike turret turtle tusk tussle
-tussock tut tutelage tutor tutorial tutu tux tuxedo twaddle twain twang tweak twee tweed tween tweet
-tweeter tweezers twelfth twelve twenty twerp twice twiddle twig twiggy twilight twill twin twine
-twinge twinkle twirl twist twister twisty twit twitch twitchy twitter two twofold twosome tycoon
-tying tyke type typecast typeface typeset typhoid typhoon typhus typical typify typist typo tyranny
-tyrant tyro
-udder ugh ugliness ugly ukulele ulcer ulna ulterior ultimate ultra umber umbra umbrage umbrella
+tipper tipple tipster tipsy tiptoe tiptop tirade tire tired tireless tiresome tissue titan titanic
+titanium tithe title titmouse titter titular tizzy toad toady toast toaster toasty tobacco toboggan
+toccata today toddle toddler toddy toe toehold toenail toffee tofu toga together toggle toil toilet
+toiletry token told tolerant tolerate toll tollgate tom tomahawk tomato tomb tomboy tomcat tome
+tomorrow ton tonal tone toneless toner tong tongs tongue tonic tonight tonnage tonsil too took tool
+toolbar toolbox toolkit toolshed toot tooth toothy top topaz topcoat tope topic topical topknot
+topmast topmost topology topper topping topple topsail topside topsoil topspin toque tor torch tore
+torment torn tornado torpedo torpid torpor torque torrent torrid torsion torso tort torte tortilla
+tortoise tortuous torture torus toss tossup tot total totality totally tote totem totter toucan
+touch touche touchy tough toughen toupee tour tourism tourist tourney tousle tout tow toward towards
+towboat towel tower towhee towline town township townsman towpath towrope toxic toxicity toxin toy
+trace tracer tracery trachea track tracker tract traction tractor trade trader traffic tragedy
+tragic trail trailer train trainee trainer traipse trait traitor tram tramcar trammel tramp trample
+tramway trance tranquil transact transfer transfix transit transmit transom trap trapdoor trapeze
+trapper trash trashy trauma travail travel traveler traverse travesty trawl trawler tray treacle
+tread treadle treason treasure treasury treat treatise treaty treble tree treeless treetop trefoil
+trek trellis tremble tremolo tremor trench trend trendy trespass tress trestle triad triage trial
+triangle tribal tribe tribunal tribune tribute trice tricep triceps trick trickery trickle tricky
+tricolor tricycle trident tried trifle trigger trike trilby trill trillion trillium trilogy trim
+trimaran trimmer trimming trinity trinket trio trip tripe triple triplet tripod tripwire trireme
+trite triton triumph trivet trivia trivial trod trodden troll trolley trombone troop trooper trope
+trophy tropic tropical trot troth trotter trouble trough trounce troupe trouper trousers trout trove
+trowel truancy truant truce truck trucker trudge true truffle truism truly trump trumpet truncate
+trundle trunk trunks truss trust trustee trustful trusty truth truthful try tryout tryst tsar
+tsunami tub tuba tubby tube tuber tubing tubular tuck tucker tuesday tuft tug tugboat tuition tulip
+tulle tumble tumbler tummy tumor tumult tun tuna tundra tune tuneful tuneless tuner tungsten tunic
+tunnel turban turbine turbo turbot tureen turf turgid turkey turmeric turmoil turn turncoat turner
+turnip turnkey turnoff turnout turnover turnpike turret turtle tusk tussle tussock tut tutelage
+tutor tutorial tutu tux tuxedo twaddle twain twang tweak twee tweed tween tweet tweeter tweezers
+twelfth twelve twenty twerp twice twiddle twig twiggy twilight twill twin twine twinge twinkle twirl
+twist twister twisty twit twitch twitchy twitter two twofold twosome tycoon tying tyke type typecast
+typeface typeset typhoid typhoon typhus typical typify typist typo tyranny tyrant tyro
+udder ufo ugh ugliness ugly ukulele ulcer ulna ulterior ultimate ultra umber umbra umbrage umbrella
 umlaut umpire umpteen unable unafraid unaided unarmed unaware unbeaten unbend unbiased unbidden
 unblock unbolt unborn unbound unbroken unbuckle unburden unbutton uncanny uncap uncaring unchain
 uncivil unclasp uncle unclean unclear unclog uncoil uncommon uncooked uncool uncork uncouth uncover
