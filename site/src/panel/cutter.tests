@@ -38,6 +38,8 @@ test "each mistake is explained, and leaves the pool as it was" {
   snip(tab, "PLAN|ET", "et", "zz")
   expect tab.texts(css(".verdict"))
     == ["It can't grow back into PLANET.", "ZZET isn't in the word list."]
+  tab.type("Stump", "etary")
+  expect tab.is_visible("Words here have no more than eight letters.")
   tab.type("Stump", "ks")
   expect tab.is_visible("PLANKS isn't listed. Few plurals or verb forms are.")
   tab.type("Stump", "k")

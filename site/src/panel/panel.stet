@@ -51,14 +51,18 @@ view Goal() {
   </div>
 }
 
+// A pool's tip is about its first words, so it only shows until the first move.
 view Notice() {
-  live pressing = if session.game.moves.is_empty() {
-    none
-  } else {
-    advice(session.game, session.lexicon)
-  }
-
-  <p class="notice" role="status">{@pressing else session.level.tip}</p>
+  <p class="notice" role="status">
+    if session.game.moves.is_empty() {
+      {session.level.tip}
+    } else {
+      {
+        advice(session.game, session.lexicon)
+          else "Choose an arm to snip. Gold arms are already wanted."
+      }
+    }
+  </p>
 }
 
 view Victory(on.browse) {

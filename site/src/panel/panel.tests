@@ -52,6 +52,7 @@ test "the last starfish can't be released" {
   tab.click("Release Purple")
   expect figures(tab)[0] == "1 of 5 on one starfish"
   expect not tab.is_visible("Release Red")
+  expect tab.texts(css(".notice")) == ["Choose an arm to snip. Gold arms are already wanted."]
 }
 
 test "Undo takes back one move, and Start over takes back all of them" {

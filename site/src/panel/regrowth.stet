@@ -74,6 +74,7 @@ fn remark(current: Attempt, side: Side, is_blocking: Bool) -> Text {
     :blank => ""
     :unfinished if not is_blocking => ""
     :refused(:same_word) => "It can't grow back into {word}."
+    :refused(_) if word.char_count() > longest_word => "Words here have no more than eight letters."
     :unfinished | :refused(_) if looks_inflected(current.word) =>
       "{word} isn't listed. Few plurals or verb forms are."
     :unfinished | :refused(_) => "{word} isn't in the word list."
