@@ -24,7 +24,9 @@ pub fn Game.progress(self) -> Int {
 
 // Returns false if the move is against the rules, or the game is over.
 pub fn Game.play(edit self, move: Move, lexicon: Lexicon) -> Bool {
-  claim if old @is_won() { not result }
+  spec next = (old @pool).after(move, lexicon)
+  claim result == (not old @is_won() and next is not none)
+  claim if result { @pool == next and identical(@wanted, old @wanted) }
   claim if result { @moves == old @moves + [move] } else { identical(self, old self) }
 
   if @is_won() { return false }

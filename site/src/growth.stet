@@ -91,6 +91,7 @@ fn Lexicon.can_regrow(self, cut: Cut, side: Side) -> Bool {
 
 // The cut after the first `at` letters of a word, if that leaves some on both sides.
 pub fn split(word: Str, at: Int) -> Cut? {
+  claim (result is not none) == (0 < at < word.size)
   claim if result is some(cut) { cut.stump + cut.piece == word and cut.stump.size == at }
 
   if not (0 < at < word.size) { return none }

@@ -156,6 +156,12 @@ fn Pool.release(edit self, berth: Int) {
 }
 
 pub fn Pool.play(edit self, move: Move, lexicon: Lexicon) {
+  claim succeeds == match move {
+    :snip(snip) => is_legal(snip, old self, lexicon)
+    :join(from, into) => (old self).can_join(from, into)
+    :release(berth) => (old self).can_release(berth)
+  }
+
   claim if fails { identical(self, old self) }
   claim @berths.size == old @berths.size
 
