@@ -84,3 +84,22 @@ test "an interrupted touch does nothing, and a second finger doesn't take over" 
   tab.finger_up()
   expect animals(tab) == ["", "MOON STAR ORBIT VENUS", ""]
 }
+
+// The blade is a white line that reaches past the arm, at the cut that a click would make.
+fn has_blade(tab: BrowserTab, letters: F64) -> Bool {
+  pixel = pixel_of(tab, on_planet(letters) + polar(72.0.to_radians(), 38.0))
+  tab.color_at(css("#pool"), pixel.x, pixel.y).a > 200
+}
+
+test "hovering shows where a click would cut, unless the pool is full" {
+  tab = open_game()
+  point_at(tab, on_planet(0.8))
+  wait(1s)
+  expect [1.0, 2.0, 3.0, 4.0].map(letters => has_blade(tab, letters)) == [false, true, false, false]
+  expect tab.count(css("#pool.cutting")) == 1
+  snip(tab, "CAND|LE", "y", "app")
+  wait(3s)
+  point_at(tab, on_planet(2.0))
+  wait(1s)
+  expect not has_blade(tab, 2.0) and tab.count(css("#pool.cutting")) == 0
+}
