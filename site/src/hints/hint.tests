@@ -51,3 +51,18 @@ test "a hint is for the pool as it is now" {
   tab.click("Hint")
   expect hint_text(tab) == "Release Blue."
 }
+
+test "a hint says which parts of its snip grow into wanted words" {
+  tab = open_game()
+  open_pool(tab, "Stepping stones")
+  tab.click("Hint")
+  expect hint_text(tab).ends_with("It's a stepping stone to a better cut.")
+  open_pool(tab, "Two for one")
+  snip(tab, "WAL|LET", "nut", "pig")
+  tab.click("Join Purple to Red")
+  tab.click("Hint")
+  tab.click("Spell it")
+  verdicts = tab.texts(css(".verdict"))
+  expect hint_text(tab).ends_with("The stump can grow into a wanted word.")
+  expect verdicts[0].ends_with("is wanted!") and verdicts[1].ends_with("it isn't wanted.")
+}
