@@ -12,7 +12,7 @@ test "a game outlasts a reload and a visit to another pool" {
   open_pool(tab, "First snip")
   expect animals(tab)[2] == "COMET"
   tab.click("Undo")
-  expect animals(tab)[0] == "BUCKET PLANET SPADE CANDLE SHELL"
+  expect animals(tab)[0] == "PICNIC PLANET SPADE CANDLE SHELL"
 }
 
 test "a win is recorded, a worse one doesn't replace it, and the next pool follows" {
@@ -37,7 +37,7 @@ test "a move in another tab shows here, and drops the snip that was being typed"
   (tab, other) = (open_game(), open_game())
   choose_cut(tab, "PLAN|ET")
   snip(other, "PLAN|ET", "t", "rock")
-  expect animals(tab) == ["BUCKET PLANT SPADE CANDLE SHELL", "MOON STAR ORBIT VENUS", "ROCKET"]
+  expect animals(tab) == ["PICNIC PLANT SPADE CANDLE SHELL", "MOON STAR ORBIT VENUS", "ROCKET"]
   expect tab.count(css(".cutter")) == 0
 }
 
@@ -47,7 +47,7 @@ test "a saved move that breaks the rules is left out" {
   saved = tab.stored(:local, "logbook") else panic("nothing was saved")
   tab.store(:local, "logbook", saved.replace("comet", "earth"))
   tab.reload()
-  expect animals(tab) == ["BUCKET PLANET SPADE CANDLE SHELL", "MOON STAR ORBIT VENUS", ""]
+  expect animals(tab) == ["PICNIC PLANET SPADE CANDLE SHELL", "MOON STAR ORBIT VENUS", ""]
 }
 
 test "the game goes on when storage is full" {

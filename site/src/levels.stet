@@ -38,7 +38,7 @@ pub const levels: List<Level> = [
     id: "first-snip",
     title: "First snip",
     subject: :sky,
-    animals: ["bucket planet spade candle shell", "moon star orbit venus"],
+    animals: ["picnic planet spade candle shell", "moon star orbit venus"],
     par: 1,
     tip: "Purple is one arm short. Click PLANET just after PLAN to snip it. Regrow the stump as PLANK, and the loose ET as something with a tail.",
   },

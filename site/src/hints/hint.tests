@@ -45,6 +45,7 @@ test "following the hints wins a hard pool in par, after a false start" {
 test "a hint is for the pool as it is now" {
   tab = open_game()
   tab.click("Hint")
+  expect hint_text(tab) == "Snip PLANET after PLAN. The loose piece can grow into a wanted word."
   tab.press("escape")
   snip(tab, "PLAN|ET", "k", "buck")
   expect animals(tab)[2] == "BUCKET"

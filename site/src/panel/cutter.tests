@@ -6,7 +6,7 @@ with test_tabs
 test "a snip regrows the stump in place, and the piece on a new starfish" {
   tab = open_game()
   snip(tab, "PLAN|ET", "k", "com")
-  expect animals(tab) == ["BUCKET PLANK SPADE CANDLE SHELL", "MOON STAR ORBIT VENUS", "COMET"]
+  expect animals(tab) == ["PICNIC PLANK SPADE CANDLE SHELL", "MOON STAR ORBIT VENUS", "COMET"]
   expect tab.texts(css(".arm.wanted")) == ["MOON", "STAR", "ORBIT", "VENUS", "COMET"]
   expect tab.count(css(".empty-place")) == 5
 }
@@ -85,7 +85,7 @@ test "the words that fit are counted, and can be peeked at" {
 test "a full pool offers no cuts" {
   tab = open_game()
   snip(tab, "PLAN|ET", "k", "com")
-  tab.click("BUCKET")
+  tab.click("PICNIC")
   expect tab.count(css(".scissors")) == 0
   expect tab.has_text(css(".cutter"), "There's no room for a loose piece.")
 }

@@ -62,7 +62,7 @@ test "Undo takes back one move, and Start over takes back all of them" {
   snip(tab, "PLAN|ET", "k", "com")
   tab.click("Release Red")
   tab.click("Undo")
-  expect animals(tab) == ["BUCKET PLANK SPADE CANDLE SHELL", "MOON STAR ORBIT VENUS", "COMET"]
+  expect animals(tab) == ["PICNIC PLANK SPADE CANDLE SHELL", "MOON STAR ORBIT VENUS", "COMET"]
   tab.click("Join Blue to Purple")
   tab.click("Start over")
   expect animals(tab) == start and figures(tab)[1] == "0 snips · par 1"
@@ -73,7 +73,7 @@ test "another move drops a half-typed snip" {
   choose_cut(tab, "PLAN|ET")
   tab.type("Stump", "k")
   tab.click("Release Purple")
-  expect tab.count(css(".cutter")) == 0 and animals(tab)[0] == "BUCKET PLANET SPADE CANDLE SHELL"
+  expect tab.count(css(".cutter")) == 0 and animals(tab)[0] == "PICNIC PLANET SPADE CANDLE SHELL"
 }
 
 test "a snip can win, and the keyboard goes on to the next pool" {

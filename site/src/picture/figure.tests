@@ -20,15 +20,15 @@ fn drawn(stump_typed: Str, piece_typed: Str) -> List<Text> {
 }
 
 test "a cut arm and its loose piece show the letters that have been typed" {
-  expect drawn("", "") == ["BUCKET PLAN? SPADE CANDLE SHELL", "MOON* STAR* ORBIT* VENUS*", "?ET"]
-  expect drawn("k", "co")[0] == "BUCKET PLANk SPADE CANDLE SHELL"
+  expect drawn("", "") == ["PICNIC PLAN? SPADE CANDLE SHELL", "MOON* STAR* ORBIT* VENUS*", "?ET"]
+  expect drawn("k", "co")[0] == "PICNIC PLANk SPADE CANDLE SHELL"
   expect drawn("k", "co")[2] == "coET"
   expect drawn("k", each("com", "comet"))[2] == "comET*"
 }
 
 test "the old word isn't shown as wanted, and nonsense can't outgrow the berth" {
   expect drawn("planet", "é字zzzzzz")
-    == ["BUCKET PLANet SPADE CANDLE SHELL", "MOON* STAR* ORBIT* VENUS*", "é字zzzzET"]
+    == ["PICNIC PLANet SPADE CANDLE SHELL", "MOON* STAR* ORBIT* VENUS*", "é字zzzzET"]
 }
 
 test "anything at all can be typed" (stump_typed: Text, piece_typed: Text) {
