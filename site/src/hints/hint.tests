@@ -5,6 +5,37 @@ with test_tabs
 
 fn hint_text(tab: BrowserTab) -> Text { tab.texts(css(".hint")).join("") }
 
+// Presses Hint, and returns what it says.
+fn ask_for_hint(tab: BrowserTab) -> Text {
+  tab.click("Hint")
+  hint_text(tab)
+}
+
+// Makes the move that the hint on the screen names.
+fn obey(tab: BrowserTab) {
+  if hint_text(tab).starts_with("Snip") {
+    tab.click("Spell it")
+    tab.click("Grow both")
+  } else {
+    tab.click(hint_text(tab).replace(".", ""))
+  }
+}
+
+fn follow_one_hint(tab: BrowserTab) {
+  tab.click("Hint")
+  obey(tab)
+}
+
+// Follows the hints until the pool is won, and returns what's said of the score.
+fn follow_hints(tab: BrowserTab) -> Text {
+  for _ in 0..20 {
+    if tab.count(css(".victory")) == 1 { break }
+    follow_one_hint(tab)
+  }
+
+  tab.texts(css(".victory p")).join("")
+}
+
 test "a hint opens the cut, and a second press spells the words" {
   tab = open_game()
   open_pool(tab, "Two for one")
@@ -28,18 +59,7 @@ test "following the hints wins a hard pool in par, after a false start" {
   tab.click("Release Red")
   expect hint_text(tab) == ""
   tab.click("Undo")
-  for _ in 0..12 {
-    if tab.count(css(".victory")) == 1 { break }
-    tab.click("Hint")
-    if hint_text(tab).starts_with("Snip") {
-      tab.click("Spell it")
-      tab.click("Grow both")
-    } else {
-      tab.click(hint_text(tab).replace(".", ""))
-    }
-  }
-
-  expect tab.is_visible("You took 5 snips, right on par.")
+  expect follow_hints(tab) == "You took 5 snips, right on par."
 }
 
 test "a hint is for the pool as it is now" {
@@ -66,4 +86,125 @@ test "a hint says which parts of its snip grow into wanted words" {
   verdicts = tab.texts(css(".verdict"))
   expect hint_text(tab).ends_with("The stump can grow into a wanted word.")
   expect verdicts[0].ends_with("is wanted!") and verdicts[1].ends_with("it isn't wanted.")
+}
+
+const planet_hint = "Snip PLANET after PLAN. The loose piece can grow into a wanted word."
+
+test "a hint doesn't lead back into a release that was undone" {
+  set_time_limit(120s)
+  tab = open_game()
+  tab.click("Release Purple")
+  tab.click("Hint")
+  tab.click("Undo")
+  expect ask_for_hint(tab) == planet_hint
+  obey(tab)
+  expect follow_hints(tab) == "You took 1 snip, right on par."
+}
+
+test "a hint doesn't lead back into a snip after Start over" {
+  set_time_limit(120s)
+  tab = open_game()
+  snip(tab, "CAND|LE", "y", "app")
+  tab.click("Hint")
+  tab.click("Start over")
+  expect follow_hints(tab) == "You took 1 snip, right on par."
+}
+
+test "after Start over, the right cut is spelled with the right words" {
+  set_time_limit(120s)
+  tab = open_game()
+  open_pool(tab, "Two for one")
+  snip(tab, "WAL|LET", "nut", "out")
+  tab.click("Release Purple")
+  snip(tab, "HOR|SE", "n", "ro")
+  tab.click("Hint")
+  tab.click("Start over")
+  expect ask_for_hint(tab) == "Snip WALLET after WAL. Both parts can grow into wanted words."
+  tab.click("Spell it")
+  expect tab.texts(css(".verdict")) == ["WALRUS is wanted!", "PIGLET is wanted!"]
+  tab.click("Grow both")
+  expect follow_hints(tab) == "You took 1 snip, right on par."
+}
+
+test "a hint doesn't lead back into a snip that was undone in the middle of a game" {
+  set_time_limit(120s)
+  tab = open_game()
+  open_pool(tab, "Paint box")
+  snip(tab, "CR|OWN", "eam", "br")
+  tab.click("Join Purple to Red")
+  snip(tab, "GAR|DEN", "lic", "sud")
+  tab.click("Hint")
+  tab.click("Undo")
+  expect ask_for_hint(tab) == "Snip GARDEN after GAR. Both parts can grow into wanted words."
+  obey(tab)
+  expect follow_hints(tab) == "You took 2 snips, right on par."
+}
+
+test "a hint doesn't lead back into a move that another tab took back" {
+  set_time_limit(120s)
+  (tab, other) = (open_game(), open_game())
+  tab.click("Release Purple")
+  tab.click("Hint")
+  other.click("Start over")
+  expect ask_for_hint(tab) == planet_hint
+  obey(tab)
+  expect follow_hints(tab) == "You took 1 snip, right on par."
+}
+
+test "a hinted move that's undone is hinted again" {
+  set_time_limit(120s)
+  tab = open_game()
+  open_pool(tab, "Low tide")
+  expect ask_for_hint(tab) == "Release Purple."
+  obey(tab)
+  follow_one_hint(tab)
+  tab.click("Undo")
+  expect ask_for_hint(tab) == "Snip TEAPOT after TEA. It's a stepping stone to a better cut."
+  obey(tab)
+  expect follow_hints(tab) == "You took 5 snips, right on par."
+}
+
+// Leaves the player on a way that wins in 6 snips, where a fresh search finds one that wins in 5.
+fn open_long_way() -> BrowserTab {
+  tab = open_game()
+  open_pool(tab, "Two broods")
+  tab.click("Join Purple to Red")
+  snip(tab, "JU|NGLE", "ggler", "enta")
+  follow_one_hint(tab)
+  tab
+}
+
+test "undoing a hinted move keeps the player on one way, even where a reload finds another" {
+  set_time_limit(120s)
+  tab = open_long_way()
+  expect ask_for_hint(tab) == "Join Blue to Purple."
+  obey(tab)
+  tab.click("Undo")
+  expect follow_hints(tab) == "You took 6 snips, 3 over par."
+  tab.click("Start over")
+  tab.close()
+
+  reloaded = open_long_way()
+  reloaded.reload()
+  expect follow_hints(reloaded) == "You took 5 snips, 2 over par."
+}
+
+// The join is the next move on the long way, but no hint has named it.
+test "after the player's own move is undone, the hints do as well as after a reload" {
+  set_time_limit(120s)
+  tab = open_long_way()
+  tab.click(each("Release Blue", "Join Blue to Purple"))
+  tab.click("Undo")
+  expect follow_hints(tab) == "You took 5 snips, 2 over par."
+}
+
+test "so they do when it's made and undone in another tab, while this one is hidden" {
+  set_time_limit(120s)
+  tab = open_long_way()
+  tab.hide()
+  other = open_game()
+  other.click("Release Blue")
+  other.click("Undo")
+  tab.show()
+  expect follow_hints(tab) == "You took 5 snips, 2 over par."
 }
