@@ -4,31 +4,25 @@ import ../draft { new_letters }
 import ../panel/cutter
 import ../pool { Move, Snip }
 import ../session
+import ./guide { Guide }
 import ./planner
 
-// A position in one of the pools.
-data Position { level_id: Text, moves: List<Move> }
+// By each pool's id.
+var guides = Map<Text, Guide>()
 
-// The end of the latest plan. It's kept while the player follows it, since a fresh search after
-// each move might set off another way.
-var ending: Position? = none
-var asked_at: Position? = none
-
-live here = Position { level_id: session.level.id, moves: session.game.moves }
-
-live planned: Move? = if @ending is some(end)
-    and end.level_id == @here.level_id
-    and end.moves.starts_with(@here.moves) {
-  end.moves.get(@here.moves.size)
-} else {
-  none
+live guide = {
+  var latest = @guides.get(session.level.id) else Guide()
+  latest.follow(session.game.moves)
+  latest
 }
 
+live planned: Move? = @guide.way()?.first()
+
 // What the hint says, if one has been asked for since the last move.
-pub live message: Text? = if @asked_at == @here { describe(@planned) } else { none }
+pub live message: Text? = if @guide.is_asked() { describe(@planned) } else { none }
 
 // The hinted snip, once its cut is open.
-live open_snip: Snip? = if @asked_at == @here
+live open_snip: Snip? = if @guide.is_asked()
     and @planned is some(:snip(snip))
     and session.draft is some(open)
     and open.arm == snip.arm
@@ -42,13 +36,10 @@ pub live can_spell = @open_snip is not none
 
 pub fn ask() {
   if @open_snip is some(snip) { return spell(copy snip) }
-  if @planned is none and planner.plan(session.game, session.lexicon) is some(rest) {
-    var end = copy @here
-    end.moves.extend(rest)
-    @ending = end
-  }
-
-  @asked_at = @here
+  (game, lexicon) = (session.game, session.lexicon)
+  var asked = copy @guide
+  asked.ask(() => planner.plan(game, lexicon))
+  @guides[session.level.id] = asked
   if @planned is some(:snip(snip)) { cutter.begin_cut(snip.arm, snip.at) } else { session.cancel() }
 }
 
