@@ -15,7 +15,9 @@ pub fn Game.winner(self) -> Int? { @pool.winner(@wanted) }
 pub fn Game.is_won(self) -> Bool { @winner() is not none }
 
 // Joining and releasing are free, so only snips are counted.
-pub fn Game.snips(self) -> Int { @moves.count(move => move is :snip(_)) }
+pub fn snip_count(moves: [Move]) -> Int { moves.count(move => move is :snip(_)) }
+
+pub fn Game.snips(self) -> Int { snip_count(@moves) }
 
 // The most wanted words that any one starfish has.
 pub fn Game.progress(self) -> Int {

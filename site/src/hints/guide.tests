@@ -43,7 +43,7 @@ fn way_by_hints(take guide: Guide, played: [Move], seed: u8) -> List<Move>? {
   var way = List<Move>()
   while way.last() is not some(:join(_, _)) {
     guide.ask(() => toy_search(played + way, seed))
-    way.push(try guide.way()?.first())
+    way.push(try guide.way?.first())
     guide.follow(played + way)
   }
 
@@ -77,7 +77,7 @@ fn Player.ask(edit self) {
 }
 
 fn Player.play(edit self, move: Move) {
-  is_own = not (@guide.is_asked() and @guide.way()?.first() == move)
+  is_own = not (@guide.is_asked() and @guide.way?.first() == move)
   @turns.push(Turn { move, is_own, way_before: @way() })
   @guide.follow(@moves())
 }
@@ -102,7 +102,7 @@ fn Player.act(edit self, deed: Deed) {
     :ask => @ask()
     :obey => {
       @ask()
-      if @guide.way() is some(way) and way.size > 1 {
+      if @guide.way is some(way) and way.size > 1 {
         (next, rest) = (copy way[0], List.filled_by(way.size - 1, index => way[index + 1]))
         @play(next)
         expect @way() == rest
@@ -114,7 +114,7 @@ fn Player.act(edit self, deed: Deed) {
   }
 
   // A hint that's showing is the one that a press would give.
-  if @guide.is_asked() { expect @guide.way() == @way() }
+  if @guide.is_asked() { expect @guide.way == @way() }
 }
 
 test "the hints keep to one way, and nothing that's taken back makes it longer" (
@@ -179,7 +179,7 @@ test "the hints win each pool in par, though a blunder is made and undone before
         }
 
         guide.ask_in(game, lexicon)
-        expect game.play(guide.way()?.first() else panic("{level.id} has no hint"), lexicon)
+        expect game.play(guide.way?.first() else panic("{level.id} has no hint"), lexicon)
       }
 
       expect (level.id, game.snips()) == (level.id, level.par)

@@ -16,7 +16,14 @@ live guide = {
   latest
 }
 
-live planned: Move? = @guide.way()?.first()
+// The guide has to see every move that's made or taken back, whichever tab did it.
+task keep_up {
+  restart on session.level.id, session.game.moves
+
+  @guides[session.level.id] = @guide
+}
+
+live planned: Move? = @guide.way?.first()
 
 // What the hint says, if one has been asked for since the last move.
 pub live message: Text? = if @guide.is_asked() { describe(@planned) } else { none }

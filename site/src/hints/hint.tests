@@ -208,3 +208,23 @@ test "so they do when it's made and undone in another tab, while this one is hid
   tab.show()
   expect follow_hints(tab) == "You took 5 snips, 2 over par."
 }
+
+test "a visit to another pool, and a hint there, don't change the way" {
+  set_time_limit(120s)
+  tab = open_long_way()
+  open_pool(tab, "First snip")
+  expect ask_for_hint(tab) == planet_hint
+  open_pool(tab, "Two broods")
+  expect follow_hints(tab) == "You took 6 snips, 3 over par."
+}
+
+test "once the player's own move is undone, no hint shows until one is asked for" {
+  set_time_limit(120s)
+  tab = open_game()
+  tab.click("Release Purple")
+  hint = ask_for_hint(tab)
+  tab.click("Undo")
+  tab.click("Release Purple")
+  expect hint_text(tab) == ""
+  expect hint.starts_with("Snip") and ask_for_hint(tab) == hint
+}
