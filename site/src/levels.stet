@@ -4,6 +4,9 @@ import ./pool { Pool }
 import ./starfish { Starfish }
 import ./subjects { Subject }
 
+// The picture has places, and the starfish have colors, for no more than three.
+pub type Room = Int where 2 <= it <= 3
+
 pub data Level {
   // Progress is saved under the id, so it mustn't change.
   key id: Text,
@@ -12,7 +15,7 @@ pub data Level {
   // The words of each starfish, with spaces between them.
   animals: List<Text>,
   // How many starfish the pool can hold.
-  room: Int = 3,
+  room: Room = 3,
   // The snips in the best solution that we know of.
   par: Int,
   tip: Text,

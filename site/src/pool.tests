@@ -48,6 +48,14 @@ test "two starfish join if they have no more than five arms between them" {
   expect pool.play(:join(1, 2), small_list()) fails Refusal.no_starfish
 }
 
+test "each pair that fits is offered one join, from the smaller starfish to the larger" {
+  expect pool_of(["sun", "tent plank", "moon star comet street"], 3).joins()
+    == [:join(0, 1), :join(0, 2)]
+  expect pool_of(["sun moon", "tent plank", "star"], 3).joins()
+    == [:join(1, 0), :join(2, 0), :join(2, 1)]
+  expect pool_of(["sun"], 3).joins() == []
+}
+
 test "the last starfish stays" {
   var pool = pool_of(["sun", "moon"], 3)
   pool.play(:release(0), small_list())

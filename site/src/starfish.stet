@@ -4,10 +4,13 @@ pub const place_count = 5
 
 // Each arm is a word. They fill the five places in order, and any places after them are empty.
 pub type Starfish { pub readonly arms: List<Text> }
-  claim 1 <= @arms.size <= place_count
+  claim 1 <= @arms.size <= 5
 
 // Returns none unless there are from one to five words.
 pub fn Starfish.of(words: [Text]) -> Starfish? {
+  claim (result is not none) == (1 <= words.size <= 5)
+  claim if result is some(animal) { animal.arms == words }
+
   if 1 <= words.size <= place_count { Starfish { arms: words } } else { none }
 }
 

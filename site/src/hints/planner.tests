@@ -1,8 +1,8 @@
-import ../levels { Level, levels }
+import ../levels { Level, Room, levels }
 import ../subjects { Subject }
 import ../words { load_lexicon }
 
-fn game_with(animals: List<Text>, subject: Subject, room: Int = 3) -> Game {
+fn game_with(animals: List<Text>, subject: Subject, room: Room = 3) -> Game {
   Level { id: "test", title: "Test", subject, animals, room, par: 1, tip: "" }.start()
 }
 
