@@ -26,20 +26,53 @@ pub fn Starfish.joined_with(self, other: Starfish) -> Starfish? {
 
 // Whether an arm brings the goal nearer. Of two arms with the same word, only the first does.
 pub fn Starfish.counts(self, place: Int, wanted: Set<Text>) -> Bool {
+  claim result == (wanted.has(@arms[place]) and @arms.find(@arms[place]) == place)
+
   wanted.has(@arms[place]) and not @arms[..place].has(@arms[place])
 }
 
 // How many different wanted words it has.
 pub fn Starfish.score(self, wanted: Set<Text>) -> Int {
+  claim result == wanted_among(@arms, wanted)
   claim 0 <= result <= @arms.size
   claim (result == place_count) == is_goal(self, wanted)
 
   var score = 0
-  for place in 0..place_count {
-    if place < @arms.size and @counts(place, wanted) { score += 1 }
+  for place in 0..@arms.size {
+    invariant score == wanted_among(@arms[..place], wanted)
+    invariant 0 <= score <= place
+    invariant (score == place) == every earlier in 0..place {
+      wanted.has(@arms[earlier]) and every other in 0..earlier { @arms[other] != @arms[earlier] }
+    }
+
+    proof one_more_arm(@arms, place, wanted)
+    if @counts(place, wanted) { score += 1 }
   }
 
   score
+}
+
+// This counts the wanted words and not the arms, so twins count once.
+pub spec fn wanted_among(arms: [Text], wanted: Set<Text>) -> Int {
+  wanted.keys().count(word => arms.has(word))
+}
+
+proof fn one_more_arm(arms: [Text], place: Int, wanted: Set<Text>) {
+  require 0 <= place < arms.size
+
+  spec is_new = wanted.has(arms[place]) and not arms[..place].has(arms[place])
+  claim wanted_among(arms[..place + 1], wanted) == wanted_among(arms[..place], wanted) + Int(is_new)
+
+  if wanted.keys().find(arms[place]) is some(at) {
+    count_differs_at(
+      wanted.keys(),
+      at,
+      word => arms[..place + 1].has(word),
+      word => arms[..place].has(word),
+    )
+  } else {
+    count_same(wanted.keys(), word => arms[..place + 1].has(word), word => arms[..place].has(word))
+  }
 }
 
 // The goal is five different words, all of them wanted.
