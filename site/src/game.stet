@@ -8,8 +8,13 @@ pub type Game {
   pub readonly wanted: Set<Text>,
   pub readonly moves: List<Move> = [],
 }
+  claim every method { identical(@wanted, old @wanted) }
 
-pub fn Game.new(pool: Pool, wanted: Set<Text>) -> Game { Game { pool, wanted } }
+pub fn Game.new(pool: Pool, wanted: Set<Text>) -> Game {
+  claim result.pool == pool and identical(result.wanted, wanted) and result.moves == []
+
+  Game { pool, wanted }
+}
 
 pub fn Game.winner(self) -> Int? { @pool.winner(@wanted) }
 
@@ -55,7 +60,7 @@ pub fn Game.progress(self) -> Int {
 pub fn Game.play(edit self, move: Move, lexicon: Lexicon) -> Bool {
   spec next = (old @pool).after(move, lexicon)
   claim result == (not old @is_won() and next is not none)
-  claim if result { @pool == next and identical(@wanted, old @wanted) }
+  claim if result { @pool == next and @snips() == old @snips() + price(move) }
   claim if result { @moves == old @moves + [move] } else { identical(self, old self) }
 
   if @is_won() { return false }
@@ -64,14 +69,77 @@ pub fn Game.play(edit self, move: Move, lexicon: Lexicon) -> Bool {
   true
 }
 
+// Where these moves lead from a game. It's none if one is against the rules, or comes after a win.
+pub spec fn reached(game: Game, moves: [Move], lexicon: Lexicon) -> Pool? {
+  last = moves.last() else return game.pool
+  before = try reached(game, moves[..moves.size - 1], lexicon)
+  if before.winner(game.wanted) is none { before.after(last, lexicon) } else { none }
+}
+
+// Every one of these moves can be made, and the last wins.
+pub spec fn is_win(game: Game, moves: [Move], lexicon: Lexicon) -> Bool {
+  reached(game, moves, lexicon) is some(pool) and pool.winner(game.wanted) is not none
+}
+
 // Saved moves may come from another version of the page, so each is put to the rules again. This
 // stops at the first that's refused.
 pub fn Game.replayed(take self, moves: [Move], lexicon: Lexicon) -> Game {
-  for move in moves {
-    if not @play(move, lexicon) { break }
+  spec made = result.moves.size - old @moves.size
+  claim 0 <= made <= moves.size and result.moves == old @moves + moves[..made]
+  claim result.pool == reached(old self, moves[..made], lexicon)
+  claim identical(result.wanted, old @wanted)
+  claim (made == moves.size) == (reached(old self, moves, lexicon) is not none)
+  claim made == moves.size or reached(old self, moves[..made + 1], lexicon) is none
+
+  for index, move in moves {
+    invariant @moves == old @moves + moves[..index] and identical(@wanted, old @wanted)
+    invariant @pool == reached(old self, moves[..index], lexicon)
+
+    if not @play(move, lexicon) {
+      proof refusal_is_final(old self, moves, index + 1, lexicon)
+      break
+    }
   }
 
   self
+}
+
+proof fn refusal_is_final(game: Game, moves: [Move], count: Int, lexicon: Lexicon) {
+  require 0 <= count <= moves.size, reached(game, moves[..count], lexicon) is none
+  claim reached(game, moves, lexicon) is none
+
+  if count < moves.size {
+    refusal_is_final(game, moves[..moves.size - 1], count, lexicon)
+  }
+}
+
+// Whether every one of these moves can be made, and the last wins.
+pub fn Game.is_won_by(self, moves: [Move], lexicon: Lexicon) -> Bool {
+  claim result == is_win(self, moves, lexicon)
+
+  end = @replayed(moves, lexicon)
+  end.moves.size - @moves.size == moves.size and end.is_won()
+}
+
+// Only a game's moves are saved. They give the same game after a reload, and without the last they
+// give the game from before it, which is how Undo works.
+pub fn survives_saving(
+  pool: Pool,
+  wanted: Set<Text>,
+  saved: [Move],
+  move: Move,
+  lexicon: Lexicon,
+) -> Bool {
+  claim result
+
+  start = Game(pool, wanted)
+  before = start.replayed(saved, lexicon)
+  var after = copy before
+  if not after.play(move, lexicon) { return true }
+  reloaded = start.replayed(after.moves, lexicon)
+  undone = start.replayed(after.moves[..after.moves.size - 1], lexicon)
+  (reloaded.pool, reloaded.moves) == (after.pool, after.moves)
+    and (undone.pool, undone.moves) == (before.pool, before.moves)
 }
 
 // A finished pool earns from one to three pearls.

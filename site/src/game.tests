@@ -18,6 +18,14 @@ test "a replay stops at the first move that's refused" {
   expect levels[0].start().replayed(moves, load_lexicon()).moves == [:release(1)]
 }
 
+test "a replay stops at a win, and moves that go on after it aren't a way to win" {
+  (start, lexicon) = (levels[0].start(), load_lexicon())
+  moves: List<Move> = [snip(0, 1, "plan|et", "plank", "comet"), :join(2, 1), :release(0)]
+  expect start.replayed(moves, lexicon).moves == moves[..2]
+  expect [0, 1, 2, 3].map(count => start.is_won_by(moves[..count], lexicon))
+    == [false, false, true, false]
+}
+
 test "par earns three pearls, and two snips more still earn two" {
   expect [2, 3, 4, 5, 6, 40].map(snips => pearls(snips, 3)) == [3, 3, 2, 2, 1, 1]
 }

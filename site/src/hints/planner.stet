@@ -1,5 +1,5 @@
 // Looks for a way to win. It's a beam search: after each snip, only the best few pools are kept.
-import ../game { Game }
+import ../game { Game, is_win }
 import ../growth { Cut, Lexicon }
 import ../pool { Arm, Move, Pool, Snip }
 import ./prospects { Prospects }
@@ -13,11 +13,11 @@ data Line { pool: Pool, moves: List<Move> }
 // Moves that win from here. They're not always the fewest, and none doesn't mean that it's
 // hopeless.
 pub fn plan(game: Game, lexicon: Lexicon) -> List<Move>? {
-  claim if result is some(moves) { game.replayed(moves, lexicon).is_won() }
+  claim if result is some(moves) { is_win(game, moves, lexicon) }
 
   // The search only proposes. The rules decide.
   moves = try search(game, lexicon)
-  if game.replayed(moves, lexicon).is_won() { moves } else { none }
+  if game.is_won_by(moves, lexicon) { moves } else { none }
 }
 
 fn search(game: Game, lexicon: Lexicon) -> List<Move>? {
