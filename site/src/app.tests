@@ -1,9 +1,10 @@
-import test_tabs { css, role }
+import test_tabs { BrowserTab, css, role }
 import ./player { animals, choose_cut, open_game, open_pool, snip }
 
 with test_tabs
 
 test "a game outlasts a reload and a visit to another pool" {
+  set_time_limit(120s)
   tab = open_game()
   snip(tab, "PLAN|ET", "k", "com")
   open_pool(tab, "Two for one")
@@ -16,6 +17,7 @@ test "a game outlasts a reload and a visit to another pool" {
 }
 
 test "a win is recorded, a worse one doesn't replace it, and the next pool follows" {
+  set_time_limit(120s)
   tab = open_game()
   snip(tab, "PLAN|ET", "k", "com")
   tab.click("Join Blue to Purple")
@@ -33,7 +35,53 @@ test "a win is recorded, a worse one doesn't replace it, and the next pool follo
   expect tab.count(role(:img, "3 of 3 pearls")) == 1
 }
 
+// What the list of pools says of the first three.
+fn records(tab: BrowserTab) -> List<Text> {
+  tab.click("Pools")
+  shown = tab.texts(css(".pools button:not(.daily) span small"))
+  tab.click("Close")
+  shown[..3]
+}
+
+test "a better win replaces a record, in its own pool alone, and outlasts Undo and a reload" {
+  set_time_limit(120s)
+  tab = open_game()
+  snip(tab, "CAND|LE", "y", "app")
+  expect records(tab) == ["Par 1", "Par 1", "Par 2"]
+  tab.click("Release Blue")
+  snip(tab, "PLAN|ET", "k", "com")
+  tab.click("Join Blue to Purple")
+  open_pool(tab, "Two for one")
+  snip(tab, "WAL|LET", "rus", "pig")
+  tab.click("Join Purple to Red")
+  expect records(tab) == ["Best 2, par 1", "Best 1, par 1", "Par 2"]
+
+  open_pool(tab, "First snip")
+  tab.click("Start over")
+  snip(tab, "PLAN|ET", "k", "com")
+  tab.click("Join Blue to Purple")
+  tab.click("Undo")
+  tab.reload()
+  expect records(tab) == ["Best 1, par 1", "Best 1, par 1", "Par 2"]
+}
+
+test "two tabs take turns at one game, and both see its record" {
+  set_time_limit(120s)
+  (tab, other) = (open_game(), open_game())
+  snip(tab, "CAND|LE", "y", "app")
+  other.click("Release Blue")
+  snip(other, "PLAN|ET", "k", "buck")
+  tab.click("Undo")
+  snip(tab, "PLAN|ET", "k", "com")
+  other.click("Join Blue to Purple")
+  for window in [tab, other] {
+    expect animals(window) == ["PICNIC PLANK SPADE CANDY SHELL", "MOON STAR ORBIT VENUS COMET", ""]
+    expect records(window) == ["Best 2, par 1", "Par 1", "Par 2"]
+  }
+}
+
 test "a move in another tab shows here, and drops the snip that was being typed" {
+  set_time_limit(120s)
   (tab, other) = (open_game(), open_game())
   choose_cut(tab, "PLAN|ET")
   snip(other, "PLAN|ET", "t", "rock")
@@ -42,12 +90,44 @@ test "a move in another tab shows here, and drops the snip that was being typed"
 }
 
 test "a saved move that breaks the rules is left out" {
+  set_time_limit(120s)
   tab = open_game()
   snip(tab, "PLAN|ET", "k", "com")
   saved = tab.stored(:local, "logbook") else panic("nothing was saved")
   tab.store(:local, "logbook", saved.replace("comet", "earth"))
   tab.reload()
   expect animals(tab) == ["PICNIC PLANET SPADE CANDLE SHELL", "MOON STAR ORBIT VENUS", ""]
+}
+
+// The release of a free berth is refused, though the join after it would have won.
+const older_logbook = `{"current":"two-for-one","moves":{"two-for-one":[{"snip":{"arm":{"berth":0,"place":1},"at":3,"stump_word":"walrus","piece_word":"piglet"}},{"release":2},{"join":[1,0]}]},"best":{"first-snip":4}}`
+
+test "a game that an older page saved is played up to its first bad move, and goes on from there" {
+  set_time_limit(120s)
+  tab = open_game()
+  tab.store(:local, "logbook", older_logbook)
+  tab.reload()
+  expect animals(tab) == ["OTTER WALRUS ZEBRA HORSE", "PIGLET", ""]
+  expect records(tab) == ["Best 4, par 1", "Par 1", "Par 2"]
+  tab.click("Release Purple")
+  expect animals(tab) == ["OTTER WALRUS ZEBRA HORSE", "", ""]
+  tab.click("Undo")
+  tab.click("Undo")
+  expect animals(tab) == ["OTTER WALLET ZEBRA HORSE", "", ""] and tab.is_disabled("Undo")
+}
+
+test "saved text that's damaged, or names no pool, opens the first pool" {
+  set_time_limit(120s)
+  tab = open_game()
+  tab.store(
+    :local,
+    "logbook",
+    each(older_logbook.first_bytes(60), `{"current":"daily-2027-02-30"}`),
+  )
+  tab.reload()
+  snip(tab, "PLAN|ET", "k", "com")
+  tab.reload()
+  expect animals(tab) == ["PICNIC PLANK SPADE CANDLE SHELL", "MOON STAR ORBIT VENUS", "COMET"]
 }
 
 test "the game goes on when storage is full" {

@@ -59,6 +59,11 @@ test "every pool has its own id, and begins with words from the list" {
   }
 }
 
+test "the pools keep the ids that players' progress is saved under" {
+  ids = "first-snip two-for-one paint-box anatomy tight-squeeze two-broods second-growth solo tough-shell change-of-air stepping-stones low-tide"
+  for id in ids.words() { expect level_with_id(id)?.id == id }
+}
+
 test "the tips tell the truth about their words" {
   lexicon = load_lexicon()
   expect lexicon.offered_cuts("oyster") == []

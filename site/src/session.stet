@@ -10,7 +10,7 @@ import ./sound
 import ./words { load_lexicon }
 
 pub var lexicon = load_lexicon()
-live logbook = storage.slot("logbook", Logbook {}, on.outside_change: drop_unsaved())
+live logbook = storage.slot("logbook", Logbook(), on.outside_change: drop_unsaved())
 
 live level_id = @logbook.value.current
 live moves = @logbook.value.moves.get(@level.id) else []
@@ -28,8 +28,8 @@ pub fn play(move: Move) {
   keep(next.moves)
   @latest_move = move
   if next.is_won() {
-    (id, snips) = (copy @level.id, next.snips())
-    @logbook.change(it => it.record_win(id, snips))
+    id = copy @level.id
+    @logbook.change(it => it.record_win(id, next))
     sound.play_win()
   } else {
     sound.play_move(move)
@@ -45,13 +45,13 @@ pub fn start_over() { keep([]) }
 fn keep(take played: List<Move>) {
   drop_unsaved()
   id = copy @level.id
-  @logbook.change(it => it.moves[id] = played)
+  @logbook.change(it => it.keep_moves(id, played))
 }
 
 // Each pool keeps its own moves, so the player can leave one and come back.
 pub fn open(id: Str) {
   drop_unsaved()
-  @logbook.change(it => it.current = id)
+  @logbook.change(it => it.open(id))
 }
 
 pub fn best_snips(level: Level) -> Int? { @logbook.value.best.get(level.id) }
