@@ -130,6 +130,19 @@ test "saved text that's damaged, or names no pool, opens the first pool" {
   expect animals(tab) == ["PICNIC PLANK SPADE CANDLE SHELL", "MOON STAR ORBIT VENUS", "COMET"]
 }
 
+test "a half-typed snip doesn't follow the player to another pool, or past Undo" {
+  set_time_limit(120s)
+  tab = open_game()
+  choose_cut(tab, "PLAN|ET")
+  open_pool(tab, "Two for one")
+  expect tab.count(css(".cutter")) == 0
+  snip(tab, "WAL|LET", "rus", "pig")
+  choose_cut(tab, "PIG|LET")
+  expect tab.count(css(".cutter")) == 1
+  tab.click("Undo")
+  expect tab.count(css(".cutter")) == 0
+}
+
 test "the game goes on when storage is full" {
   tab = open_game()
   tab.set_storage_full(true)

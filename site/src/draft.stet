@@ -1,6 +1,6 @@
 // A snip that the player is still working on. Nothing happens to the pool until it's finished.
-import ./growth { Cut, Fault, Lexicon, Side }
-import ./pool { Arm, Snip }
+import ./growth { Cut, Fault, Lexicon, Side, is_regrowth }
+import ./pool { Arm, Pool, Snip, is_allowed }
 
 pub data Draft {
   arm: Arm,
@@ -12,6 +12,8 @@ pub data Draft {
 }
 
 pub fn Draft.typed(self, side: Side) -> Str {
+  claim result == if side == :stump { @stump_typed } else { @piece_typed }
+
   match side {
     :stump => @stump_typed
     :piece => @piece_typed
@@ -19,6 +21,10 @@ pub fn Draft.typed(self, side: Side) -> Str {
 }
 
 pub fn Draft.set_typed(edit self, side: Side, text: Str) {
+  claim @typed(side) == text
+  claim every other: Side { other == side or @typed(other) == (old self).typed(other) }
+  claim @arm == old @arm and @word == old @word and @cut == old @cut
+
   match side {
     :stump => @stump_typed = text
     :piece => @piece_typed = text
@@ -31,9 +37,63 @@ pub type Verdict = blank | unfinished | refused(Fault) | ready
 // What's been typed for one side, as a whole word.
 pub data Attempt { word: Text, verdict: Verdict }
 
-// The player types just the new letters. Many will type the whole word, so that's understood too.
+// Spaces around the letters, and their case, don't matter.
+spec fn letters_in(typed: Str) -> Str { typed.trim().lower_ascii() }
+
+// One side of a cut, with these letters grown on its open end.
+spec fn grown(cut: Cut, side: Side, letters: Str) -> Str {
+  match side {
+    :stump => cut.stump + letters
+    :piece => letters + cut.piece
+  }
+}
+
+// The player types just the new letters. Many will type the whole word, so that's understood too,
+// unless it also makes a word as new letters.
+spec fn word_meant(lexicon: Lexicon, cut: Cut, side: Side, typed: Str) -> Str? {
+  letters = letters_in(typed)
+  if is_regrowth(lexicon, cut, side, grown(cut, side, letters)) { return grown(cut, side, letters) }
+  if is_regrowth(lexicon, cut, side, letters) { letters } else { none }
+}
+
+spec fn has_part(cut: Cut, side: Side, word: Str) -> Bool {
+  match side {
+    :stump => word.starts_with(cut.stump)
+    :piece => word.ends_with(cut.piece)
+  }
+}
+
 pub fn attempt(lexicon: Lexicon, cut: Cut, side: Side, typed: Str) -> Attempt {
-  claim (result.verdict == :ready) == growth.is_regrowth(lexicon, cut, side, result.word)
+  spec meant = word_meant(lexicon, cut, side, typed)
+  spec begun = letters_in(typed)
+  claim (result.verdict == :ready) == is_regrowth(lexicon, cut, side, result.word)
+  claim if meant is some(word) {
+    result.verdict == :ready and result.word == word
+  } else {
+    result.verdict != :ready
+  }
+
+  claim (result.verdict == :blank) == begun.is_empty()
+
+  // What's shown is what was typed, and the picture can always find the kept part in it.
+  claim result.word == grown(cut, side, begun) or result.word == begun
+  claim has_part(cut, side, result.word)
+
+  // A player who is on the way to a word isn't told that it's unlisted, and no other is left
+  // hoping.
+  spec is_on_way = any word in lexicon.words {
+    is_regrowth(lexicon, cut, side, word)
+      and (word.starts_with(begun) or word.starts_with(grown(cut, side, begun)))
+  }
+
+  claim if result.verdict == :unfinished { is_on_way }
+  claim if result.verdict is :refused(fault) {
+    if fault == :same_word {
+      result.word == cut.stump + cut.piece
+    } else {
+      fault == :unlisted and not is_on_way
+    }
+  }
 
   letters = typed.trim().lower_ascii()
   joined = if side == :stump { cut.stump + letters } else { letters + cut.piece }
@@ -52,6 +112,8 @@ pub fn attempt(lexicon: Lexicon, cut: Cut, side: Side, typed: Str) -> Attempt {
 
 // The letters that a regrowth adds to its part of the cut.
 pub fn new_letters(cut: Cut, side: Side, word: Str) -> Str {
+  claim grown(cut, side, result) == word
+
   letters = if side == :stump { word.strip_prefix(cut.stump) } else { word.strip_suffix(cut.piece) }
   letters else panic("{word} didn't grow from this cut")
 }
@@ -62,7 +124,43 @@ pub fn Draft.attempt_for(self, side: Side, lexicon: Lexicon) -> Attempt? {
 
 // The move that this makes, once both words are ready.
 pub fn Draft.finished(self, lexicon: Lexicon) -> Snip? {
+  claim (result is not none)
+    == (@cut is some(cut)
+      and every side: Side { word_meant(lexicon, cut, side, @typed(side)) is not none })
+  claim if result is some(snip) {
+    @cut is some(cut)
+      and snip.arm == @arm
+      and snip.at == cut.stump.size
+      and word_meant(lexicon, cut, :stump, @stump_typed) == snip.stump_word
+      and word_meant(lexicon, cut, :piece, @piece_typed) == snip.piece_word
+  }
+
   (stump, piece) = (try @attempt_for(:stump, lexicon), try @attempt_for(:piece, lexicon))
   if stump.verdict != :ready or piece.verdict != :ready { return none }
   Snip { arm: @arm, at: (try @cut).stump.size, stump_word: stump.word, piece_word: piece.word }
+}
+
+// Whether a draft is about this pool as it is now, and any cut that it has can be made.
+pub fn Draft.fits(self, pool: Pool, lexicon: Lexicon) -> Bool {
+  pool.word(@arm) == @word
+    and if @cut is some(cut) {
+      lexicon.offer(@word, cut.stump.size) == cut and pool.free_berth() is not none
+    } else {
+      true
+    }
+}
+
+// Once both fields say that they're ready, the rules don't refuse the snip.
+pub proof fn finished_snips_are_allowed(draft: Draft, pool: Pool, lexicon: Lexicon) {
+  claim if draft.fits(pool, lexicon) and draft.finished(lexicon) is some(snip) {
+    is_allowed(:snip(snip), pool, lexicon)
+  }
+}
+
+// Peek and Spell it fill a field with a word's new letters, which are taken for that word.
+pub proof fn every_regrowth_can_be_typed(lexicon: Lexicon, cut: Cut, side: Side, word: Str) {
+  require is_regrowth(lexicon, cut, side, word), every letter in word.bytes { letter is 'a'..='z' }
+  claim if attempt(lexicon, cut, side, new_letters(cut, side, word)) returns tried {
+    tried.verdict == :ready and tried.word == word
+  }
 }

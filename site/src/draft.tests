@@ -11,6 +11,12 @@ test "the new letters or the whole word may be typed, in either case" {
   expect judged(:piece, each("com", "COMET")) == ("comet", :ready)
 }
 
+test "letters that make a word both ways are taken as the new ones" {
+  (lexicon, cut) = (lexicon_of("cat put putt"), Cut { stump: "ca", piece: "t" })
+  expect ["pu", "put", "putt"].map(typed => attempt(lexicon, cut, :piece, typed).word)
+    == ["put", "putt", "putt"]
+}
+
 test "letters that could still become a word aren't called wrong" {
   expect judged(:stump, " ") == ("plan", :blank)
   expect judged(:stump, each("kt", "pla")).1 == :unfinished

@@ -18,6 +18,8 @@ pub live level = level_with_id(@level_id) else daily.level_with_id(@level_id) el
 pub live game = @level.start().replayed(@moves, @lexicon)
 pub var draft: Draft? = none
 
+tested claim if @draft is some(open) { open.fits(@game.pool, @lexicon) and not @game.is_won() }
+
 // The move that brought the pool to this state. It's none after an undo, and after a reload.
 pub var latest_move: Move? = none
 

@@ -1,5 +1,5 @@
 import test_tabs { css }
-import ../player { animals, choose_cut, open_game, snip }
+import ../player { animals, choose_cut, open_game, open_pool, snip }
 
 with test_tabs
 
@@ -88,4 +88,12 @@ test "a full pool offers no cuts" {
   tab.click("PICNIC")
   expect tab.count(css(".scissors")) == 0
   expect tab.has_text(css(".cutter"), "There's no room for a loose piece.")
+}
+
+test "a word that can't be cut has no scissors, and says why" {
+  tab = open_game()
+  open_pool(tab, "Tough shell")
+  tab.click("OYSTER")
+  expect tab.count(css(".scissors")) == 0
+  expect tab.has_text(css(".cutter"), "This word can't be cut.")
 }
