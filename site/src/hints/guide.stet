@@ -1,7 +1,9 @@
 // What the hints remember about one pool. They keep the player on one way to win, since a fresh
 // search after each move might set off another way.
-import ../game { snip_count }
+import ../game { price, snip_count }
 import ../pool { Move }
+
+part proofs/guide
 
 // Who chose a move. A move of the player's own keeps the way that was known before it, so that
 // whatever is planned afterward goes when the move does.
@@ -22,27 +24,129 @@ pub type Guide {
   // A hint that's in doubt isn't shown.
   claim if @is_in_doubt { @asked_at is none }
 
-pub fn Guide.new() -> Guide { Guide {} }
+pub fn Guide.new() -> Guide {
+  claim result.moves == [] and result.way is none and not result.is_asked()
+
+  Guide {}
+}
 
 // Whether there's a hint to show.
-pub fn Guide.is_asked(self) -> Bool { @asked_at == @moves }
+pub fn Guide.is_asked(self) -> Bool {
+  claim result == (@asked_at is some(asked) and asked == @moves)
+
+  @asked_at == @moves
+}
+
+// The way that the hints would take if the game went back to its first `count` moves.
+spec fn Guide.way_at(self, count: Int) -> [Move]? {
+  decreases @moves.size - count
+
+  if not (0 <= count < @moves.size) { return @way }
+  match @choosers[count] {
+    :hint => [@moves[count]] + try @way_at(count + 1)
+    :player(way_before) => way_before
+  }
+}
+
+// Whether the player chose any of the moves after the first `count`.
+spec fn Guide.has_own_move_after(self, count: Int) -> Bool {
+  any index in count..@choosers.size { index >= 0 and @choosers[index] != :hint }
+}
+
+// What's left of a way after these moves. It's none if they leave it.
+spec fn rest_of(way: [Move]?, made: [Move]) -> [Move]? {
+  if way is some(known) and known.starts_with(made) { known[made.size..] } else { none }
+}
+
+// How many moves two games share before they part.
+spec fn shared_count(ours: [Move], theirs: [Move]) -> Int {
+  claim 0 <= result <= min(ours.size, theirs.size) and ours[..result] == theirs[..result]
+  claim result == min(ours.size, theirs.size) or ours[result] != theirs[result]
+
+  if theirs.starts_with(ours) { ours.size } else { shared_count(ours[..ours.size - 1], theirs) }
+}
+
+// Having no way to win is worse than having any.
+spec fn is_no_longer(way: [Move]?, other: [Move]?) -> Bool {
+  if other is some(theirs) { way is some(ours) and ours.sum(price) <= theirs.sum(price) }
+}
 
 // Catches up with the game, whose moves are now these.
 pub fn Guide.follow(edit self, moves: [Move]) {
-  claim @moves == moves
+  spec before = old self
+  spec kept = shared_count(before.moves, moves)
+  claim @moves == moves and @choosers[..kept] == before.choosers[..kept]
 
-  while not moves.starts_with(@moves) { @take_back() }
-  for move in moves[@moves.size..] { @play(move) }
+  // Nothing is forgotten about the positions that the game still passes through.
+  claim every count in 0..=kept { @way_at(count) == before.way_at(count) }
+
+  // From there the way goes on for as long as the moves keep to it, and no longer.
+  claim every count in kept..=moves.size {
+    @way_at(count) == rest_of(before.way_at(kept), moves[kept..count])
+  }
+
+  // A move counts as hinted if the hint on the screen named it.
+  claim every index in kept..moves.size {
+    (@choosers[index] == :hint)
+      == (@asked_at == moves[..index] and @way_at(index)?.first() == moves[index])
+  }
+
+  // Only taking back a move of the player's own hides the hint, and calls for another search.
+  claim if before.has_own_move_after(kept) {
+    @is_in_doubt and not @is_asked()
+  } else {
+    @is_in_doubt == before.is_in_doubt and @asked_at == before.asked_at
+  }
+
+  while not moves.starts_with(@moves) {
+    invariant kept <= @moves.size <= before.moves.size
+    invariant @moves == before.moves[..@moves.size] and @choosers == before.choosers[..@moves.size]
+    invariant every count in 0..=@moves.size { @way_at(count) == before.way_at(count) }
+    invariant if before.has_own_move_after(@moves.size) {
+      @is_in_doubt
+    } else {
+      @is_in_doubt == before.is_in_doubt and @asked_at == before.asked_at
+    }
+
+    @take_back()
+  }
+
+  prove @moves.size == kept
+  spec parted = self
+  for done, move in moves[@moves.size..] {
+    invariant @moves == moves[..kept + done] and @choosers[..kept] == before.choosers[..kept]
+    invariant @is_in_doubt == parted.is_in_doubt and @asked_at == parted.asked_at
+    invariant every count in 0..=kept { @way_at(count) == before.way_at(count) }
+    invariant every count in kept..=kept + done {
+      @way_at(count) == rest_of(before.way_at(kept), moves[kept..count])
+    }
+
+    invariant every index in kept..kept + done {
+      (@choosers[index] == :hint)
+        == (@asked_at == moves[..index] and @way_at(index)?.first() == moves[index])
+    }
+
+    @play(move)
+  }
 }
 
 fn Guide.play(edit self, move: Move) {
+  claim every count in 0..=old @moves.size { @way_at(count) == (old self).way_at(count) }
+
+  spec before = self
   is_on_way = @way?.first() == move
   @choosers.push(if is_on_way and @is_asked() { :hint } else { :player(@way) })
   @moves.push(move)
   if is_on_way and edit @way is some(way) { way.remove(0) } else { @way = none }
+  prove every count in 0..=before.moves.size { @way_at(count) == before.way_at(count) } by {
+    earlier_ways_agree(before, self, count, before.moves.size)
+  }
 }
 
 fn Guide.take_back(edit self) {
+  claim every count in 0..=@moves.size { @way_at(count) == (old self).way_at(count) }
+
+  spec before = self
   (some(move), some(chooser)) = (@moves.pop(), @choosers.pop()) else panic("no move has been made")
   match chooser {
     :hint => @way = @way.map(rest => [move] + rest)
@@ -52,10 +156,39 @@ fn Guide.take_back(edit self) {
       @asked_at = none
     }
   }
+
+  prove every count in 0..=@moves.size { @way_at(count) == before.way_at(count) } by {
+    earlier_ways_agree(before, self, count, @moves.size)
+  }
 }
 
 // `search` looks for a way to win from here. It's slow, so it's only called if it's needed.
 pub fn Guide.ask(edit self, search: pure fn() -> List<Move>?) {
+  spec before = old self
+  claim @is_asked() and @moves == before.moves and @choosers == before.choosers
+
+  // A way that's in no doubt is kept. Any other is only given up for one with fewer snips.
+  spec is_kept =
+    (before.way is not none and not before.is_in_doubt) or is_no_longer(before.way, search())
+  claim @way == if is_kept { before.way } else { search() }
+
+  // A plan reaches back only as far as the player's last own move, so it goes when that move does.
+  claim every count in 0..=@moves.size {
+    if before.has_own_move_after(count) {
+      @way_at(count) == before.way_at(count)
+    } else if @way is some(way) {
+      @way_at(count) == @moves[count..] + way
+    } else {
+      @way_at(count) is none
+    }
+  } by {
+    earlier_ways_follow(before, self, count)
+  }
+
+  claim every count in 0..=@moves.size { is_no_longer(@way_at(count), before.way_at(count)) } by {
+    earlier_ways_follow(before, self, count)
+  }
+
   // The rest of an earlier plan may be longer than a new one, or shorter.
   if (@way is none or @is_in_doubt) and search() is some(found) and @is_beaten_by(found) {
     @way = found
@@ -67,35 +200,4 @@ pub fn Guide.ask(edit self, search: pure fn() -> List<Move>?) {
 
 fn Guide.is_beaten_by(self, other: [Move]) -> Bool {
   if @way is some(known) { snip_count(other) < snip_count(known) } else { true }
-}
-
-// The player makes a move, asks for a hint, takes the move back and asks again. The search would
-// find `detour` after the move, and `fresh` before it, as on a page that has just been loaded.
-fn way_after_undo(
-  guide: Guide,
-  move: Move,
-  detour: List<Move>?,
-  fresh: List<Move>?,
-) -> List<Move>? {
-  var later = guide
-  later.play(move)
-  later.ask(() => detour)
-  later.take_back()
-  later.ask(() => fresh)
-  later.way
-}
-
-// Having no way to win is worse than having any.
-spec fn is_no_longer(way: List<Move>?, other: List<Move>?) -> Bool {
-  if other is some(theirs) { way is some(ours) and snip_count(ours) <= snip_count(theirs) }
-}
-
-pub proof fn undo_costs_nothing(guide: Guide, move: Move, detour: List<Move>?, fresh: List<Move>?) {
-  spec way = way_after_undo(guide, move, detour, fresh)
-  spec is_hinted = guide.is_asked() and guide.way?.first() == move
-  claim is_no_longer(way, guide.way)
-  claim if is_hinted { way == guide.way } else { is_no_longer(way, fresh) }
-
-  // Nothing is left of the plan that was made after the move.
-  claim way == guide.way or way == fresh
 }
