@@ -16,6 +16,8 @@ live guide = {
   latest
 }
 
+tested claim if @guide.way is some(way) { session.game.is_won_by(way, session.lexicon) }
+
 // The guide has to see every move that's made or taken back, whichever tab did it.
 task keep_up {
   restart on session.level.id, session.game.moves
