@@ -1,5 +1,5 @@
 // What the word list offers toward one subject, indexed so that a search can ask quickly.
-import ../growth { Cut, Lexicon, Side, split }
+import ../growth { Cut, Lexicon, Side, is_offered, is_regrowth, split }
 import ../starfish { Starfish, place_count }
 
 // What one arm is worth. The best cut of an unwanted word may give one wanted word, or two.
@@ -14,20 +14,41 @@ const hopeless = 100
 // The words that begin, or end, with each run of letters.
 type Index = Map<Text, List<Text>>
 
-pub type Prospects {
-  wanted: Set<Text>,
-  by_stump: Index = Map(),
-  by_piece: Index = Map(),
-  promises: Map<Text, Int> = Map(),
+// Whether a word is these letters, with more on their open end.
+spec fn completes(word: Str, part: Str, side: Side) -> Bool {
+  0 < part.size < word.size
+    and if side == :stump { word.starts_with(part) } else { word.ends_with(part) }
 }
 
-pub fn Prospects.new(lexicon: Lexicon, wanted: Set<Text>) -> Prospects {
-  var prospects = Prospects { wanted }
+spec fn is_filed(index: Index, part: Str, word: Str) -> Bool {
+  index.get(part) is some(words) and words.has(word)
+}
 
-  // Wanted words go in first, so that they lead each list.
-  for word in wanted { prospects.file(word) }
-  for word in lexicon.words {
-    if not wanted.has(word) { prospects.file(word) }
+spec fn is_index_of(index: Index, lexicon: Lexicon, side: Side) -> Bool {
+  every part: Text {
+    every word: Text {
+      is_filed(index, part, word) == (lexicon.words.has(word) and completes(word, part, side))
+    }
+  }
+}
+
+pub type Prospects {
+  lexicon: ProofOnly<Lexicon>,
+  wanted: Set<Text>,
+  by_stump: Index,
+  by_piece: Index,
+  promises: Map<Text, Int> = Map(),
+}
+  claim is_index_of(@by_stump, @lexicon, :stump) and is_index_of(@by_piece, @lexicon, :piece)
+
+pub fn Prospects.new(lexicon: Lexicon, wanted: Set<Text>) -> Prospects {
+  claim identical(result.lexicon, lexicon)
+
+  var prospects = Prospects {
+    lexicon: proof_only(lexicon),
+    wanted,
+    by_stump: index_of(lexicon, wanted, :stump),
+    by_piece: index_of(lexicon, wanted, :piece),
   }
 
   for word in lexicon.words { prospects.promises[word] = prospects.promise(word) }
@@ -35,15 +56,70 @@ pub fn Prospects.new(lexicon: Lexicon, wanted: Set<Text>) -> Prospects {
   prospects
 }
 
-fn Prospects.file(edit self, word: Str) {
+fn index_of(lexicon: Lexicon, wanted: Set<Text>, side: Side) -> Index {
+  claim is_index_of(result, lexicon, side)
+
+  var index = Index()
+
+  // Wanted words go in first, so that they lead each list.
+  for word in wanted {
+    invariant every part: Text {
+      every other: Text {
+        is_filed(index, part, other)
+          == (lexicon.words.has(other)
+            and completes(other, part, side)
+            and wanted.has(other)
+            and not _rest.has(other))
+      }
+    }
+
+    if lexicon.words.has(word) { file(edit index, word, side) }
+  }
+
+  for word in lexicon.words {
+    invariant every part: Text {
+      every other: Text {
+        is_filed(index, part, other)
+          == (lexicon.words.has(other)
+            and completes(other, part, side)
+            and (wanted.has(other) or not _rest.has(other)))
+      }
+    }
+
+    if not wanted.has(word) { file(edit index, word, side) }
+  }
+
+  index
+}
+
+fn file(edit index: Index, word: Str, side: Side) {
+  claim every part: Text {
+    every other: Text {
+      is_filed(index, part, other)
+        == (is_filed(old index, part, other) or (other == word and completes(word, part, side)))
+    }
+  }
+
   for at in 1..word.size {
-    @by_stump.get_or_insert(word[..at], []).push(word)
-    @by_piece.get_or_insert(word[at..], []).push(word)
+    invariant every part: Text {
+      every other: Text {
+        is_filed(index, part, other)
+          == (is_filed(old index, part, other)
+            or (other == word
+              and completes(word, part, side)
+              and (if side == :stump { part.size } else { word.size - part.size }) < at))
+      }
+    }
+
+    index.get_or_insert(if side == :stump { word[..at] } else { word[at..] }, []).push(word)
   }
 }
 
 fn Prospects.completions(self, cut: Cut, side: Side) -> [Text] {
   from self
+  claim every word: Text {
+    result.has(word) == (@lexicon.words.has(word) and completes(word, cut.part(side), side))
+  }
 
   match side {
     :stump => @by_stump.get(cut.stump) else []
@@ -51,12 +127,21 @@ fn Prospects.completions(self, cut: Cut, side: Side) -> [Text] {
   }
 }
 
-// A word completes its own parts, so it takes two completions to have another.
+// The cuts that the game offers. Lexicon.offered_cuts would read the whole list for each.
 pub fn Prospects.cuts(self, word: Str) -> List<Cut> {
+  claim every cut: Cut {
+    result.has(cut) == (cut.stump + cut.piece == word and is_offered(@lexicon, cut))
+  }
+
   var cuts = List<Cut>()
   for at in 1..word.size {
+    invariant every cut: Cut {
+      cuts.has(cut)
+        == (cut.stump + cut.piece == word and cut.stump.size < at and is_offered(@lexicon, cut))
+    }
+
     cut = split(word, at) else continue
-    if Side.all.all(side => @completions(cut, side).size > 1) { cuts.push(cut) }
+    if Side.all.all(side => @completions(cut, side).any(other => other != word)) { cuts.push(cut) }
   }
 
   cuts
@@ -102,9 +187,18 @@ fn Prospects.has_useful_initial(self, word: Str) -> Bool {
 
 // The regrowths that are worth trying: a wanted word that isn't `taken`, and a stepping stone.
 pub fn Prospects.candidates(self, cut: Cut, side: Side, taken: [Text]) -> List<Text> {
+  claim every word in result { is_regrowth(@lexicon, cut, side, word) }
+  claim if is_offered(@lexicon, cut) { not result.is_empty() }
+
   old_word = cut.word()
   var prize: Text? = none, stone: Text? = none, stone_promise = 0
-  for word in @completions(cut, side) {
+  for index, word in @completions(cut, side) {
+    invariant if prize is some(chosen) { is_regrowth(@lexicon, cut, side, chosen) }
+    invariant if stone is some(chosen) { is_regrowth(@lexicon, cut, side, chosen) }
+    invariant if prize is none and stone is none {
+      every seen in @completions(cut, side)[..index] { seen == old_word }
+    }
+
     if word == old_word { continue }
     if @wanted.has(word) and not taken.has(word) {
       // Shorter words tend to be better known.
