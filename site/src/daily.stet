@@ -31,8 +31,38 @@ pub fn level_with_id(id: Str) -> Level? { level_on(try Date.parse(try id.strip_p
 
 fn subject_on(date: Date) -> Subject { Subject.all[date.day_number().floor_mod(Subject.all.size)] }
 
+// Both of a sprout's words keep their part of the cut and add to it, and they aren't twins.
+spec fn is_sound(sprout: Sprout) -> Bool {
+  Sprout { cut, stump_word, piece_word } = sprout
+  0 < cut.stump.size < stump_word.size
+    and stump_word.starts_with(cut.stump)
+    and 0 < cut.piece.size < piece_word.size
+    and piece_word.ends_with(cut.piece)
+    and stump_word != piece_word
+}
+
+spec fn has_word(sprout: Sprout, word: Str) -> Bool {
+  word == sprout.stump_word or word == sprout.piece_word
+}
+
+// Unwanted arms, each with a cut that gives two wanted words which no other arm gives.
+spec fn is_brood(sprouts: [Sprout], wanted: Set<Text>) -> Bool {
+  every index, sprout in sprouts {
+    is_sound(sprout)
+      and not wanted.has(sprout.cut.stump + sprout.cut.piece)
+      and wanted.has(sprout.stump_word)
+      and wanted.has(sprout.piece_word)
+      and every earlier in 0..index {
+        not has_word(sprouts[earlier], sprout.stump_word)
+          and not has_word(sprouts[earlier], sprout.piece_word)
+      }
+  }
+}
+
 // The arms come from the other subjects, whose words are things that a player can picture.
 fn sprouts_on(date: Date) -> List<Sprout> {
+  claim result.size == 3 and is_brood(result, subject_on(date).words())
+
   var rng = random.new(date.day_number())
   wanted = subject_on(date).words()
   var stock = Set<Text>()
@@ -40,6 +70,9 @@ fn sprouts_on(date: Date) -> List<Sprout> {
 
   var parents = List<Text>(), unused = List<Text>()
   for word in stock {
+    invariant (every parent in parents { not wanted.has(parent) })
+      and every prize in unused { wanted.has(prize) }
+
     if wanted.has(word) {
       unused.push(word)
     } else if word.size >= shortest_arm {
@@ -48,8 +81,14 @@ fn sprouts_on(date: Date) -> List<Sprout> {
   }
 
   rng.shuffle(edit parents)
+  prove every parent in parents { not wanted.has(parent) }
   var sprouts = List<Sprout>()
   for parent in parents {
+    invariant sprouts.size < 3 and is_brood(sprouts, wanted)
+    invariant every word in unused {
+      wanted.has(word) and every used in sprouts { not has_word(used, word) }
+    }
+
     sprout = sprout_from(parent, unused) else continue
     unused.retain(word => word != sprout.stump_word and word != sprout.piece_word)
     sprouts.push(sprout)
@@ -61,6 +100,13 @@ fn sprouts_on(date: Date) -> List<Sprout> {
 
 // Each part keeps at least two letters, since a single one gives the player too little to go on.
 fn sprout_from(parent: Str, prizes: [Text]) -> Sprout? {
+  claim if result is some(sprout) {
+    is_sound(sprout)
+      and sprout.cut.stump + sprout.cut.piece == parent
+      and prizes.has(sprout.stump_word)
+      and prizes.has(sprout.piece_word)
+  }
+
   for at in 2..parent.size - 1 {
     cut = try split(parent, at)
     stump_word =

@@ -28,6 +28,16 @@ test "so can those of days long gone and far ahead" {
   expect_won_in_par(Date { year: each(1, 1969, 9999), month: 12, day: 31 }, load_lexicon())
 }
 
+// A thousand years after 2027.
+type DaysAhead = Int where 0 <= it <= 365_000
+
+test "so can that of any day to come, which is found again by its id" (days: DaysAhead) {
+  set_time_limit(120s)
+  date = new_year.plus_days(days) else panic("no such day")
+  expect_won_in_par(date, load_lexicon())
+  expect level_with_id(level_on(date).id) == level_on(date)
+}
+
 test "a day's pool is found again by its id, and differs from the next with its subject" {
   level = level_on(new_year)
   later = level_on(Date { year: 2027, month: 1, day: 13 })
