@@ -197,10 +197,6 @@ pub fn Pool.joins(self) -> List<Move> {
     }
 
     for earlier in 0..later {
-      invariant every from in 0..later {
-        every into in 0..from { is_listed(found, self, from, into) }
-      }
-
       invariant every into in 0..earlier { is_listed(found, self, later, into) }
 
       if not @can_join(later, earlier) { continue }

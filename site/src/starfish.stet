@@ -39,8 +39,8 @@ pub fn Starfish.score(self, wanted: Set<Text>) -> Int {
 
   var score = 0
   for place in 0..@arms.size {
+    // The score so far is that of the arms so far, and it's perfect only while they all count.
     invariant score == wanted_among(@arms[..place], wanted)
-    invariant 0 <= score <= place
     invariant (score == place) == every earlier in 0..place {
       wanted.has(@arms[earlier]) and every other in 0..earlier { @arms[other] != @arms[earlier] }
     }
@@ -63,14 +63,7 @@ proof fn one_more_arm(arms: [Text], place: Int, wanted: Set<Text>) {
   spec is_new = wanted.has(arms[place]) and not arms[..place].has(arms[place])
   claim wanted_among(arms[..place + 1], wanted) == wanted_among(arms[..place], wanted) + Int(is_new)
 
-  if wanted.keys().find(arms[place]) is some(at) {
-    count_differs_at(
-      wanted.keys(),
-      at,
-      word => arms[..place + 1].has(word),
-      word => arms[..place].has(word),
-    )
-  } else {
+  if not wanted.has(arms[place]) {
     count_same(wanted.keys(), word => arms[..place + 1].has(word), word => arms[..place].has(word))
   }
 }

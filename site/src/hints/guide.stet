@@ -98,6 +98,7 @@ pub fn Guide.follow(edit self, moves: [Move]) {
     @is_in_doubt == before.is_in_doubt and @asked_at == before.asked_at
   }
 
+  // It goes back to where the two games part, and then forward along the new one.
   while not moves.starts_with(@moves) {
     invariant kept <= @moves.size <= before.moves.size
     invariant @moves == before.moves[..@moves.size] and @choosers == before.choosers[..@moves.size]
@@ -112,18 +113,10 @@ pub fn Guide.follow(edit self, moves: [Move]) {
   }
 
   prove @moves.size == kept
-  spec parted = self
   for done, move in moves[@moves.size..] {
     invariant @moves == moves[..kept + done] and @choosers[..kept] == before.choosers[..kept]
-    invariant @is_in_doubt == parted.is_in_doubt and @asked_at == parted.asked_at
-    invariant every count in 0..=kept { @way_at(count) == before.way_at(count) }
     invariant every count in kept..=kept + done {
       @way_at(count) == rest_of(before.way_at(kept), moves[kept..count])
-    }
-
-    invariant every index in kept..kept + done {
-      (@choosers[index] == :hint)
-        == (@asked_at == moves[..index] and @way_at(index)?.first() == moves[index])
     }
 
     @play(move)
@@ -131,19 +124,17 @@ pub fn Guide.follow(edit self, moves: [Move]) {
 }
 
 fn Guide.play(edit self, move: Move) {
+  claim @moves == old @moves + [move]
   claim every count in 0..=old @moves.size { @way_at(count) == (old self).way_at(count) }
 
-  spec before = self
   is_on_way = @way?.first() == move
   @choosers.push(if is_on_way and @is_asked() { :hint } else { :player(@way) })
   @moves.push(move)
   if is_on_way and edit @way is some(way) { way.remove(0) } else { @way = none }
-  prove every count in 0..=before.moves.size { @way_at(count) == before.way_at(count) } by {
-    earlier_ways_agree(before, self, count, before.moves.size)
-  }
 }
 
 fn Guide.take_back(edit self) {
+  claim @moves == (old @moves)[..old @moves.size - 1]
   claim every count in 0..=@moves.size { @way_at(count) == (old self).way_at(count) }
 
   spec before = self
@@ -181,8 +172,6 @@ pub fn Guide.ask(edit self, search: pure fn() -> List<Move>?) {
     } else {
       @way_at(count) is none
     }
-  } by {
-    earlier_ways_follow(before, self, count)
   }
 
   claim every count in 0..=@moves.size { is_no_longer(@way_at(count), before.way_at(count)) } by {

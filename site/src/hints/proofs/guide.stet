@@ -22,7 +22,7 @@ pub fn undo_costs_nothing(guide: Guide, move: Move, steps: [Wander], fresh: List
     is_no_longer(result.way, fresh) and (result.way == guide.way or result.way == fresh)
   }
 
-  // A player who follows the hints, and perhaps undoes them, is kept on one way.
+  // A hinted move that's undone is hinted again, whatever was asked after it.
   claim if is_hinted and every step in steps { step is :ask(_) } { result.way == guide.way }
 
   here = guide.moves.size
@@ -96,33 +96,17 @@ pub fn the_way_wins(
   var game = copy start, guide = Guide()
   for event in events {
     invariant guide.moves == game.moves and identical(game.wanted, wanted)
-    invariant game.pool == reached(start, game.moves, lexicon)
     invariant guide.leads_to_wins(start, lexicon)
 
-    spec before = guide
     match event {
       :saved(moves) => {
         game = start.replayed(moves, lexicon)
         guide.follow(game.moves)
-        spec kept = shared_count(before.moves, game.moves)
-        prove every count in 0..=kept { guide.moves[..count] == before.moves[..count] }
-        prove every count in kept..=guide.moves.size {
-          if guide.way_at(count) is some(way) {
-            before.way_at(kept) is some(known)
-              and guide.moves[..count] + way == before.moves[..kept] + known
-          }
-        }
       }
       :ask => {
         guide.ask(() => planner.plan(game, lexicon))
         prove if guide.way is some(way) { is_win(start, guide.moves + way, lexicon) } by {
           reached_in_two_parts(start, game, guide.way else [], lexicon)
-        }
-
-        prove every count in 0..=guide.moves.size {
-          if guide.way is some(way) {
-            guide.moves[..count] + (guide.moves[count..] + way) == guide.moves + way
-          }
         }
       }
     }
