@@ -34,6 +34,15 @@ test "a click on an arm makes the nearest cut that's offered" {
   expect tab.texts(css(".spelling b")) == ["PLAN", "ET"]
 }
 
+test "a click on an arm in a full pool makes no cut, and says why" {
+  tab = open_game()
+  snip(tab, "CAND|LE", "y", "app")
+  wait(3s)
+  drag(tab, on_planet(4.0), on_planet(4.0))
+  expect tab.has_text(css(".cutter"), "There's no room for a loose piece.")
+  expect tab.count(css(".spelling")) == 0
+}
+
 test "a starfish that's dropped on another joins it, if their arms fit" {
   tab = open_game()
   snip(tab, "PLAN|ET", "k", "com")

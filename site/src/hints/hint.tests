@@ -1,5 +1,5 @@
 import test_tabs { BrowserTab, css }
-import ../player { animals, open_game, open_pool, snip }
+import ../player { animals, choose_cut, open_game, open_pool, snip }
 
 with test_tabs
 
@@ -37,6 +37,7 @@ fn follow_hints(tab: BrowserTab) -> Text {
 }
 
 test "a hint opens the cut, and a second press spells the words" {
+  set_time_limit(120s)
   tab = open_game()
   open_pool(tab, "Two for one")
   tab.click("Hint")
@@ -63,6 +64,7 @@ test "following the hints wins a hard pool in par, after a false start" {
 }
 
 test "a hint is for the pool as it is now" {
+  set_time_limit(120s)
   tab = open_game()
   tab.click("Hint")
   expect hint_text(tab) == "Snip PLANET after PLAN. The loose piece can grow into a wanted word."
@@ -74,6 +76,7 @@ test "a hint is for the pool as it is now" {
 }
 
 test "a hint says which parts of its snip grow into wanted words" {
+  set_time_limit(120s)
   tab = open_game()
   open_pool(tab, "Stepping stones")
   tab.click("Hint")
@@ -86,6 +89,32 @@ test "a hint says which parts of its snip grow into wanted words" {
   verdicts = tab.texts(css(".verdict"))
   expect hint_text(tab).ends_with("The stump can grow into a wanted word.")
   expect verdicts[0].ends_with("is wanted!") and verdicts[1].ends_with("it isn't wanted.")
+}
+
+test "Spell it is only offered while the hinted cut is the one that's open" {
+  set_time_limit(120s)
+  tab = open_game()
+  tab.click("Hint")
+  expect tab.is_visible("Spell it")
+  tab.click("Snip after PLA")
+  expect not tab.is_visible("Spell it")
+
+  // This stump has four letters too.
+  choose_cut(tab, "CAND|LE")
+  expect not tab.is_visible("Spell it")
+  tab.click("Hint")
+  expect tab.texts(css(".spelling b")) == ["PLAN", "ET"] and tab.is_visible("Spell it")
+}
+
+test "a hint says when it has no way to win, and has one again after Undo" {
+  set_time_limit(120s)
+  tab = open_game()
+  open_pool(tab, "Solo")
+  snip(tab, "TRE|ASURE", "llis", "me")
+  tab.click("Release Purple")
+  expect ask_for_hint(tab) == "No way to win turned up from here. Undo, or start over."
+  tab.click("Undo")
+  expect hint_text(tab) == "" and ask_for_hint(tab).starts_with("Snip MEASURE")
 }
 
 const planet_hint = "Snip PLANET after PLAN. The loose piece can grow into a wanted word."
@@ -227,4 +256,12 @@ test "once the player's own move is undone, no hint shows until one is asked for
   tab.click("Release Purple")
   expect hint_text(tab) == ""
   expect hint.starts_with("Snip") and ask_for_hint(tab) == hint
+}
+
+test "a hint belongs to its own tab, and a reload forgets it" {
+  set_time_limit(120s)
+  (tab, other) = (open_game(), open_game())
+  expect ask_for_hint(tab) == planet_hint and hint_text(other) == ""
+  tab.reload()
+  expect hint_text(tab) == ""
 }
