@@ -22,6 +22,7 @@ fn drag(tab: BrowserTab, from: Point, to: Point) {
 fn on_planet(letters: F64) -> Point { red + polar((-18.0).to_radians(), 27.0 + 20.0 * letters) }
 
 test "a click on an arm makes the nearest cut that's offered" {
+  set_time_limit(120s)
   tab = open_game()
   drag(tab, on_planet(3.3), on_planet(3.4))
   expect tab.texts(css(".spelling b")) == ["PLA", "NET"] and tab.is_focused("Stump")
@@ -35,6 +36,7 @@ test "a click on an arm makes the nearest cut that's offered" {
 }
 
 test "a click on an arm in a full pool makes no cut, and says why" {
+  set_time_limit(120s)
   tab = open_game()
   snip(tab, "CAND|LE", "y", "app")
   wait(3s)
@@ -44,6 +46,7 @@ test "a click on an arm in a full pool makes no cut, and says why" {
 }
 
 test "a starfish that's dropped on another joins it, if their arms fit" {
+  set_time_limit(120s)
   tab = open_game()
   snip(tab, "PLAN|ET", "k", "com")
   wait(3s)
@@ -56,6 +59,7 @@ test "a starfish that's dropped on another joins it, if their arms fit" {
 }
 
 test "a starfish that's dragged out to sea is released, unless it's the last" {
+  set_time_limit(120s)
   tab = open_game()
   drag(tab, on_planet(3.0), blue)
   expect tab.count(css(".cutter")) == 0 and tab.is_disabled("Undo")
@@ -66,6 +70,7 @@ test "a starfish that's dragged out to sea is released, unless it's the last" {
 }
 
 test "Escape calls off a drag" {
+  set_time_limit(120s)
   tab = open_game()
   point_at(tab, red)
   tab.pointer_down()
@@ -76,6 +81,7 @@ test "Escape calls off a drag" {
 }
 
 test "an interrupted touch does nothing, and a second finger doesn't take over" {
+  set_time_limit(120s)
   tab = open_game()
   (start, other, end) = (pixel_of(tab, red), pixel_of(tab, purple), pixel_of(tab, sea))
   tab.finger_down(css("#pool"), start.x, start.y)
@@ -101,6 +107,7 @@ fn has_blade(tab: BrowserTab, letters: F64) -> Bool {
 }
 
 test "hovering shows where a click would cut, unless the pool is full" {
+  set_time_limit(120s)
   tab = open_game()
   point_at(tab, on_planet(0.8))
   wait(1s)

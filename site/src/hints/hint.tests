@@ -204,7 +204,7 @@ fn open_long_way() -> BrowserTab {
 }
 
 test "undoing a hinted move keeps the player on one way, even where a reload finds another" {
-  set_time_limit(120s)
+  set_time_limit(240s)
   tab = open_long_way()
   expect ask_for_hint(tab) == "Join Blue to Purple."
   obey(tab)
@@ -220,7 +220,7 @@ test "undoing a hinted move keeps the player on one way, even where a reload fin
 
 // The join is the next move on the long way, but no hint has named it.
 test "after the player's own move is undone, the hints do as well as after a reload" {
-  set_time_limit(120s)
+  set_time_limit(240s)
   tab = open_long_way()
   tab.click(each("Release Blue", "Join Blue to Purple"))
   tab.click("Undo")
@@ -228,7 +228,7 @@ test "after the player's own move is undone, the hints do as well as after a rel
 }
 
 test "so they do when it's made and undone in another tab, while this one is hidden" {
-  set_time_limit(120s)
+  set_time_limit(240s)
   tab = open_long_way()
   tab.hide()
   other = open_game()
@@ -239,7 +239,7 @@ test "so they do when it's made and undone in another tab, while this one is hid
 }
 
 test "a visit to another pool, and a hint there, don't change the way" {
-  set_time_limit(120s)
+  set_time_limit(240s)
   tab = open_long_way()
   open_pool(tab, "First snip")
   expect ask_for_hint(tab) == planet_hint

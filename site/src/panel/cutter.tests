@@ -33,6 +33,7 @@ test "scissors show only where both parts have another completion" {
 }
 
 test "each mistake is explained, and leaves the pool as it was" {
+  set_time_limit(120s)
   tab = open_game()
   before = animals(tab)
   snip(tab, "PLAN|ET", "et", "zz")
