@@ -89,12 +89,27 @@ test "a move in another tab shows here, and drops the snip that was being typed"
   expect tab.count(css(".cutter")) == 0
 }
 
+fn saved_text(tab: BrowserTab) -> Text {
+  tab.stored(:local, "logbook") else panic("nothing was saved")
+}
+
+// A tab that the browser has frozen isn't told of what another tab saves.
+fn save_unheard(tab: BrowserTab, text: Str) { tab.store(:local, "logbook", text, is_heard: false) }
+
+test "a win is recorded under its own pool, though another tab has opened a different one" {
+  set_time_limit(120s)
+  tab = open_game()
+  snip(tab, "PLAN|ET", "k", "com")
+  save_unheard(tab, saved_text(tab).replace(`"current":""`, `"current":"paint-box"`))
+  tab.click("Join Blue to Purple")
+  expect records(tab) == ["Best 1, par 1", "Par 1", "Par 2"]
+}
+
 test "a saved move that breaks the rules is left out" {
   set_time_limit(120s)
   tab = open_game()
   snip(tab, "PLAN|ET", "k", "com")
-  saved = tab.stored(:local, "logbook") else panic("nothing was saved")
-  tab.store(:local, "logbook", saved.replace("comet", "earth"))
+  tab.store(:local, "logbook", saved_text(tab).replace("comet", "earth"))
   tab.reload()
   expect animals(tab) == ["PICNIC PLANET SPADE CANDLE SHELL", "MOON STAR ORBIT VENUS", ""]
 }
