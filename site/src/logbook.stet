@@ -1,6 +1,6 @@
 // What's kept between visits. Only moves are saved, so a saved game can't break the rules.
 import json { Json }
-import ./game { Game }
+import ./game { Game, price }
 import ./pool { Move }
 
 pub type Logbook {
@@ -15,6 +15,13 @@ pub type Logbook {
     every pool, record in old @best { @best.get(pool) is some(now) and now <= record }
   }
   claim every method except [record_win] { identical(@best, old @best) }
+  // A new record is the score of its own pool's moves.
+  claim every method {
+    every pool, record in @best {
+      (old @best).get(pool) == record
+        or (@moves.get(pool) is some(kept) and kept.sum(price) == record)
+    }
+  }
 
 pub Logbook is Json
 
