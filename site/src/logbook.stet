@@ -14,7 +14,7 @@ pub type Logbook {
   claim every method {
     every pool, record in old @best { @best.get(pool) is some(now) and now <= record }
   }
-  claim every method except [record_win] { identical(@best, old @best) }
+  claim every method except [keep] { identical(@best, old @best) }
   // A new record is the score of its own pool's moves.
   claim every method {
     every pool, record in @best {
@@ -33,23 +33,25 @@ pub fn Logbook.open(edit self, id: Str) {
   @current = id
 }
 
-pub fn Logbook.keep_moves(edit self, id: Str, played: [Move]) {
-  claim @moves.get(id) is some(kept) and kept == played
+// Keeps a pool's moves and, if they win, its record. It's one step, so both go under the same id.
+pub fn Logbook.keep(edit self, id: Str, game: Game) {
+  claim @moves.get(id) is some(kept) and kept == game.moves
   claim every other: Text { other == id or @moves.get(other) == (old @moves).get(other) }
   claim @current == old @current
 
-  @moves[id] = played
-}
-
-pub fn Logbook.record_win(edit self, id: Str, game: Game) {
-  proved require game.is_won()
-  claim @best.get(id) is some(now) and now <= game.snips()
-
   // Nobody is given a score that they didn't make, here or in another pool.
+  claim if game.is_won() {
+    @best.get(id) is some(now) and now <= game.snips()
+  } else {
+    identical(@best, old @best)
+  }
+
   claim @best.get(id) == game.snips() or @best.get(id) == (old @best).get(id)
   claim every other: Text { other == id or @best.get(other) == (old @best).get(other) }
-  claim identical(self, Logbook { ..old self, best: @best })
 
-  snips = game.snips()
-  @best[id] = min(snips, @best.get(id) else snips)
+  @moves[id] = game.moves
+  if game.is_won() {
+    snips = game.snips()
+    @best[id] = min(snips, @best.get(id) else snips)
+  }
 }

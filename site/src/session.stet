@@ -2,6 +2,7 @@
 import storage
 import ./daily
 import ./draft { Draft }
+import ./game { Game }
 import ./growth { Side }
 import ./levels { Level, level_with_id, levels }
 import ./logbook as book { Logbook }
@@ -27,27 +28,22 @@ pub var latest_move: Move? = none
 pub fn play(move: Move) {
   var next = copy @game
   if not next.play(move, @lexicon) { return }
-  keep(next.moves)
+  keep(next)
   @latest_move = move
-  if next.is_won() {
-    id = copy @level.id
-    @logbook.change(it => it.record_win(id, next))
-    sound.play_win()
-  } else {
-    sound.play_move(move)
-  }
+  if next.is_won() { sound.play_win() } else { sound.play_move(move) }
 }
 
 pub fn undo() {
-  if not @game.moves.is_empty() { keep(@game.moves[..@game.moves.size - 1]) }
+  if @game.moves.is_empty() { return }
+  keep(@level.start().replayed(@game.moves[..@game.moves.size - 1], @lexicon))
 }
 
-pub fn start_over() { keep([]) }
+pub fn start_over() { keep(@level.start()) }
 
-fn keep(take played: List<Move>) {
+fn keep(next: Game) {
   drop_unsaved()
   id = copy @level.id
-  @logbook.change(it => it.keep_moves(id, played))
+  @logbook.change(it => it.keep(id, next))
 }
 
 // Each pool keeps its own moves, so the player can leave one and come back.
