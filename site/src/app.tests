@@ -105,6 +105,27 @@ test "a win is recorded under its own pool, though another tab has opened a diff
   expect records(tab) == ["Best 1, par 1", "Par 1", "Par 2"]
 }
 
+// Another tab has snipped PLANET, and this one hasn't heard.
+fn open_stale_game() -> BrowserTab {
+  tab = open_game()
+  snip(tab, "CAND|LE", "y", "app")
+  tab.click("Release Blue")
+  snip(tab, "PLAN|ET", "k", "com")
+  further = saved_text(tab)
+  tab.click("Undo")
+  save_unheard(tab, further)
+  tab
+}
+
+test "a tab that has fallen behind catches up, and doesn't save over the moves that it missed" {
+  set_time_limit(120s)
+  tab = open_stale_game()
+  tab.click("Release Purple")
+  expect animals(tab) == ["PICNIC PLANK SPADE CANDY SHELL", "MOON STAR ORBIT VENUS", "COMET"]
+  tab.click("Join Blue to Purple")
+  expect tab.is_visible("You took 2 snips, 1 over par.")
+}
+
 test "a saved move that breaks the rules is left out" {
   set_time_limit(120s)
   tab = open_game()
