@@ -126,6 +126,18 @@ test "a tab that has fallen behind catches up, and doesn't save over the moves t
   expect tab.is_visible("You took 2 snips, 1 over par.")
 }
 
+test "nothing that's done in a tab that has fallen behind changes what another tab saved" {
+  set_time_limit(240s)
+  tab = open_stale_game()
+  saved = saved_text(tab)
+  match each("Snip", "Release Red", "Undo", "Start over") {
+    "Snip" => snip(tab, "PLAN|ET", "t", "rock")
+    button => tab.click(button)
+  }
+
+  expect saved_text(tab) == saved
+}
+
 test "a saved move that breaks the rules is left out" {
   set_time_limit(120s)
   tab = open_game()
