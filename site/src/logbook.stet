@@ -34,13 +34,16 @@ pub fn Logbook.open(edit self, id: Str) {
 }
 
 // Keeps a pool's moves and, if they win, its record. It's one step, so both go under the same id.
-pub fn Logbook.keep(edit self, id: Str, game: Game) {
-  claim @moves.get(id) is some(kept) and kept == game.moves
+// `seen` is the pool's moves as the caller last read them. If another tab has changed them since,
+// this returns false.
+pub fn Logbook.keep(edit self, id: Str, seen: [Move], game: Game) -> Bool {
+  claim result == (((old @moves).get(id) else []) == seen)
+  claim if result { @moves.get(id) is some(kept) and kept == game.moves } else { identical(self, old self) }
   claim every other: Text { other == id or @moves.get(other) == (old @moves).get(other) }
   claim @current == old @current
 
   // Nobody is given a score that they didn't make, here or in another pool.
-  claim if game.is_won() {
+  claim if result and game.is_won() {
     @best.get(id) is some(now) and now <= game.snips()
   } else {
     identical(@best, old @best)
@@ -49,9 +52,12 @@ pub fn Logbook.keep(edit self, id: Str, game: Game) {
   claim @best.get(id) == game.snips() or @best.get(id) == (old @best).get(id)
   claim every other: Text { other == id or @best.get(other) == (old @best).get(other) }
 
+  if (@moves.get(id) else []) != seen { return false }
   @moves[id] = game.moves
   if game.is_won() {
     snips = game.snips()
     @best[id] = min(snips, @best.get(id) else snips)
   }
+
+  true
 }

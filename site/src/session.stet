@@ -27,23 +27,23 @@ pub var latest_move: Move? = none
 // Makes a move, unless the rules refuse it.
 pub fn play(move: Move) {
   var next = copy @game
-  if not next.play(move, @lexicon) { return }
-  keep(next)
+  if not next.play(move, @lexicon) or not keep(next) { return }
   @latest_move = move
   if next.is_won() { sound.play_win() } else { sound.play_move(move) }
 }
 
 pub fn undo() {
   if @game.moves.is_empty() { return }
-  keep(@level.start().replayed(@game.moves[..@game.moves.size - 1], @lexicon))
+  _ = keep(@level.start().replayed(@game.moves[..@game.moves.size - 1], @lexicon))
 }
 
-pub fn start_over() { keep(@level.start()) }
+pub fn start_over() { _ = keep(@level.start()) }
 
-fn keep(next: Game) {
+// Returns false if this tab had missed another's moves. It then shows those instead.
+fn keep(next: Game) -> Bool {
   drop_unsaved()
-  id = copy @level.id
-  @logbook.change(it => it.keep(id, next))
+  (id, seen) = (copy @level.id, copy @moves)
+  @logbook.change(it => it.keep(id, seen, next))
 }
 
 // Each pool keeps its own moves, so the player can leave one and come back.
