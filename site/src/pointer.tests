@@ -1,6 +1,6 @@
 import test_tabs { BrowserTab, css, wait }
 import ./picture/point { polar }
-import ./player { animals, blue, open_game, pixel_of, purple, red, snip }
+import ./player { animals, blue, open_game, open_pool, pixel_of, purple, red, snip }
 
 with test_tabs
 
@@ -78,6 +78,29 @@ test "Escape calls off a drag" {
   tab.press("escape")
   tab.pointer_up()
   expect tab.is_disabled("Undo")
+}
+
+test "a drag that began in one pool releases nothing in the next" {
+  set_time_limit(120s)
+  (tab, other) = (open_game(), open_game())
+  point_at(tab, red)
+  tab.pointer_down()
+  open_pool(other, "Two broods")
+  point_at(tab, sea)
+  tab.pointer_up()
+  expect animals(tab) == ["CARROT MAGNET", "JUNGLE CACTUS", ""]
+}
+
+test "a press that's let go after the pool is won opens no cut" {
+  set_time_limit(120s)
+  tab = open_game()
+  snip(tab, "PLAN|ET", "k", "com")
+  wait(3s)
+  point_at(tab, on_planet(3.0))
+  tab.pointer_down()
+  tab.press_in("Join Blue to Purple", "enter")
+  tab.pointer_up()
+  expect tab.count(css(".victory")) == 1 and tab.count(css(".cutter")) == 0
 }
 
 test "an interrupted touch does nothing, and a second finger doesn't take over" {
