@@ -103,6 +103,20 @@ test "a press that's let go after the pool is won opens no cut" {
   expect tab.count(css(".victory")) == 1 and tab.count(css(".cutter")) == 0
 }
 
+test "any change to the pool calls off a click or a drag" {
+  set_time_limit(240s)
+  tab = open_game()
+  snip(tab, "CAND|LE", "y", "app")
+  wait(3s)
+  point_at(tab, on_planet(3.0))
+  tab.pointer_down()
+  if each(false, true) { point_at(tab, sea) }
+  tab.press_in(each("Release Blue", "Join Blue to Purple", "Undo", "Start over"), "enter")
+  before = tab.screen()
+  tab.pointer_up()
+  expect tab.screen() == before
+}
+
 test "an interrupted touch does nothing, and a second finger doesn't take over" {
   set_time_limit(120s)
   tab = open_game()
