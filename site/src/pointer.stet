@@ -14,6 +14,13 @@ pub var grip: Grip? = none
 var spot = Point {}
 var corner = Point {}
 
+// A touch names a berth, where there may be another starfish once the pool has changed.
+task forget_on_change {
+  restart on session.level.id, session.game.moves
+
+  forget()
+}
+
 // The arm that a click would pick, and how far along it the pointer is.
 pub live aim: (Arm, F64)? = if @hover is some(:arm(arm, distance))
     and @grip?.is_drag != true

@@ -67,6 +67,7 @@ pub fn toggle_arm(arm: Arm) {
 }
 
 pub fn choose_cut(arm: Arm, at: Int) {
+  if @game.is_won() { return }
   word = @game.pool.word(arm) else return
   cut = @lexicon.offer(word, at) else return
 
