@@ -56,6 +56,16 @@ test "each mistake is explained, and leaves the pool as it was" {
   expect animals(tab) == before and tab.count(css(".cutter")) == 0
 }
 
+test "a whole word that's refused is explained as that word" {
+  set_time_limit(120s)
+  tab = open_game()
+  snip(tab, "PLAN|ET", "planks", "frisket")
+  expect tab.texts(css(".verdict"))
+    == ["PLANKS isn't listed. Few plurals or verb forms are.", "FRISKET isn't in the word list."]
+  tab.type("Stump", "planetary")
+  expect tab.is_visible("Words here have no more than eight letters.")
+}
+
 test "another cut starts with empty fields, and the same cut keeps them" {
   tab = open_game()
   choose_cut(tab, "PLAN|ET")
