@@ -38,7 +38,12 @@ pub fn Logbook.open(edit self, id: Str) {
 // this returns false.
 pub fn Logbook.keep(edit self, id: Str, seen: [Move], game: Game) -> Bool {
   claim result == (((old @moves).get(id) else []) == seen)
-  claim if result { @moves.get(id) is some(kept) and kept == game.moves } else { identical(self, old self) }
+  claim if result {
+    @moves.get(id) is some(kept) and kept == game.moves
+  } else {
+    identical(self, old self)
+  }
+
   claim every other: Text { other == id or @moves.get(other) == (old @moves).get(other) }
   claim @current == old @current
 
