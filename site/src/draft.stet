@@ -79,6 +79,12 @@ pub fn attempt(lexicon: Lexicon, cut: Cut, side: Side, typed: Str) -> Attempt {
   claim result.word == grown(cut, side, begun) or result.word == begun
   claim has_part(cut, side, result.word)
 
+  // Letters that have the kept part and more are refused as that word, and not with the part twice.
+  spec is_whole = has_part(cut, side, begun) and begun.size > cut.part(side).size
+  claim if result.verdict == :refused(:unlisted) {
+    result.word == if is_whole { begun } else { grown(cut, side, begun) }
+  }
+
   // A player who is on the way to a word isn't told that it's unlisted, and no other is left
   // hoping.
   spec is_on_way = any word in lexicon.words {
