@@ -105,7 +105,8 @@ pub fn attempt(lexicon: Lexicon, cut: Cut, side: Side, typed: Str) -> Attempt {
   joined = if side == :stump { cut.stump + letters } else { letters + cut.piece }
   fault = lexicon.fault(cut, side, joined) else return Attempt { word: joined, verdict: :ready }
   if letters.is_empty() { return Attempt { word: joined, verdict: :blank } }
-  if lexicon.fault(cut, side, letters) is none { return Attempt { word: letters, verdict: :ready } }
+  whole_fault = lexicon.fault(cut, side, letters)
+    else return Attempt { word: letters, verdict: :ready }
   if letters == cut.word() {
     return Attempt { word: letters, verdict: :refused(:same_word) }
   }
@@ -113,7 +114,9 @@ pub fn attempt(lexicon: Lexicon, cut: Cut, side: Side, typed: Str) -> Attempt {
   could_go_on = fault == :unlisted
     and lexicon.regrowths(cut, side)
       .any(word => word.starts_with(letters) or word.starts_with(joined))
-  Attempt { word: joined, verdict: if could_go_on { :unfinished } else { :refused(fault) } }
+  if could_go_on { return Attempt { word: joined, verdict: :unfinished } }
+  is_whole_word = fault == :unlisted and whole_fault == :unlisted
+  Attempt { word: if is_whole_word { letters } else { joined }, verdict: :refused(fault) }
 }
 
 // The letters that a regrowth adds to its part of the cut.

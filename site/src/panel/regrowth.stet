@@ -6,6 +6,9 @@ import ../words { longest_word }
 
 const most_listed = 30
 
+// A whole word that's too long has to be seen as that, and not as its first eight letters.
+const most_typed = longest_word + 1
+
 pub fn field_id(side: Side) -> HtmlName { "field-{side.name}" }
 
 table field_label(side: Side) -> Str {
@@ -50,7 +53,7 @@ pub view RegrowthField(cut: Cut, side: Side, typed: Str, is_blocking: Bool) {
         id={field_id(side)}
         value={typed}
         on.input={session.set_typed(side, value)}
-        maxlength={longest_word}
+        maxlength={most_typed}
         placeholder={if side == :stump { "… a new ending" } else { "a new beginning …" }}
         autocomplete="off"
         autocapitalize="none"
