@@ -1,6 +1,8 @@
 import ./helpers { snip }
 import ./levels { Level, level_with_id }
-import ./words { load_lexicon }
+import ./pool { Pool }
+import ./starfish { Starfish }
+import ./words { lexicon_of, load_lexicon }
 
 fn advice_for(animals: List<Text>) -> Text? {
   level = Level { id: "test", title: "Test", subject: :sky, animals, par: 1, tip: "" }
@@ -36,4 +38,36 @@ test "a player who is two joins from a win isn't told to start over" {
   game = (level_with_id("solo") else panic("Solo has gone")).start().replayed(moves, lexicon)
   expect game.moves == moves and game.is_won_by([:join(0, 1), :join(2, 1)], lexicon)
   expect advice(game, lexicon) == "Join all three starfish, and the pool has its five."
+}
+
+// Whether any run of joins and releases wins, found by trying them all.
+fn can_be_rearranged_to_win(game: Game, lexicon: Lexicon) -> Bool {
+  var moves = List<Move>()
+  for from in 0..3 {
+    moves.push(:release(from))
+    for into in 0..3 { moves.push(:join(from, into)) }
+  }
+
+  game.is_won() or moves.any(move => {
+    var next = copy game
+    next.play(move, lexicon) and can_be_rearranged_to_win(next, lexicon)
+  })
+}
+
+// This deals five wanted words, a twin and an unwanted word in every way among three starfish and
+// the sea. No word here completes a part of another.
+test "where nothing can be cut, the advice is to give up exactly when nothing wins" {
+  set_time_limit(120s)
+  (lexicon, wanted) = (lexicon_of("ab cd ef gh ij kl"), lexicon_of("ab cd ef gh ij").words)
+  for deal in 0..4.pow(7) {
+    var hands = List.filled(4, List<Text>())
+    for index, word in ["ab", "cd", "ef", "gh", "ij", "ij", "kl"] {
+      hands[deal / 4.pow(index) % 4].push(word)
+    }
+
+    game = Game(Pool.of(hands[..3].filter_map(arms => Starfish.of(arms)), 3) else continue, wanted)
+    if game.is_won() { continue }
+    ending = if can_be_rearranged_to_win(game, lexicon) { "has its five." } else { "start over." }
+    expect (hands, advice(game, lexicon)?.ends_with(ending)) == (hands, true)
+  }
 }
