@@ -16,8 +16,12 @@ pub fn instruction(move: Move) -> Text {
 // The most pressing thing to say, if there's anything.
 pub fn advice(game: Game, lexicon: Lexicon) -> Text? {
   joins = game.pool.joins()
-  if joins.first_where(join => wins(join, game, lexicon)) is some(join) {
+  if joins.first_where(join => game.is_won_by([join], lexicon)) is some(join) {
     return "{instruction(join)}, and the pool has its five."
+  }
+
+  if game.is_won_by([:join(1, 0), :join(2, 0)], lexicon) {
+    return "Join all three starfish, and the pool has its five."
   }
 
   if not can_cut_anything(game, lexicon) { return "No arm here can be cut. Undo, or start over." }
@@ -27,10 +31,6 @@ pub fn advice(game: Game, lexicon: Lexicon) -> Text? {
   } else {
     "The pool is full. Join two starfish, or release one, to make room."
   }
-}
-
-fn wins(move: Move, game: Game, lexicon: Lexicon) -> Bool {
-  game.pool.after(move, lexicon) is some(next) and next.winner(game.wanted) is not none
 }
 
 fn can_cut_anything(game: Game, lexicon: Lexicon) -> Bool {
