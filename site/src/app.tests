@@ -237,6 +237,17 @@ test "it fits a small phone, with the pool in sight while a word is typed" {
   expect pool.y >= 0.0 and pool.height > 220.0 and not pool.overlaps(tab.bounding_box("Stump"))
 }
 
+test "on a phone that's on its side, a hint doesn't cover the field that's being typed in" {
+  set_time_limit(120s)
+  tab = open_game()
+  tab.resize(667, 375)
+  tab.click("Hint")
+  tab.type("Stump", "k")
+  tab.press("enter")
+  expect tab.is_focused("Loose piece")
+  expect not tab.bounding_box("Loose piece").overlaps(tab.bounding_box(css(".tools")))
+}
+
 test "random use doesn't break it" {
   set_time_limit(240s)
   open_game().run_random_steps(60)
