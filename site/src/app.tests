@@ -248,6 +248,19 @@ test "on a phone that's on its side, a hint doesn't cover the field that's being
   expect not tab.bounding_box("Loose piece").overlaps(tab.bounding_box(css(".tools")))
 }
 
+test "on any screen, each control that Tab reaches in the panel is clear of the tools" {
+  set_time_limit(240s)
+  tab = open_game()
+  (width, height) = each((320, 568), (568, 320), (667, 331), (844, 340), (1280, 600))
+  tab.resize(width, height)
+  tab.click("Hint")
+  tab.focus("Release Red")
+  while not tab.is_focused("Spell it") {
+    expect not tab.bounding_box(css(":focus")).overlaps(tab.bounding_box(css(".tools")))
+    tab.press("tab")
+  }
+}
+
 test "random use doesn't break it" {
   set_time_limit(240s)
   open_game().run_random_steps(60)
