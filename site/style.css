@@ -41,17 +41,20 @@ h2 { font-family: var(--font-heading) }
 
 /* The panel */
 
+/* The tools have a row of their own, so they cover nothing however tall a hint makes them. */
+.column { display: grid; grid-template: minmax(0, 1fr) auto / minmax(0, 1fr) }
+
 .panel {
   display: flex;
   flex-direction: column;
   gap: 0.75rem;
   padding: 1rem;
   overflow-y: auto;
-  scroll-padding: 1rem 0 6.5rem;
+  scroll-padding: 1rem 0;
   background: var(--paper);
 }
 
-.panel p, .panel h2, .panel h3 { margin: 0 }
+.column p, .panel h2, .panel h3 { margin: 0 }
 
 .species-red { --skin: #c73a27 }
 .species-purple { --skin: #8148cc }
@@ -197,12 +200,9 @@ h2 { font-family: var(--font-heading) }
 .victory .pearls i:not(.lit) { background: rgb(255 255 255 / 0.14) }
 
 .tools {
-  position: sticky;
-  bottom: -1rem;
   display: flex;
   flex-wrap: wrap;
   gap: 0.5rem;
-  margin: auto -1rem -1rem;
   padding: 0.6rem 1rem;
   border-top: 1px solid var(--line);
   background: var(--paper);
@@ -256,6 +256,8 @@ dialog h2 { margin: 0; font-size: 1.4rem }
 
 @media (max-width: 52rem) and (orientation: landscape) {
   .app > main { grid-template-columns: 1fr 1fr }
+  .tools { gap: 0.3rem; padding: 0.4rem 0.5rem }
+  .tools button { padding-inline: 0.4rem; font-size: 0.85rem }
   .goal h2 { font-size: 1.3rem }
 }
 

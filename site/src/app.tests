@@ -232,7 +232,7 @@ test "it fits a small phone, with the pool in sight while a word is typed" {
   tab.resize(340, 640)
   open_pool(tab, "Solo")
   choose_cut(tab, "TRE|ASURE")
-  expect not tab.overflows_horizontally(css("html, .panel"))
+  expect not tab.overflows_horizontally(css("html, .panel, .tools"))
   pool = tab.bounding_box(css("#pool"))
   expect pool.y >= 0.0 and pool.height > 220.0 and not pool.overlaps(tab.bounding_box("Stump"))
 }

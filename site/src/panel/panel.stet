@@ -8,10 +8,12 @@ import ../starfish { place_count }
 import ./roster { Roster }
 
 pub view Panel(on.browse) {
-  <div class="panel">
-    <Goal/>
-    if session.game.is_won() { <Victory on.browse={on.browse()}/> } else { <Notice/> }
-    <Roster/>
+  <div class="column">
+    <div class="panel">
+      <Goal/>
+      if session.game.is_won() { <Victory on.browse={on.browse()}/> } else { <Notice/> }
+      <Roster/>
+    </div>
     <Tools/>
   </div>
 }
