@@ -227,6 +227,15 @@ test "closing the help with Escape leaves a half-typed snip alone" {
   expect tab.count(role(:dialog)) == 0 and tab.value("Stump") == "k"
 }
 
+test "choosing the pool that's already open leaves a half-typed snip alone" {
+  set_time_limit(120s)
+  tab = open_game()
+  choose_cut(tab, "PLAN|ET")
+  tab.type("Stump", "k")
+  open_pool(tab, "First snip")
+  expect tab.count(css(".cutter")) == 1 and tab.value("Stump") == "k"
+}
+
 test "it fits a small phone, with the pool in sight while a word is typed" {
   tab = open_game()
   tab.resize(340, 640)
