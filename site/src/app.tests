@@ -236,6 +236,29 @@ test "choosing the pool that's already open leaves a half-typed snip alone" {
   expect tab.count(css(".cutter")) == 1 and tab.value("Stump") == "k"
 }
 
+test "so does any use of the header, in either tab, that keeps to this pool" {
+  set_time_limit(240s)
+  (tab, other) = (open_game(), open_game())
+  choose_cut(tab, "PLAN|ET")
+  tab.type("Stump", "k")
+  for window in [other, tab] {
+    for control in [
+      "Sound",
+      "How to play",
+      "Close",
+      "Pools",
+      "Close",
+      "Pools",
+      css(".pools [aria-current=true]"),
+    ] {
+      window.click(control)
+      expect (control, tab.count(css(".cutter"))) == (control, 1)
+    }
+  }
+
+  expect tab.value("Stump") == "k"
+}
+
 test "it fits a small phone, with the pool in sight while a word is typed" {
   tab = open_game()
   tab.resize(340, 640)
