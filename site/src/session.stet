@@ -48,6 +48,7 @@ fn keep(next: Game) -> Bool {
 
 // Each pool keeps its own moves, so the player can leave one and come back.
 pub fn open(id: Str) {
+  if id == @level.id { return }
   drop_unsaved()
   @logbook.change(it => it.open(id))
 }
