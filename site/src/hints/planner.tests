@@ -32,3 +32,10 @@ test "a plan gives up on a starfish that has an arm with a useless first letter"
   // No weather word begins with L.
   expect planned_snips(game_with(["winter lantern forest"], :weather)) == 5
 }
+
+// POLYP only ever becomes POLYGON, POLYMATH or POLYMER, and KERNEL only KERCHIEF or KEROSENE.
+test "a plan gives up on a starfish that has an arm whose regrowths go round in a circle" {
+  set_time_limit(120s)
+  expect planned_snips(game_with(["captain polyp letter"], :produce, room: 2)) == 5
+  expect planned_snips(game_with(["dragon kernel cattle"], :vehicles, room: 2)) == 5
+}
