@@ -38,6 +38,8 @@ pub type Prospects {
   by_stump: Index,
   by_piece: Index,
   promises: Map<Text, Int> = Map(),
+  // The words that are wanted, or whose stumps can be regrown until they are.
+  hopeful: Set<Text> = Set(),
 }
   claim is_index_of(@by_stump, @lexicon, :stump) and is_index_of(@by_piece, @lexicon, :piece)
 
@@ -53,6 +55,7 @@ pub fn Prospects.new(lexicon: Lexicon, wanted: Set<Text>) -> Prospects {
 
   for word in lexicon.words { prospects.promises[word] = prospects.promise(word) }
 
+  prospects.hopeful = prospects.find_hopeful()
   prospects
 }
 
@@ -141,10 +144,33 @@ pub fn Prospects.cuts(self, word: Str) -> List<Cut> {
     }
 
     cut = split(word, at) else continue
-    if Side.all.all(side => @completions(cut, side).any(other => other != word)) { cuts.push(cut) }
+    if @offers(cut, word) { cuts.push(cut) }
   }
 
   cuts
+}
+
+fn Prospects.offers(self, cut: Cut, word: Str) -> Bool {
+  Side.all.all(side => @completions(cut, side).any(other => other != word))
+}
+
+// This works back from the wanted words, to each word that can be cut to one of their stumps.
+fn Prospects.find_hopeful(self) -> Set<Text> {
+  var found = @wanted, waiting = @wanted.keys(), stumps = Set<Text>()
+  while waiting.pop() is some(goal) {
+    for at in 1..goal.size {
+      if not stumps.add(goal[..at]) { continue }
+      for word in @by_stump.get(goal[..at]) else [] {
+        if found.has(word) { continue }
+        if split(word, at) is some(cut) and @offers(cut, word) {
+          found.add(word)
+          waiting.push(word)
+        }
+      }
+    }
+  }
+
+  found
 }
 
 // What a word is worth as something to cut.
@@ -173,16 +199,11 @@ pub fn Prospects.snips_needed(self, animal: Starfish) -> Int {
   for place, word in animal.arms {
     if animal.counts(place, @wanted) { continue }
     promise = @promises.get(word) else 0
-    if promise < 0 or not @has_useful_initial(word) { return hopeless }
+    if promise < 0 or not @hopeful.has(word) { return hopeless }
     repairs += if promise >= stump_worth { 1 } else { 2 }
   }
 
   max(repairs, place_count - animal.arms.size)
-}
-
-// However often an arm is cut, it keeps its first letter.
-fn Prospects.has_useful_initial(self, word: Str) -> Bool {
-  @by_stump.get(word[..1]) is some(words) and @wanted.has(words[0])
 }
 
 // The regrowths that are worth trying: a wanted word that isn't `taken`, and a stepping stone.
