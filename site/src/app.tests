@@ -147,6 +147,17 @@ test "a saved move that breaks the rules is left out" {
   expect animals(tab) == ["PICNIC PLANET SPADE CANDLE SHELL", "MOON STAR ORBIT VENUS", ""]
 }
 
+test "a saved game that grew a word that's no longer listed stops before that move" {
+  set_time_limit(120s)
+  tab = open_game()
+  tab.click("Release Purple")
+  snip(tab, "C|ANDLE", "hin", "h")
+  tab.click("Release Purple")
+  tab.store(:local, "logbook", saved_text(tab).replace(`"chin"`, `"chink"`))
+  tab.reload()
+  expect animals(tab) == ["PICNIC PLANET SPADE CANDLE SHELL", "", ""]
+}
+
 // The release of a free berth is refused, though the join after it would have won.
 const older_logbook = `{"current":"two-for-one","moves":{"two-for-one":[{"snip":{"arm":{"berth":0,"place":1},"at":3,"stump_word":"walrus","piece_word":"piglet"}},{"release":2},{"join":[1,0]}]},"best":{"first-snip":4}}`
 

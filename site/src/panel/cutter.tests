@@ -93,6 +93,22 @@ test "the words that fit are counted, and can be peeked at" {
   expect tab.value("Loose piece") == "com" and tab.is_visible("COMET is wanted!")
 }
 
+test "a word that's been taken out of the list can't be grown, and Peek doesn't offer it" {
+  set_time_limit(120s)
+  tab = open_game()
+  choose_cut(tab, "C|ANDLE")
+  tab.type("Stump", "hink")
+  expect tab.texts(css(".stump .verdict")) == ["CHINK isn't in the word list."]
+  tab.type("Stump", "hin")
+  tab.type("Loose piece", "h")
+  tab.click("Grow both")
+  tab.click("Release Blue")
+  choose_cut(tab, "CHI|N")
+  tab.click("Peek at words for the stump")
+  listed = tab.texts(css(".peek .arm"))
+  expect listed.has("CHINA") and listed.has("CHIRP") and not listed.has("CHINK")
+}
+
 test "a full pool offers no cuts" {
   tab = open_game()
   snip(tab, "PLAN|ET", "k", "com")
