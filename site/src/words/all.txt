@@ -123,7 +123,7 @@ charming chart charter chase chaser chasm chassis chaste chasten chat chateau ch
 cheapen cheaply cheat cheater check checker checkers checkout checkup cheddar cheek cheeky cheep
 cheer cheerful cheery cheese cheesy cheetah chef chemical chemise chemist cherish cherry cherub
 chess chest chestnut chew chewy chic chick chicken chickpea chicory chide chief chiefly chiffon
-child childish children chile chili chill chilly chime chimera chimney chimp chin china chink
+child childish children chile chili chill chilly chime chimera chimney chimp chin china
 chinook chinos chintz chip chipmunk chipper chirp chirpy chisel chit chitchat chivalry chive
 chlorine chock choice choir choke choker chomp choose choosy chop chopper choppy choral chorale
 chord chore chortle chorus chose chosen chough chow chowder christen chrome chronic chub chubby
