@@ -93,6 +93,23 @@ test "the words that fit are counted, and can be peeked at" {
   expect tab.value("Loose piece") == "com" and tab.is_visible("COMET is wanted!")
 }
 
+test "BANANA is a tree, and NUT is a fruit or vegetable" {
+  set_time_limit(120s)
+  tab = open_game()
+  open_pool(tab, "Stepping stones")
+  snip(tab, "BLAN|KET", "d", "mar")
+  choose_cut(tab, "B|LAND")
+  tab.type("Stump", "anana")
+  expect tab.texts(css(".stump .verdict")) == ["BANANA is wanted!"]
+
+  open_pool(tab, "Tight squeeze")
+  snip(tab, "PAR|ROT", "t", "car")
+  tab.click("Join Purple to Red")
+  choose_cut(tab, "PAR|T")
+  tab.type("Loose piece", "nu")
+  expect tab.texts(css(".piece .verdict")) == ["NUT is wanted!"]
+}
+
 test "a word that's been taken out of the list can't be grown, and Peek doesn't offer it" {
   set_time_limit(120s)
   tab = open_game()
