@@ -3,7 +3,7 @@ capsicum carrot cashew cassava celeriac celery chard cherry chestnut chickpea ch
 chive citron citrus coconut collard corn cress cucumber currant daikon damson date dewberry durian
 edamame eggplant endive escarole fennel fig fruit garlic gherkin ginger gourd grape guava hazelnut
 honeydew jalapeno jicama kale kiwi kohlrabi kumquat leek legume lemon lentil lettuce lime loquat
-lychee maize mandarin mango marrow medlar melon mulberry mushroom okra olive onion orange papaya
+lychee maize mandarin mango marrow medlar melon mulberry mushroom nut okra olive onion orange papaya
 parsley parsnip pawpaw pea peach peanut pear pecan pepper pickle pimento plantain plum pomelo potato
 prune pumpkin quince radish raisin rhubarb romaine rutabaga salsify satsuma scallion shallot sloe
 sorrel soybean spinach sprout spud squash sultana swede tamarind tangelo taro tomato tuber turnip
