@@ -45,3 +45,19 @@ test "a day's pool is found again by its id, and differs from the next with its 
   expect later.subject == level.subject and later.animals != level.animals
   expect level_with_id(each("daily-2027-02-30", "daily-", "solo")) is none
 }
+
+fn outline(date: Date) -> Text {
+  level = level_on(date)
+  "{level.id} {level.subject.name} {level.animals.join("/")} {level.par}"
+}
+
+test "the days keep their pools, though words have been added since" {
+  expect outline(Date { year: 2027, month: 1, day: 8 })
+    == "daily-2027-01-08 birds chile rowan heaven 3"
+  expect outline(Date { year: 2027, month: 1, day: 9 })
+    == "daily-2027-01-09 weather steer straw waist 3"
+  expect outline(Date { year: 2027, month: 1, day: 12 })
+    == "daily-2027-01-12 garden cycle mango wagon 3"
+  expect outline(Date { year: 2027, month: 3, day: 1 })
+    == "daily-2027-03-01 garden peacock apron tango 3"
+}
