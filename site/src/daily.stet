@@ -4,6 +4,7 @@ import time { Date }
 import ./growth { Cut, split }
 import ./levels { Level }
 import ./subjects { Subject }
+import ./words
 
 const id_prefix = "daily-"
 
@@ -17,6 +18,10 @@ const shortest_arm = 5
 data Sprout { cut: Cut, stump_word: Text, piece_word: Text }
 
 pub fn level_on(date: Date) -> Level {
+  // The word list and the subjects can be mended, so a day's pool mustn't depend on them.
+  claim never uses words.load_lexicon
+  claim never uses Subject.words
+
   Level {
     id: "{id_prefix}{date}",
     title: "The tide of {date}",

@@ -1,3 +1,5 @@
+import codec
+import sha256 { sha256 }
 import ./pool { Arm, Snip }
 import ./words { load_lexicon }
 
@@ -60,4 +62,16 @@ test "the days keep their pools, though words have been added since" {
     == "daily-2027-01-12 garden cycle mango wagon 3"
   expect outline(Date { year: 2027, month: 3, day: 1 })
     == "daily-2027-03-01 garden peacock apron tango 3"
+}
+
+fn digest_of_days(days_apart: Int) -> Text {
+  dates = List.filled_by(365, index => new_year.plus_days(index * days_apart) else panic("no such day"))
+  codec.hex(sha256(dates.map(date => "{outline(date)}\n").join("")))
+}
+
+// Players have games in these pools. If a digest differs, mend the code, and leave the digest.
+test "so does each day of 2027, and a sample of the next thousand years" {
+  set_time_limit(120s)
+  expect digest_of_days(1) == "d8649720970332e8d4d7ac62d574a57f8459e3ac606a8af107c12014230dd5cf"
+  expect digest_of_days(997) == "f66dddf0c3b7a6f1c6f45d3bc0586ec5a52bde98ade751afda879bf06c3e456b"
 }
