@@ -220,6 +220,26 @@ test "today's tide has its own pool, which outlasts a reload" {
   expect animals(tab) == arms
 }
 
+test "a word that was added after a day was drawn is wanted in its pool" {
+  set_time_limit(120s)
+  tab = open_game()
+  open_pool(tab, "Today's tide")
+  expect animals(tab)[0] == "PEACOCK APRON TANGO"
+  choose_cut(tab, "TAN|GO")
+  tab.type("Loose piece", "man")
+  expect tab.texts(css(".piece .verdict")) == ["MANGO is wanted!"]
+}
+
+test "if it's one of the day's arms, it's gold from the start, and par is still 3" {
+  set_time_limit(120s)
+  tab = open_game()
+  tab.store(:local, "logbook", `{"current":"daily-2027-01-12"}`)
+  tab.reload()
+  expect tab.is_visible("The pool wants five trees, herbs or flowers")
+  expect animals(tab)[0] == "CYCLE MANGO WAGON" and tab.texts(css(".arm.wanted")) == ["MANGO"]
+  expect tab.texts(css("#progress, #snips")) == ["1 of 5 on one starfish", "0 snips · par 3"]
+}
+
 test "the sound can be turned off, and stays off" {
   tab = open_game()
   expect tab.attribute("Sound", "aria-pressed") == "true"

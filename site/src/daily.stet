@@ -14,6 +14,12 @@ const arm_count = 3
 // A shorter word leaves too few cuts to choose from.
 const shortest_arm = 5
 
+// The subjects and their words, as they were when the days were drawn. Any change to this file can
+// change a day's pool, so words are mended in words/ instead.
+const stock_text: Str = embed "daily_stock.txt"
+
+data Stock { subject: Subject, words: Set<Text> }
+
 // An unwanted word, with a cut that turns it into two wanted ones.
 data Sprout { cut: Cut, stump_word: Text, piece_word: Text }
 
@@ -22,11 +28,12 @@ pub fn level_on(date: Date) -> Level {
   claim never uses words.load_lexicon
   claim never uses Subject.words
 
+  stocks = load_stocks()
   Level {
     id: "{id_prefix}{date}",
     title: "The tide of {date}",
-    subject: subject_on(date),
-    animals: [sprouts_on(date).map(sprout => sprout.cut.word()).join(" ")],
+    subject: stock_on(date, stocks).subject,
+    animals: [sprouts_on(date, stocks).map(sprout => sprout.cut.word()).join(" ")],
     par: arm_count,
     tip: "The tide brings a new starfish every day. Each of its arms has a cut that gives two wanted words.",
   }
@@ -34,7 +41,17 @@ pub fn level_on(date: Date) -> Level {
 
 pub fn level_with_id(id: Str) -> Level? { level_on(try Date.parse(try id.strip_prefix(id_prefix))) }
 
-fn subject_on(date: Date) -> Subject { Subject.all[date.day_number().floor_mod(Subject.all.size)] }
+fn load_stocks() -> List<Stock> {
+  stock_text.split_text("\n\n").map(paragraph => {
+    (name, some(list)) = paragraph.cut(':') else panic("a stock has no subject")
+    subject = Subject.from_name(name) else panic("{name} isn't a subject")
+    Stock { subject, words: words.lexicon_of(list).words }
+  })
+}
+
+fn stock_on(date: Date, stocks: [Stock]) -> read Stock {
+  stocks[date.day_number().floor_mod(stocks.size)]
+}
 
 // Both of a sprout's words keep their part of the cut and add to it, and they aren't twins.
 spec fn is_sound(sprout: Sprout) -> Bool {
@@ -65,16 +82,16 @@ spec fn is_brood(sprouts: [Sprout], wanted: Set<Text>) -> Bool {
 }
 
 // The arms come from the other subjects, whose words are things that a player can picture.
-fn sprouts_on(date: Date) -> List<Sprout> {
-  claim result.size == 3 and is_brood(result, subject_on(date).words())
+fn sprouts_on(date: Date, stocks: [Stock]) -> List<Sprout> {
+  claim result.size == 3 and is_brood(result, stock_on(date, stocks).words)
 
   var rng = random.new(date.day_number())
-  wanted = subject_on(date).words()
-  var stock = Set<Text>()
-  for subject in Subject.all { stock.add_all(subject.words()) }
+  wanted = stock_on(date, stocks).words
+  var all_words = Set<Text>()
+  for stock in stocks { all_words.add_all(stock.words) }
 
   var parents = List<Text>(), unused = List<Text>()
-  for word in stock {
+  for word in all_words {
     invariant (every parent in parents { not wanted.has(parent) })
       and every prize in unused { wanted.has(prize) }
 

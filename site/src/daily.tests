@@ -5,17 +5,22 @@ import ./words { load_lexicon }
 
 const new_year = Date { year: 2027, month: 1, day: 1 }
 
+// An arm that's wanted only since the day was drawn can save a snip, so there it's par or better.
 fn expect_won_in_par(date: Date, lexicon: growth.Lexicon) {
-  var game = level_on(date).start()
-  expect game.progress() == 0
-  for place, sprout in sprouts_on(date) {
+  (level, stocks) = (level_on(date), load_stocks())
+  var game = level.start()
+  gold_count = game.progress()
+  expect not game.pool.words().any(word => stock_on(date, stocks).words.has(word))
+  for place, sprout in sprouts_on(date, stocks) {
+    if game.is_won() { break }
     Sprout { cut, stump_word, piece_word } = sprout
     snip = Snip { arm: Arm { berth: 0, place }, at: cut.stump.size, stump_word, piece_word }
     expect game.play(:snip(snip), lexicon)
     if place < 2 { expect game.play(:join(1, 0), lexicon) }
   }
 
-  expect game.is_won() and game.snips() == level_on(date).par
+  expect game.is_won()
+  expect game.snips() == level.par or (gold_count > 0 and game.snips() < level.par)
 }
 
 test "each day's pool for a year can be won in par" {
@@ -65,7 +70,8 @@ test "the days keep their pools, though words have been added since" {
 }
 
 fn digest_of_days(days_apart: Int) -> Text {
-  dates = List.filled_by(365, index => new_year.plus_days(index * days_apart) else panic("no such day"))
+  dates =
+    List.filled_by(365, index => new_year.plus_days(index * days_apart) else panic("no such day"))
   codec.hex(sha256(dates.map(date => "{outline(date)}\n").join("")))
 }
 
@@ -74,4 +80,12 @@ test "so does each day of 2027, and a sample of the next thousand years" {
   set_time_limit(120s)
   expect digest_of_days(1) == "d8649720970332e8d4d7ac62d574a57f8459e3ac606a8af107c12014230dd5cf"
   expect digest_of_days(997) == "f66dddf0c3b7a6f1c6f45d3bc0586ec5a52bde98ade751afda879bf06c3e456b"
+}
+
+// A day's way to win in par could need any of them.
+test "every word that the days are drawn from is still in its subject" {
+  for stock in load_stocks() {
+    wanted = stock.subject.words()
+    expect stock.words.keys().filter(word => not wanted.has(word)) == []
+  }
 }
