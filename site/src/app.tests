@@ -1,5 +1,8 @@
 import test_tabs { BrowserTab, css, role }
-import ./player { animals, choose_cut, open_game, open_pool, snip }
+import ./player {
+  animals, choose_cut, open_game, open_pool, open_saved_game, records, save_unheard, saved_text,
+  snip,
+}
 
 with test_tabs
 
@@ -33,14 +36,6 @@ test "a win is recorded, a worse one doesn't replace it, and the next pool follo
     == ["First snip Five space words Best 1, par 1"]
   expect tab.texts(css(".pools [aria-current=true]")) == ["Two for one Five mammals Par 1"]
   expect tab.count(role(:img, "3 of 3 pearls")) == 1
-}
-
-// What the list of pools says of the first three.
-fn records(tab: BrowserTab) -> List<Text> {
-  tab.click("Pools")
-  shown = tab.texts(css(".pools button:not(.daily) span small"))
-  tab.click("Close")
-  shown[..3]
 }
 
 test "a better win replaces a record, in its own pool alone, and outlasts Undo and a reload" {
@@ -88,13 +83,6 @@ test "a move in another tab shows here, and drops the snip that was being typed"
   expect animals(tab) == ["PICNIC PLANT SPADE CANDLE SHELL", "MOON STAR ORBIT VENUS", "ROCKET"]
   expect tab.count(css(".cutter")) == 0
 }
-
-fn saved_text(tab: BrowserTab) -> Text {
-  tab.stored(:local, "logbook") else panic("nothing was saved")
-}
-
-// A tab that the browser has frozen isn't told of what another tab saves.
-fn save_unheard(tab: BrowserTab, text: Str) { tab.store(:local, "logbook", text, is_heard: false) }
 
 test "a win is recorded under its own pool, though another tab has opened a different one" {
   set_time_limit(120s)
@@ -232,9 +220,7 @@ test "a word that was added after a day was drawn is wanted in its pool" {
 
 test "if it's one of the day's arms, it's gold from the start, and par is still 3" {
   set_time_limit(120s)
-  tab = open_game()
-  tab.store(:local, "logbook", `{"current":"daily-2027-01-12"}`)
-  tab.reload()
+  tab = open_saved_game(`{"current":"daily-2027-01-12"}`)
   expect tab.is_visible("The pool wants five trees, herbs or flowers")
   expect animals(tab)[0] == "CYCLE MANGO WAGON" and tab.texts(css(".arm.wanted")) == ["MANGO"]
   expect tab.texts(css("#progress, #snips")) == ["1 of 5 on one starfish", "0 snips · par 3"]

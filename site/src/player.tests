@@ -10,6 +10,13 @@ pub fn open_game() -> BrowserTab {
   tab
 }
 
+pub fn open_saved_game(text: Str) -> BrowserTab {
+  tab = open_game()
+  tab.store(:local, "logbook", text)
+  tab.reload()
+  tab
+}
+
 // The cut is written as in "PLAN|ET".
 pub fn choose_cut(tab: BrowserTab, cut: Str) {
   tab.click(css(".arms .arm", text: cut.replace("|", "")))
@@ -42,4 +49,21 @@ pub const blue = Point { x: 0.0, y: 180.0 }
 pub fn open_pool(tab: BrowserTab, title: Str) {
   tab.click("Pools")
   tab.click(css(".pools button", showing: title))
+}
+
+// What the list of pools says of the first three.
+pub fn records(tab: BrowserTab) -> List<Text> {
+  tab.click("Pools")
+  shown = tab.texts(css(".pools button:not(.daily) span small"))
+  tab.click("Close")
+  shown[..3]
+}
+
+pub fn saved_text(tab: BrowserTab) -> Text {
+  tab.stored(:local, "logbook") else panic("nothing was saved")
+}
+
+// A tab that the browser has frozen isn't told of what another tab saves.
+pub fn save_unheard(tab: BrowserTab, text: Str) {
+  tab.store(:local, "logbook", text, is_heard: false)
 }

@@ -1,0 +1,42 @@
+import test_tabs { BrowserTab, css }
+import ./player { animals, open_pool, open_saved_game, records, snip }
+
+with test_tabs
+
+const bad_move_in_solo = `{"current":"paint-box","moves":{"two-for-one":[{"snip":{"arm":{"berth":0,"place":1},"at":3,"stump_word":"walrus","piece_word":"piglet"}}],"solo":[{"wobble":1}]},"best":{"first-snip":1,"two-for-one":1,"paint-box":2}}`
+
+const bad_move_and_record = `{"current":"two-for-one","moves":{"two-for-one":[{"snip":{"arm":{"berth":0,"place":1},"at":3,"stump_word":"walrus","piece_word":"piglet"}},{"wobble":1},{"join":[1,0]}]},"best":{"first-snip":"lots","paint-box":2}}`
+
+fn pool_title(tab: BrowserTab) -> Text { tab.texts(css(".eyebrow")).join("") }
+
+test "an unreadable move in one pool costs the others nothing, and its text is kept" {
+  set_time_limit(120s)
+  tab = open_saved_game(bad_move_in_solo)
+  expect pool_title(tab) == "Paint box"
+  expect records(tab) == ["Best 1, par 1", "Best 1, par 1", "Best 2, par 2"]
+  snip(tab, "CR|OWN", "eam", "br")
+  tab.reload()
+  expect records(tab) == ["Best 1, par 1", "Best 1, par 1", "Best 2, par 2"]
+  open_pool(tab, "Two for one")
+  expect animals(tab) == ["OTTER WALRUS ZEBRA HORSE", "PIGLET", ""]
+  open_pool(tab, "Solo")
+  expect animals(tab) == ["TREASURE", "", ""]
+  expect tab.stored(:local, "logbook.unread") == bad_move_in_solo
+}
+
+test "a pool keeps its moves up to the first unreadable one, and a bad record goes alone" {
+  set_time_limit(120s)
+  tab = open_saved_game(bad_move_and_record)
+  expect pool_title(tab) == "Two for one"
+  expect animals(tab) == ["OTTER WALRUS ZEBRA HORSE", "PIGLET", ""]
+  expect tab.count(css(".victory")) == 0
+  expect records(tab) == ["Par 1", "Par 1", "Best 2, par 2"]
+}
+
+test "a save that's cut short starts afresh, and its text is kept" {
+  set_time_limit(120s)
+  tab = open_saved_game(bad_move_and_record.first_bytes(60))
+  expect pool_title(tab) == "First snip" and tab.is_disabled("Undo")
+  open_pool(tab, "Solo")
+  expect tab.stored(:local, "logbook.unread") == bad_move_and_record.first_bytes(60)
+}
