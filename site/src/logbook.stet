@@ -27,6 +27,8 @@ pub Logbook is Json
 
 pub fn Logbook.new() -> Logbook { Logbook {} }
 
+pub fn from_text(text: Str) -> Logbook? { json.try_decode<Logbook>(text) }
+
 pub fn Logbook.open(edit self, id: Str) {
   claim @current == id and identical(@moves, old @moves)
 

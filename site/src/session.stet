@@ -11,7 +11,7 @@ import ./sound
 import ./words { load_lexicon }
 
 pub var lexicon = load_lexicon()
-live logbook = storage.slot("logbook", Logbook(), on.outside_change: drop_unsaved())
+live logbook = storage.slot("logbook", Logbook(), from_text: book.from_text, on.outside_change: drop_unsaved())
 
 live level_id = @logbook.value.current
 live moves = @logbook.value.moves.get(@level.id) else []

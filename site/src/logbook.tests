@@ -1,0 +1,80 @@
+// JSON that's no move and no record. Some of it would stop a strict parser.
+type Junk =
+  | unknown_move
+  | short_join
+  | half_snip
+  | repeated_name
+  | null
+  | word
+  | half_emoji
+  | fraction
+  | huge
+  | deep
+
+fn Junk.text(self) -> Text {
+  match self {
+    :unknown_move => `{"wobble":1}`
+    :short_join => `{"join":[1]}`
+    :half_snip => `{"snip":{"at":3}}`
+    :repeated_name => `{"release":1,"release":2}`
+    :null => "null"
+    :word => `"lots"`
+    :half_emoji => `"\ud83d"`
+    :fraction => "1.5"
+    :huge => "1e999"
+    :deep => "[".repeat(200) + "]".repeat(200)
+  }
+}
+
+// One value of a save, or the junk that has taken its place.
+type Entry<T> = sound(T) | damaged(Junk)
+
+fn Entry.text(self, write: fn(T) -> Text) -> Text {
+  match self {
+    :sound(value) => write(value)
+    :damaged(junk) => junk.text()
+  }
+}
+
+data SavedPool { moves: Entry<List<Entry<Move>>>, best: Entry<Int> }
+
+fn text_of(current: Entry<u8>, pools: [SavedPool]) -> Text {
+  var moves = List<Text>(), best = List<Text>()
+  for index, pool in pools {
+    list = pool.moves.text(
+      entries => "[{entries.map(entry => entry.text(move => json.encode(move))).join(",")}]"
+    )
+    moves.push("\"pool-{index}\":{list}")
+    best.push("\"pool-{index}\":{pool.best.text(snips => "{snips}")}")
+  }
+
+  id = match current {
+    :sound(index) => "\"pool-{index}\""
+    :damaged(junk) => "[{junk.text()}]"
+  }
+
+  "\{\"current\":{id},\"moves\":\{{moves.join(",")}\},\"best\":\{{best.join(",")}\}\}"
+}
+
+fn SavedPool.sound_moves(self) -> List<Move> {
+  :sound(entries) = @moves else return []
+  var moves = List<Move>()
+  for entry in entries {
+    :sound(move) = entry else break
+    moves.push(move)
+  }
+
+  moves
+}
+
+test "each pool keeps what can be read of its own, whatever else is damaged" (
+  current: Entry<u8>,
+  pools: List<SavedPool>,
+) {
+  logbook = from_text(text_of(current, pools)) else Logbook()
+  expect logbook.current == if current is :sound(index) { "pool-{index}" } else { "" }
+  for index, pool in pools {
+    expect (logbook.moves.get("pool-{index}") else []) == pool.sound_moves()
+    expect logbook.best.get("pool-{index}") == if pool.best is :sound(snips) { snips } else { none }
+  }
+}
