@@ -27,7 +27,69 @@ pub Logbook is Json
 
 pub fn Logbook.new() -> Logbook { Logbook {} }
 
-pub fn from_text(text: Str) -> Logbook? { json.try_decode<Logbook>(text) }
+pub fn is_damaged(text: Str) -> Bool { json.try_decode<Logbook>(text) is none }
+
+// Whatever can be read of a save. There's always something, if only an empty logbook.
+pub fn from_text(text: Str) -> Logbook? {
+  claim result is not none
+  claim is_damaged(text) or identical(result, json.try_decode<Logbook>(text))
+
+  json.try_decode<Logbook>(text) else salvage(text)
+}
+
+fn salvage(text: Str) -> Logbook {
+  // A repeated name or deep nesting spoils only the entry that has it.
+  lenient = json.Options { allow_duplicates: true, keep_deeper_raw: true }
+  save = json.parse_with(text, lenient) catch _ { return Logbook() }
+  Logbook {
+    current: save.at("current").as_text() else "",
+    moves: by_pool(entries_of(save.at("moves")), readable_moves),
+    best: by_pool(entries_of(save.at("best")), node => readable<Int>(node)),
+  }
+}
+
+fn entries_of(node: json.Node) -> List<json.Member> {
+  (node.as_object() else json.no_members).list()
+}
+
+fn by_pool<T: Owned + Equal>(
+  entries: [json.Member],
+  read_one: pure fn(json.Node) -> T?,
+) -> Map<Text, T> {
+  // A pool gets what can be read of its own entry, whatever the other pools' entries hold.
+  claim every index, entry in entries {
+    if read_one(entry.value) is some(value)
+        and every later in index + 1..entries.size { entries[later].name != entry.name } {
+      result.get(entry.name) == value
+    }
+  }
+
+  var found = Map<Text, T>()
+  for done, entry in entries {
+    invariant every index in 0..done {
+      if read_one(entries[index].value) is some(value)
+          and every later in index + 1..done { entries[later].name != entries[index].name } {
+        found.get(entries[index].name) == value
+      }
+    }
+
+    if read_one(entry.value) is some(value) { found[entry.name] = value }
+  }
+
+  found
+}
+
+// The moves after an unreadable one were made in a pool that can't be known.
+fn readable_moves(node: json.Node) -> List<Move>? {
+  var moves = List<Move>()
+  for entry in try node.as_list() { moves.push(readable<Move>(entry) else break) }
+
+  moves
+}
+
+fn readable<T: Json + Owned>(node: json.Node) -> T? {
+  node.decode<T>() catch _ { none }
+}
 
 pub fn Logbook.open(edit self, id: Str) {
   claim @current == id and identical(@moves, old @moves)

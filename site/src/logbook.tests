@@ -67,14 +67,23 @@ fn SavedPool.sound_moves(self) -> List<Move> {
   moves
 }
 
+fn logbook_in(text: Str) -> Logbook { from_text(text) else panic("{text} gave no logbook") }
+
 test "each pool keeps what can be read of its own, whatever else is damaged" (
   current: Entry<u8>,
   pools: List<SavedPool>,
 ) {
-  logbook = from_text(text_of(current, pools)) else Logbook()
+  logbook = logbook_in(text_of(current, pools))
   expect logbook.current == if current is :sound(index) { "pool-{index}" } else { "" }
   for index, pool in pools {
     expect (logbook.moves.get("pool-{index}") else []) == pool.sound_moves()
     expect logbook.best.get("pool-{index}") == if pool.best is :sound(snips) { snips } else { none }
   }
+}
+
+test "so it does where a whole part of the save is junk" (junk: Junk) {
+  expect logbook_in("\{\"moves\":{junk.text()},\"best\":\{\"solo\":4\}\}").best.get("solo") == 4
+  expect logbook_in("\{\"best\":{junk.text()},\"moves\":\{\"solo\":[\{\"release\":1\}]\}\}").moves
+      .get("solo")
+    == [:release(1)]
 }

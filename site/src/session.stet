@@ -10,8 +10,12 @@ import ./pool { Arm, Move }
 import ./sound
 import ./words { load_lexicon }
 
+const logbook_key = "logbook"
+
 pub var lexicon = load_lexicon()
-live logbook = storage.slot("logbook", Logbook(), from_text: book.from_text, on.outside_change: drop_unsaved())
+
+live logbook =
+  storage.slot(logbook_key, Logbook(), from_text: book.from_text, on.outside_change: drop_unsaved())
 
 live level_id = @logbook.value.current
 live moves = @logbook.value.moves.get(@level.id) else []
@@ -43,14 +47,23 @@ pub fn start_over() { _ = keep(@level.start()) }
 fn keep(next: Game) -> Bool {
   drop_unsaved()
   (id, seen) = (copy @level.id, copy @moves)
-  @logbook.change(it => it.keep(id, seen, next))
+  save(it => it.keep(id, seen, next))
 }
 
 // Each pool keeps its own moves, so the player can leave one and come back.
 pub fn open(id: Str) {
   if id == @level.id { return }
   drop_unsaved()
-  @logbook.change(it => it.open(id))
+  save(it => it.open(id))
+}
+
+// Every change to the logbook is made here. Damaged text is copied before it's written over.
+fn save<R: Owned>(change: pure fn(edit Logbook) -> R) -> R {
+  if Storage.get(:local, logbook_key) is some(text) and book.is_damaged(text) {
+    _ = Storage.set(:local, "{logbook_key}.unread", text)
+  }
+
+  @logbook.change(change)
 }
 
 pub fn best_snips(level: Level) -> Int? { @logbook.value.best.get(level.id) }

@@ -1,5 +1,7 @@
 import test_tabs { BrowserTab, css }
-import ./player { animals, open_pool, open_saved_game, records, snip }
+import ./player {
+  animals, open_game, open_pool, open_saved_game, records, save_unheard, saved_text, snip,
+}
 
 with test_tabs
 
@@ -39,4 +41,18 @@ test "a save that's cut short starts afresh, and its text is kept" {
   expect pool_title(tab) == "First snip" and tab.is_disabled("Undo")
   open_pool(tab, "Solo")
   expect tab.stored(:local, "logbook.unread") == bad_move_and_record.first_bytes(60)
+}
+
+test "whatever saves over damaged text keeps a copy, even if this tab never saw the damage" {
+  set_time_limit(240s)
+  tab = open_game()
+  snip(tab, "PLAN|ET", "k", "com")
+  damaged = saved_text(tab).replace(`"best":{}`, `"best":{"solo":"lots"}`)
+  save_unheard(tab, damaged)
+  match each("Release Red", "Undo", "Start over", "Solo") {
+    "Solo" => open_pool(tab, "Solo")
+    button => tab.click(button)
+  }
+
+  expect saved_text(tab) != damaged and tab.stored(:local, "logbook.unread") == damaged
 }
