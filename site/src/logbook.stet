@@ -9,12 +9,16 @@ pub type Logbook {
   // The moves so far, and the fewest snips that have won, by each pool's id.
   pub readonly moves: Map<Text, List<Move>> = Map(),
   pub readonly best: Map<Text, Int> = Map(),
+  // Whether part of a save couldn't be read, and the player has made no move since.
+  pub readonly has_lost_progress: Bool = false,
 }
   // A record never gets worse, and only a win changes one.
   claim every method {
     every pool, record in old @best { @best.get(pool) is some(now) and now <= record }
   }
   claim every method except [keep] { identical(@best, old @best) }
+  // Only a move takes away the news of a loss.
+  claim every method except [keep] { @has_lost_progress == old @has_lost_progress }
   // A new record is the score of its own pool's moves.
   claim every method {
     every pool, record in @best {
@@ -31,8 +35,11 @@ pub fn is_damaged(text: Str) -> Bool { json.try_decode<Logbook>(text) is none }
 
 // Whatever can be read of a save. There's always something, if only an empty logbook.
 pub fn from_text(text: Str) -> Logbook? {
-  claim result is not none
-  claim is_damaged(text) or identical(result, json.try_decode<Logbook>(text))
+  claim if is_damaged(text) {
+    result?.has_lost_progress == true
+  } else {
+    identical(result, json.try_decode<Logbook>(text))
+  }
 
   json.try_decode<Logbook>(text) else salvage(text)
 }
@@ -40,11 +47,12 @@ pub fn from_text(text: Str) -> Logbook? {
 fn salvage(text: Str) -> Logbook {
   // A repeated name or deep nesting spoils only the entry that has it.
   lenient = json.Options { allow_duplicates: true, keep_deeper_raw: true }
-  save = json.parse_with(text, lenient) catch _ { return Logbook() }
+  save = json.parse_with(text, lenient) catch _ { return Logbook { has_lost_progress: true } }
   Logbook {
     current: save.at("current").as_text() else "",
     moves: by_pool(entries_of(save.at("moves")), readable_moves),
     best: by_pool(entries_of(save.at("best")), node => readable<Int>(node)),
+    has_lost_progress: true,
   }
 }
 
@@ -97,9 +105,26 @@ pub fn Logbook.open(edit self, id: Str) {
   @current = id
 }
 
-// Keeps a pool's moves and, if they win, its record. It's one step, so both go under the same id.
 // `seen` is the pool's moves as the caller last read them. If another tab has changed them since,
 // this returns false.
+pub fn Logbook.replace_moves(edit self, id: Str, seen: [Move], moves: [Move]) -> Bool {
+  claim result == (((old @moves).get(id) else []) == seen)
+  claim if result {
+    @moves.get(id) is some(kept) and kept == moves
+  } else {
+    identical(self, old self)
+  }
+
+  claim every other: Text { other == id or @moves.get(other) == (old @moves).get(other) }
+  claim @current == old @current
+
+  if (@moves.get(id) else []) != seen { return false }
+  @moves[id] = moves
+  true
+}
+
+// Keeps a pool's moves after a new one and, if they win, its record. It's one step, so both go
+// under the same id. Like `replace_moves`, it returns false if the caller has missed a change.
 pub fn Logbook.keep(edit self, id: Str, seen: [Move], game: Game) -> Bool {
   claim result == (((old @moves).get(id) else []) == seen)
   claim if result {
@@ -110,6 +135,7 @@ pub fn Logbook.keep(edit self, id: Str, seen: [Move], game: Game) -> Bool {
 
   claim every other: Text { other == id or @moves.get(other) == (old @moves).get(other) }
   claim @current == old @current
+  claim if result { not @has_lost_progress }
 
   // Nobody is given a score that they didn't make, here or in another pool.
   claim if result and game.is_won() {
@@ -121,8 +147,8 @@ pub fn Logbook.keep(edit self, id: Str, seen: [Move], game: Game) -> Bool {
   claim @best.get(id) == game.snips() or @best.get(id) == (old @best).get(id)
   claim every other: Text { other == id or @best.get(other) == (old @best).get(other) }
 
-  if (@moves.get(id) else []) != seen { return false }
-  @moves[id] = game.moves
+  if not @replace_moves(id, seen, game.moves) { return false }
+  @has_lost_progress = false
   if game.is_won() {
     snips = game.snips()
     @best[id] = min(snips, @best.get(id) else snips)

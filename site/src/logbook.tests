@@ -67,6 +67,10 @@ fn SavedPool.sound_moves(self) -> List<Move> {
   moves
 }
 
+fn SavedPool.is_sound(self) -> Bool {
+  @best is :sound(_) and @moves is :sound(entries) and entries.all(entry => entry is :sound(_))
+}
+
 fn logbook_in(text: Str) -> Logbook { from_text(text) else panic("{text} gave no logbook") }
 
 test "each pool keeps what can be read of its own, whatever else is damaged" (
@@ -75,6 +79,8 @@ test "each pool keeps what can be read of its own, whatever else is damaged" (
 ) {
   logbook = logbook_in(text_of(current, pools))
   expect logbook.current == if current is :sound(index) { "pool-{index}" } else { "" }
+  expect logbook.has_lost_progress
+    == (current is :damaged(_) or pools.any(pool => not pool.is_sound()))
   for index, pool in pools {
     expect (logbook.moves.get("pool-{index}") else []) == pool.sound_moves()
     expect logbook.best.get("pool-{index}") == if pool.best is :sound(snips) { snips } else { none }

@@ -21,6 +21,7 @@ live level_id = @logbook.value.current
 live moves = @logbook.value.moves.get(@level.id) else []
 pub live level = level_with_id(@level_id) else daily.level_with_id(@level_id) else levels[0]
 pub live game = @level.start().replayed(@moves, @lexicon)
+pub live has_lost_progress = @logbook.value.has_lost_progress
 pub var draft: Draft? = none
 
 tested claim if @draft is some(open) { open.fits(@game.pool, @lexicon) and not @game.is_won() }
@@ -38,16 +39,23 @@ pub fn play(move: Move) {
 
 pub fn undo() {
   if @game.moves.is_empty() { return }
-  _ = keep(@level.start().replayed(@game.moves[..@game.moves.size - 1], @lexicon))
+  _ = replace_moves(copy @game.moves[..@game.moves.size - 1])
 }
 
-pub fn start_over() { _ = keep(@level.start()) }
+pub fn start_over() { _ = replace_moves([]) }
 
 // Returns false if this tab had missed another's moves. It then shows those instead.
 fn keep(next: Game) -> Bool {
   drop_unsaved()
   (id, seen) = (copy @level.id, copy @moves)
   save(it => it.keep(id, seen, next))
+}
+
+// The same, for a change that's no new move, and so can't earn a record.
+fn replace_moves(next: [Move]) -> Bool {
+  drop_unsaved()
+  (id, seen) = (copy @level.id, copy @moves)
+  save(it => it.replace_moves(id, seen, next))
 }
 
 // Each pool keeps its own moves, so the player can leave one and come back.

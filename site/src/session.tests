@@ -11,13 +11,19 @@ const bad_move_and_record = `{"current":"two-for-one","moves":{"two-for-one":[{"
 
 fn pool_title(tab: BrowserTab) -> Text { tab.texts(css(".eyebrow")).join("") }
 
+fn tells_of_loss(tab: BrowserTab) -> Bool {
+  tab.is_visible("Some of your saved progress couldn't be read.")
+}
+
 test "an unreadable move in one pool costs the others nothing, and its text is kept" {
   set_time_limit(120s)
   tab = open_saved_game(bad_move_in_solo)
-  expect pool_title(tab) == "Paint box"
+  expect pool_title(tab) == "Paint box" and tells_of_loss(tab)
   expect records(tab) == ["Best 1, par 1", "Best 1, par 1", "Best 2, par 2"]
   snip(tab, "CR|OWN", "eam", "br")
+  expect not tells_of_loss(tab)
   tab.reload()
+  expect not tells_of_loss(tab)
   expect records(tab) == ["Best 1, par 1", "Best 1, par 1", "Best 2, par 2"]
   open_pool(tab, "Two for one")
   expect animals(tab) == ["OTTER WALRUS ZEBRA HORSE", "PIGLET", ""]
@@ -29,7 +35,7 @@ test "an unreadable move in one pool costs the others nothing, and its text is k
 test "a pool keeps its moves up to the first unreadable one, and a bad record goes alone" {
   set_time_limit(120s)
   tab = open_saved_game(bad_move_and_record)
-  expect pool_title(tab) == "Two for one"
+  expect pool_title(tab) == "Two for one" and tells_of_loss(tab)
   expect animals(tab) == ["OTTER WALRUS ZEBRA HORSE", "PIGLET", ""]
   expect tab.count(css(".victory")) == 0
   expect records(tab) == ["Par 1", "Par 1", "Best 2, par 2"]
@@ -38,7 +44,7 @@ test "a pool keeps its moves up to the first unreadable one, and a bad record go
 test "a save that's cut short starts afresh, and its text is kept" {
   set_time_limit(120s)
   tab = open_saved_game(bad_move_and_record.first_bytes(60))
-  expect pool_title(tab) == "First snip" and tab.is_disabled("Undo")
+  expect pool_title(tab) == "First snip" and tab.is_disabled("Undo") and tells_of_loss(tab)
   open_pool(tab, "Solo")
   expect tab.stored(:local, "logbook.unread") == bad_move_and_record.first_bytes(60)
 }
@@ -55,4 +61,32 @@ test "whatever saves over damaged text keeps a copy, even if this tab never saw 
   }
 
   expect saved_text(tab) != damaged and tab.stored(:local, "logbook.unread") == damaged
+}
+
+test "a loss is told of in every tab until the next move, whatever comes before that" {
+  set_time_limit(240s)
+  other = open_game()
+  expect not tells_of_loss(other)
+  tab = open_saved_game(bad_move_and_record)
+  tab.click("Undo")
+  open_pool(tab, "First snip")
+  tab.reload()
+  expect tells_of_loss(tab) and tells_of_loss(other)
+  other.click("Release Red")
+  expect not tells_of_loss(tab) and not tells_of_loss(other)
+  expect tab.stored(:local, "logbook.unread") == bad_move_and_record
+}
+
+test "it's told of in a pool that's won, too" {
+  set_time_limit(120s)
+  tab = open_saved_game(bad_move_and_record.replace(`{"wobble":1},`, ""))
+  expect tab.is_visible("You took 1 snip, right on par.") and tells_of_loss(tab)
+}
+
+test "a move that the rules refuse, or a pool that there isn't, is no loss" {
+  set_time_limit(120s)
+  tab = open_saved_game(each(`{"moves":{"first-snip":[{"release":2}]}}`, `{"current":"atlantis"}`))
+  expect pool_title(tab) == "First snip" and tab.is_disabled("Undo") and not tells_of_loss(tab)
+  tab.click("Release Red")
+  expect tab.stored(:local, "logbook.unread") is none
 }

@@ -10,6 +10,9 @@ import ./roster { Roster }
 pub view Panel(on.browse) {
   <div class="column">
     <div class="panel">
+      if session.has_lost_progress {
+        <p class="alert warning" role="alert">"Some of your saved progress couldn't be read."</p>
+      }
       <Goal/>
       if session.game.is_won() { <Victory on.browse={on.browse()}/> } else { <Notice/> }
       <Roster/>
