@@ -68,6 +68,24 @@ test "Undo takes back one move, and Start over takes back all of them" {
   expect animals(tab) == start and figures(tab)[1] == "0 snips · par 1"
 }
 
+test "Undo brings back what Start over erased, and then takes back one move at a time" {
+  set_time_limit(120s)
+  tab = open_game()
+  snip(tab, "PLAN|ET", "k", "com")
+  tab.click("Release Red")
+  tab.click("Start over")
+  expect tab.is_enabled("Undo") and tab.is_disabled("Start over")
+  tab.click("Undo")
+  expect animals(tab) == ["", "MOON STAR ORBIT VENUS", "COMET"]
+    and figures(tab)[1] == "1 snip · par 1"
+  tab.click("Hint")
+  expect tab.texts(css(".hint")) == ["Join Blue to Purple."]
+  tab.click("Undo")
+  expect animals(tab) == ["PICNIC PLANK SPADE CANDLE SHELL", "MOON STAR ORBIT VENUS", "COMET"]
+  tab.click("Undo")
+  expect figures(tab)[1] == "0 snips · par 1" and tab.is_disabled("Undo")
+}
+
 test "another move drops a half-typed snip" {
   tab = open_game()
   choose_cut(tab, "PLAN|ET")
