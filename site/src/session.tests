@@ -1,4 +1,6 @@
+import json
 import test_tabs { BrowserTab, css }
+import ./helpers
 import ./player {
   animals, open_game, open_pool, open_saved_game, records, save_unheard, saved_text, snip,
 }
@@ -89,4 +91,29 @@ test "a move that the rules refuse, or a pool that there isn't, is no loss" {
   expect pool_title(tab) == "First snip" and tab.is_disabled("Undo") and not tells_of_loss(tab)
   tab.click("Release Red")
   expect tab.stored(:local, "logbook.unread") is none
+}
+
+// MANGO has become wanted since this game was played, so it now wins before its last snip.
+const mango_day: List<Move> = [
+  helpers.snip(0, 0, "cyc|le", "cyclamen", "apple"),
+  :join(1, 0),
+  helpers.snip(0, 2, "wa|gon", "walnut", "tarragon"),
+  :join(1, 0),
+  helpers.snip(0, 1, "man|go", "mangrove", "ginkgo"),
+]
+
+// The game is cut short, won, or has a refused move at its end. Its record is missing, worse than
+// its score, or better.
+test "Start over and then Undo leaves any game, and any record, exactly as it was" {
+  set_time_limit(240s)
+  id = "daily-2027-01-12"
+  made = json.encode(mango_day[..each(1, 4, 5)])
+  best = each("", "\"{id}\":3", "\"{id}\":1")
+  saved = "\{\"current\":\"{id}\",\"moves\":\{\"{id}\":{made}\},\"best\":\{{best}\},\"has_lost_progress\":false\}"
+  tab = open_saved_game(saved)
+  shown = tab.texts(css(".column"))
+  tab.click("Start over")
+  expect animals(tab) == ["CYCLE MANGO WAGON", "", ""]
+  tab.click("Undo")
+  expect tab.texts(css(".column")) == shown and saved_text(tab) == saved
 }
