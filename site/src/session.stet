@@ -15,7 +15,7 @@ const logbook_key = "logbook"
 pub var lexicon = load_lexicon()
 
 live logbook =
-  storage.slot(logbook_key, Logbook(), from_text: book.from_text, on.outside_change: drop_unsaved())
+  storage.slot(logbook_key, Logbook(), from_text: book.from_text, on.outside_change: catch_up())
 
 live level_id = @logbook.value.current
 live moves = @logbook.value.moves.get(@level.id) else []
@@ -29,6 +29,15 @@ tested claim if @draft is some(open) { open.fits(@game.pool, @lexicon) and not @
 // The move that brought the pool to this state. It's none after an undo, and after a reload.
 pub var latest_move: Move? = none
 
+// The moves that Start over erased in this tab, for as long as Undo can bring them back.
+data Erased { level_id: Text, moves: List<Move> }
+
+var erased: Erased? = none
+
+tested claim if @erased is some(offer) { offer.level_id == @level.id and @moves.is_empty() }
+
+pub live can_undo = @erased is not none or not @game.moves.is_empty()
+
 // Makes a move, unless the rules refuse it.
 pub fn play(move: Move) {
   var next = copy @game
@@ -38,11 +47,17 @@ pub fn play(move: Move) {
 }
 
 pub fn undo() {
-  if @game.moves.is_empty() { return }
-  _ = replace_moves(copy @game.moves[..@game.moves.size - 1])
+  if @erased is some(offer) {
+    _ = replace_moves(copy offer.moves)
+  } else if not @game.moves.is_empty() {
+    _ = replace_moves(copy @game.moves[..@game.moves.size - 1])
+  }
 }
 
-pub fn start_over() { _ = replace_moves([]) }
+pub fn start_over() {
+  offer = Erased { level_id: @level.id, moves: @moves }
+  if replace_moves([]) and offer.level_id == @level.id { @erased = offer }
+}
 
 // Returns false if this tab had missed another's moves. It then shows those instead.
 fn keep(next: Game) -> Bool {
@@ -71,7 +86,14 @@ fn save<R: Owned>(change: pure fn(edit Logbook) -> R) -> R {
     _ = Storage.set(:local, "{logbook_key}.unread", text)
   }
 
+  @erased = none
   @logbook.change(change)
+}
+
+// Another tab has saved, though perhaps nothing about this pool.
+fn catch_up() {
+  drop_unsaved()
+  if @erased?.level_id != @level.id or not @moves.is_empty() { @erased = none }
 }
 
 pub fn best_snips(level: Level) -> Int? { @logbook.value.best.get(level.id) }

@@ -29,7 +29,7 @@ view Tools() {
       <Icon name={icons.lightbulb}/>
       if hint.can_spell { "Spell it" } else { "Hint" }
     </button>
-    <button disabled={session.game.moves.is_empty()} on.click={session.undo()}>
+    <button disabled={not session.can_undo} on.click={session.undo()}>
       <Icon name={icons.undo_2}/>"Undo"
     </button>
     <button disabled={session.game.moves.is_empty()} on.click={session.start_over()}>
