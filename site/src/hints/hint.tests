@@ -265,3 +265,39 @@ test "a hint belongs to its own tab, and a reload forgets it" {
   tab.reload()
   expect hint_text(tab) == ""
 }
+
+// Had the release been the player's own, undoing it would have hidden the next hint.
+test "hinted moves that Undo brings back after Start over, in either tab, are still hinted" {
+  set_time_limit(240s)
+  (tab, other) = (open_game(), open_game())
+  open_pool(tab, "Low tide")
+  follow_one_hint(tab)
+  follow_one_hint(tab)
+  window = if each(true, false) { tab } else { other }
+  window.click("Start over")
+  window.click("Undo")
+  for button in ["Undo", "Undo", "Release Purple"] { tab.click(button) }
+
+  expect hint_text(tab) == "Snip TEAPOT after TEA. It's a stepping stone to a better cut."
+}
+
+test "so is a single one" {
+  set_time_limit(120s)
+  tab = open_game()
+  open_pool(tab, "Low tide")
+  follow_one_hint(tab)
+  hint = ask_for_hint(tab)
+  for button in ["Start over", "Undo", "Undo", "Release Purple"] { tab.click(button) }
+
+  expect hint_text(tab) == hint
+}
+
+// The release that's undone leaves a way of 5 snips. A fresh search, a move earlier, finds the 6.
+test "a Start over that's undone doesn't make the way longer" {
+  set_time_limit(360s)
+  tab = open_long_way()
+  for button in ["Release Blue", "Undo", "Hint", "Undo", "Start over", "Undo"] { tab.click(button) }
+
+  expect hint_text(tab) == ""
+  expect follow_hints(tab) == "You took 5 snips, 2 over par."
+}
