@@ -51,7 +51,7 @@ fn way_by_hints(take guide: Guide, played: [Move], seed: u8) -> List<Move>? {
   way
 }
 
-type Deed = ask | obey | play(Choice) | undo | start_over
+type Deed = ask | obey | play(Choice) | undo | start_over | slip(asks_between: Bool)
 
 // A move on the board, with the way that the hints would have taken from just before it.
 data Turn { move: Move, is_own: Bool, way_before: List<Move>? }
@@ -97,6 +97,18 @@ fn Player.go_back(edit self, to: Int) {
   expect cost(@way()) <= cost(undone[0].way_before)
 }
 
+// Start over, and then Undo.
+fn Player.slip(edit self, asks_between: Bool) {
+  (turns, way, had_repented) = (copy @turns, @way(), copy @has_repented)
+  @go_back(0)
+  if asks_between { @ask() }
+  @turns = turns
+  @guide.follow(@moves())
+  @has_repented = had_repented or @turns.any(turn => turn.is_own)
+  expect cost(@way()) <= cost(way)
+  if not @has_repented { expect @way() == way }
+}
+
 fn Player.act(edit self, deed: Deed) {
   match deed {
     :ask => @ask()
@@ -111,6 +123,7 @@ fn Player.act(edit self, deed: Deed) {
     :play(choice) => @play(choice.move())
     :undo => if not @turns.is_empty() { @go_back(@turns.size - 1) }
     :start_over => if not @turns.is_empty() { @go_back(0) }
+    :slip(asks_between) => if not @turns.is_empty() { @slip(asks_between) }
   }
 
   // A hint that's showing is the one that a press would give.
@@ -133,7 +146,15 @@ test "so it is for every short game" {
 
 fn try_all(player: Player, depth: Int) {
   if depth == 0 { return }
-  for deed in [Deed.ask, :obey, :play(:release), :play(:short_snip), :undo, :start_over] {
+  for deed in [
+    Deed.ask,
+    :obey,
+    :play(:release),
+    :play(:short_snip),
+    :undo,
+    :start_over,
+    :slip(false),
+  ] {
     var next = copy player
     next.act(deed)
     try_all(next, depth - 1)
