@@ -159,7 +159,10 @@ pub fn Logbook.keep(edit self, id: Str, seen: [Move], game: Game) -> Bool {
 
 // Start over and then Undo leaves every pool's moves and every record as they were.
 pub fn survives_starting_over(logbook: Logbook, id: Str) -> Logbook {
-  claim every pool: Text { (result.moves.get(pool) else []) == (logbook.moves.get(pool) else []) }
+  claim every pool: Text {
+    (result.moves.get(pool) else []) == (logbook.moves.get(pool) else [])
+  }
+
   claim identical(result.best, logbook.best) and result.current == logbook.current
 
   erased = logbook.moves.get(id) else []

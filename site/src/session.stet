@@ -29,6 +29,9 @@ tested claim if @draft is some(open) { open.fits(@game.pool, @lexicon) and not @
 // The move that brought the pool to this state. It's none after an undo, and after a reload.
 pub var latest_move: Move? = none
 
+// Whether the pool came to this state by undoing a Start over in this tab.
+pub var is_restored = false
+
 // The moves that Start over erased in this tab, for as long as Undo can bring them back.
 data Erased { level_id: Text, moves: List<Move> }
 
@@ -48,7 +51,7 @@ pub fn play(move: Move) {
 
 pub fn undo() {
   if @erased is some(offer) {
-    _ = replace_moves(copy offer.moves)
+    @is_restored = replace_moves(copy offer.moves)
   } else if not @game.moves.is_empty() {
     _ = replace_moves(copy @game.moves[..@game.moves.size - 1])
   }
@@ -102,6 +105,7 @@ pub fn best_snips(level: Level) -> Int? { @logbook.value.best.get(level.id) }
 fn drop_unsaved() {
   @draft = none
   @latest_move = none
+  @is_restored = false
 }
 
 // Picks up an arm to cut, or puts it down if it's the one that's held.

@@ -24,7 +24,7 @@ pub type Guide {
   // A hint that's in doubt isn't shown.
   claim if @is_in_doubt { @asked_at is none }
 
-pub fn Guide.new() -> Guide {
+fn Guide.new() -> Guide {
   claim result.moves == [] and result.way is none and not result.is_asked()
 
   Guide {}
@@ -72,7 +72,7 @@ spec fn is_no_longer(way: [Move]?, other: [Move]?) -> Bool {
 }
 
 // Catches up with the game, whose moves are now these.
-pub fn Guide.follow(edit self, moves: [Move]) {
+fn Guide.follow(edit self, moves: [Move]) {
   spec before = old self
   spec kept = shared_count(before.moves, moves)
   claim @moves == moves and @choosers[..kept] == before.choosers[..kept]
@@ -154,7 +154,7 @@ fn Guide.take_back(edit self) {
 }
 
 // `search` looks for a way to win from here. It's slow, so it's only called if it's needed.
-pub fn Guide.ask(edit self, search: pure fn() -> List<Move>?) {
+fn Guide.ask(edit self, search: pure fn() -> List<Move>?) {
   spec before = old self
   claim @is_asked() and @moves == before.moves and @choosers == before.choosers
 
@@ -190,3 +190,33 @@ pub fn Guide.ask(edit self, search: pure fn() -> List<Move>?) {
 fn Guide.is_beaten_by(self, other: [Move]) -> Bool {
   if @way is some(known) { snip_count(other) < snip_count(known) } else { true }
 }
+
+// The guide, and while the pool is back at its start, the one that went with its last moves.
+pub type Memory { pub readonly guide: Guide = Guide(), erased: Guide? = none }
+  claim if @erased is not none { @guide.moves == [] }
+
+pub fn Memory.new() -> Memory { Memory {} }
+
+// Catches up with the game. If the moves that Start over erased come back, so does their guide.
+// `is_restored` says that this tab brought them back. Another tab's doing is known by their coming
+// back all at once, but a single move that comes back there can't be told from a new one.
+pub fn Memory.follow(edit self, moves: [Move], is_restored: Bool = false) {
+  claim @guide.moves == moves
+
+  if moves == @guide.moves { return }
+  if @erased.take() is some(earlier)
+      and earlier.moves == moves
+      and (is_restored or moves.size > 1) {
+    @guide = earlier
+    return
+  }
+
+  if not moves.is_empty() { return @guide.follow(moves) }
+
+  // A hint that Start over hides stays hidden, even if the moves come back.
+  before = copy @guide
+  @guide.follow([])
+  @erased = Guide { ..before, is_in_doubt: @guide.is_in_doubt, asked_at: @guide.asked_at }
+}
+
+pub fn Memory.ask(edit self, search: pure fn() -> List<Move>?) { @guide.ask(search) }

@@ -59,7 +59,7 @@ data Turn { move: Move, is_own: Bool, way_before: List<Move>? }
 // A player of the toy game, who holds the hints to their promises.
 type Player {
   seed: u8,
-  guide: Guide = Guide(),
+  memory: Memory = Memory(),
   turns: List<Turn> = [],
   // Whether the player has taken back a move of their own since the last hint.
   has_repented: Bool = false,
@@ -67,26 +67,26 @@ type Player {
 
 fn Player.moves(self) -> List<Move> { @turns.map(turn => turn.move) }
 
-fn Player.way(self) -> List<Move>? { way_by_hints(@guide, @moves(), @seed) }
+fn Player.way(self) -> List<Move>? { way_by_hints(@memory.guide, @moves(), @seed) }
 
 fn Player.ask(edit self) {
   (moves, seed) = (@moves(), copy @seed)
-  @guide.ask(() => toy_search(moves, seed))
+  @memory.ask(() => toy_search(moves, seed))
   @has_repented = false
-  expect @guide.is_asked()
+  expect @memory.guide.is_asked()
 }
 
 fn Player.play(edit self, move: Move) {
-  is_own = not (@guide.is_asked() and @guide.way?.first() == move)
+  is_own = not (@memory.guide.is_asked() and @memory.guide.way?.first() == move)
   @turns.push(Turn { move, is_own, way_before: @way() })
-  @guide.follow(@moves())
+  @memory.follow(@moves())
 }
 
 fn Player.go_back(edit self, to: Int) {
   undone = List.filled_by(@turns.size - to, index => @turns[to + index])
   way_left = @way()
   @turns.truncate(to)
-  @guide.follow(@moves())
+  @memory.follow(@moves())
   if undone.any(turn => turn.is_own) {
     @has_repented = true
     expect cost(@way()) <= cost(toy_search(@moves(), @seed))
@@ -103,7 +103,7 @@ fn Player.slip(edit self, asks_between: Bool) {
   @go_back(0)
   if asks_between { @ask() }
   @turns = turns
-  @guide.follow(@moves())
+  @memory.follow(@moves(), is_restored: true)
   @has_repented = had_repented or @turns.any(turn => turn.is_own)
   expect cost(@way()) <= cost(way)
   if not @has_repented { expect @way() == way }
@@ -114,7 +114,7 @@ fn Player.act(edit self, deed: Deed) {
     :ask => @ask()
     :obey => {
       @ask()
-      if @guide.way is some(way) and way.size > 1 {
+      if @memory.guide.way is some(way) and way.size > 1 {
         (next, rest) = (copy way[0], List.filled_by(way.size - 1, index => way[index + 1]))
         @play(next)
         expect @way() == rest
@@ -127,7 +127,7 @@ fn Player.act(edit self, deed: Deed) {
   }
 
   // A hint that's showing is the one that a press would give.
-  if @guide.is_asked() { expect @guide.way == @way() }
+  if @memory.guide.is_asked() { expect @memory.guide.way == @way() }
 }
 
 test "the hints keep to one way, and nothing that's taken back makes it longer" (
@@ -177,7 +177,7 @@ fn blunder(game: Game, lexicon: Lexicon) -> Move {
   panic("nothing can be cut")
 }
 
-fn Guide.ask_in(edit self, game: Game, lexicon: Lexicon) {
+fn Memory.ask_in(edit self, game: Game, lexicon: Lexicon) {
   @follow(game.moves)
   @ask(() => planner.plan(game, lexicon))
 }
@@ -186,7 +186,7 @@ test "the hints win each pool in par, though a blunder is made and undone before
   set_time_limit(240s)
   lexicon = load_lexicon()
   for level in levels {
-    var guide = Guide()
+    var memory = Memory()
 
     // The second game begins with Start over.
     for has_blunders in [true, false] {
@@ -195,12 +195,12 @@ test "the hints win each pool in par, though a blunder is made and undone before
         if has_blunders {
           var astray = copy game
           expect astray.play(blunder(game, lexicon), lexicon)
-          guide.follow(game.moves)
-          guide.ask_in(astray, lexicon)
+          memory.follow(game.moves)
+          memory.ask_in(astray, lexicon)
         }
 
-        guide.ask_in(game, lexicon)
-        expect game.play(guide.way?.first() else panic("{level.id} has no hint"), lexicon)
+        memory.ask_in(game, lexicon)
+        expect game.play(memory.guide.way?.first() else panic("{level.id} has no hint"), lexicon)
       }
 
       expect (level.id, game.snips()) == (level.id, level.par)

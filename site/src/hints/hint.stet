@@ -4,17 +4,19 @@ import ../draft { new_letters }
 import ../panel/cutter
 import ../pool { Move, Snip }
 import ../session
-import ./guide { Guide }
+import ./guide { Memory }
 import ./planner
 
 // By each pool's id.
-var guides = Map<Text, Guide>()
+var memories = Map<Text, Memory>()
 
-live guide = {
-  var latest = @guides.get(session.level.id) else Guide()
-  latest.follow(session.game.moves)
+live memory = {
+  var latest = @memories.get(session.level.id) else Memory()
+  latest.follow(session.game.moves, is_restored: session.is_restored)
   latest
 }
+
+live guide = @memory.guide
 
 tested claim if @guide.way is some(way) { session.game.is_won_by(way, session.lexicon) }
 
@@ -22,7 +24,7 @@ tested claim if @guide.way is some(way) { session.game.is_won_by(way, session.le
 task keep_up {
   restart on session.level.id, session.game.moves
 
-  @guides[session.level.id] = @guide
+  @memories[session.level.id] = @memory
 }
 
 live planned: Move? = @guide.way?.first()
@@ -46,9 +48,9 @@ pub live can_spell = @open_snip is not none
 pub fn ask() {
   if @open_snip is some(snip) { return spell(copy snip) }
   (game, lexicon) = (session.game, session.lexicon)
-  var asked = copy @guide
+  var asked = copy @memory
   asked.ask(() => planner.plan(game, lexicon))
-  @guides[session.level.id] = asked
+  @memories[session.level.id] = asked
   if @planned is some(:snip(snip)) { cutter.begin_cut(snip.arm, snip.at) } else { session.cancel() }
 }
 
