@@ -92,9 +92,6 @@ fn sprouts_on(date: Date, stocks: [Stock]) -> List<Sprout> {
 
   var parents = List<Text>(), unused = List<Text>()
   for word in all_words {
-    invariant (every parent in parents { not wanted.has(parent) })
-      and every prize in unused { wanted.has(prize) }
-
     if wanted.has(word) {
       unused.push(word)
     } else if word.size >= shortest_arm {

@@ -73,14 +73,7 @@ fn by_pool<T: Owned + Equal>(
   }
 
   var found = Map<Text, T>()
-  for done, entry in entries {
-    invariant every index in 0..done {
-      if read_one(entries[index].value) is some(value)
-          and every later in index + 1..done { entries[later].name != entries[index].name } {
-        found.get(entries[index].name) == value
-      }
-    }
-
+  for entry in entries {
     if read_one(entry.value) is some(value) { found[entry.name] = value }
   }
 

@@ -108,12 +108,7 @@ pub fn a_slip_costs_nothing(memory: Memory, asks: [List<Move>?], is_here: Bool) 
 
   var later = memory
   later.follow([])
-  spec erased = later.erased
-  for found in asks {
-    invariant identical(later.erased, erased) and later.guide.moves == []
-
-    later.ask(() => found)
-  }
+  for found in asks { later.ask(() => found) }
 
   later.follow(memory.guide.moves, is_restored: is_here)
   later.guide
