@@ -74,14 +74,17 @@ view Victory(on.browse) {
   live snips = session.game.snips()
   live par = session.level.par
 
+  // If Undo has brought the win back, a second press of Enter has to reach Undo too.
+  live takes_focus = not session.is_restored
+
   <div class="victory">
     <Pearls count={pearls(@snips, @par)}/>
     <h2>"The pool has its five"</h2>
     <p role="status">{summary(@snips, @par)}</p>
     if session.level.next() is some(next) {
-      <button autofocus on.click={session.open(next.id)}>"Next pool"</button>
+      <button autofocus={@takes_focus} on.click={session.open(next.id)}>"Next pool"</button>
     } else {
-      <button autofocus on.click={on.browse()}>"Choose another pool"</button>
+      <button autofocus={@takes_focus} on.click={on.browse()}>"Choose another pool"</button>
     }
   </div>
 }

@@ -86,6 +86,18 @@ test "Undo brings back what Start over erased, and then takes back one move at a
   expect figures(tab)[1] == "0 snips · par 1" and tab.is_disabled("Undo")
 }
 
+test "Undo brings back a win, and keeps the keyboard for the next press" {
+  set_time_limit(120s)
+  tab = open_game()
+  snip(tab, "PLAN|ET", "k", "com")
+  tab.click("Join Blue to Purple")
+  tab.click("Start over")
+  tab.press_in("Undo", "enter")
+  expect tab.is_visible("You took 1 snip, right on par.") and tab.is_focused("Undo")
+  tab.press("enter")
+  expect animals(tab)[1..] == ["MOON STAR ORBIT VENUS", "COMET"]
+}
+
 test "another move drops a half-typed snip" {
   tab = open_game()
   choose_cut(tab, "PLAN|ET")
