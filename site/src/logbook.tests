@@ -1,3 +1,7 @@
+import ./helpers
+import ./levels { levels }
+import ./words { load_lexicon }
+
 // JSON that's no move and no record. Some of it would stop a strict parser.
 type Junk =
   | unknown_move
@@ -36,16 +40,17 @@ fn Entry.text(self, write: fn(T) -> Text) -> Text {
   }
 }
 
-data SavedPool { moves: Entry<List<Entry<Move>>>, best: Entry<Int> }
+data SavedPool { moves: Entry<List<Entry<Move>>>, best: Entry<Int>, late_best: Entry<Int> }
 
 fn text_of(current: Entry<u8>, pools: [SavedPool]) -> Text {
-  var moves = List<Text>(), best = List<Text>()
+  var moves = List<Text>(), best = List<Text>(), late_best = List<Text>()
   for index, pool in pools {
     list = pool.moves.text(
       entries => "[{entries.map(entry => entry.text(move => json.encode(move))).join(",")}]"
     )
     moves.push("\"pool-{index}\":{list}")
     best.push("\"pool-{index}\":{pool.best.text(snips => "{snips}")}")
+    late_best.push("\"pool-{index}\":{pool.late_best.text(snips => "{snips}")}")
   }
 
   id = match current {
@@ -53,7 +58,7 @@ fn text_of(current: Entry<u8>, pools: [SavedPool]) -> Text {
     :damaged(junk) => "[{junk.text()}]"
   }
 
-  "\{\"current\":{id},\"moves\":\{{moves.join(",")}\},\"best\":\{{best.join(",")}\}\}"
+  "\{\"current\":{id},\"moves\":\{{moves.join(",")}\},\"best\":\{{best.join(",")}\},\"late_best\":\{{late_best.join(",")}\}\}"
 }
 
 fn SavedPool.sound_moves(self) -> List<Move> {
@@ -68,7 +73,10 @@ fn SavedPool.sound_moves(self) -> List<Move> {
 }
 
 fn SavedPool.is_sound(self) -> Bool {
-  @best is :sound(_) and @moves is :sound(entries) and entries.all(entry => entry is :sound(_))
+  @best is :sound(_)
+    and @late_best is :sound(_)
+    and @moves is :sound(entries)
+    and entries.all(entry => entry is :sound(_))
 }
 
 fn logbook_in(text: Str) -> Logbook { from_text(text) else panic("{text} gave no logbook") }
@@ -84,6 +92,8 @@ test "each pool keeps what can be read of its own, whatever else is damaged" (
   for index, pool in pools {
     expect (logbook.moves.get("pool-{index}") else []) == pool.sound_moves()
     expect logbook.best.get("pool-{index}") == if pool.best is :sound(snips) { snips } else { none }
+    expect logbook.late_best.get("pool-{index}")
+      == if pool.late_best is :sound(snips) { snips } else { none }
   }
 }
 
@@ -92,4 +102,30 @@ test "so it does where a whole part of the save is junk" (junk: Junk) {
   expect logbook_in("\{\"best\":{junk.text()},\"moves\":\{\"solo\":[\{\"release\":1\}]\}\}").moves
       .get("solo")
     == [:release(1)]
+}
+
+fn march(day: Int) -> Date { Date.of(2027, 3, day) else panic("no such day") }
+
+// The logbook takes any game for any pool, so these are games of First snip, in one snip or two.
+fn Logbook.win(edit self, id: Str, snips: Int, today: Date) {
+  detour: List<Move> = [helpers.snip(0, 3, "cand|le", "candy", "apple"), :release(2)]
+  way: List<Move> = [helpers.snip(0, 1, "plan|et", "plank", "comet"), :join(2, 1)]
+  game = levels[0].start().replayed(if snips == 1 { way } else { detour + way }, load_lexicon())
+  expect @keep(id, copy (@moves.get(id) else []), game, today)
+}
+
+test "a tide that's won early or late has a record, but not among the wins on the day" {
+  var logbook = Logbook()
+  id = each("daily-2027-03-02", "deep-2027-03-02")
+  logbook.win(id, 1, march(each(1, 3)))
+  expect logbook.record(id) == 1 and logbook.best.is_empty()
+}
+
+test "a tide's record is the better of its wins on the day and later, and the first is kept" {
+  var logbook = Logbook()
+  (on_the_day, later) = each((1, 2), (2, 1))
+  logbook.win("deep-2027-03-02", on_the_day, march(2))
+  logbook.win("deep-2027-03-02", later, march(3))
+  expect logbook.record("deep-2027-03-02") == 1
+  expect logbook.best.get("deep-2027-03-02") == on_the_day
 }

@@ -8,6 +8,7 @@ import ./levels { Level, level_with_id, levels }
 import ./logbook as book { Logbook }
 import ./pool { Arm, Move }
 import ./sound
+import ./today
 import ./words { load_lexicon }
 
 const logbook_key = "logbook"
@@ -65,8 +66,9 @@ pub fn start_over() {
 // Returns false if this tab had missed another's moves. It then shows those instead.
 fn keep(next: Game) -> Bool {
   drop_unsaved()
-  (id, seen) = (copy @level.id, copy @moves)
-  save(it => it.keep(id, seen, next))
+  today.refresh()
+  (id, seen, date) = (copy @level.id, copy @moves, today.date)
+  save(it => it.keep(id, seen, next, date))
 }
 
 // The same, for a change that's no new move, and so can't earn a record.
@@ -99,7 +101,7 @@ fn catch_up() {
   if @erased?.level_id != @level.id or not @moves.is_empty() { @erased = none }
 }
 
-pub fn best_snips(level: Level) -> Int? { @logbook.value.best.get(level.id) }
+pub fn best_snips(level: Level) -> Int? { @logbook.value.record(level.id) }
 
 // Drops whatever belongs to the pool as it was, since it's about to be different.
 fn drop_unsaved() {

@@ -109,7 +109,7 @@ test "Start over and then Undo leaves any game, and any record, exactly as it wa
   id = "daily-2027-01-12"
   made = json.encode(mango_day[..each(1, 4, 5)])
   best = each("", "\"{id}\":3", "\"{id}\":1")
-  saved = "\{\"current\":\"{id}\",\"moves\":\{\"{id}\":{made}\},\"best\":\{{best}\},\"has_lost_progress\":false\}"
+  saved = "\{\"current\":\"{id}\",\"moves\":\{\"{id}\":{made}\},\"best\":\{{best}\},\"late_best\":\{\},\"has_lost_progress\":false\}"
   tab = open_saved_game(saved)
   shown = tab.texts(css(".column"))
   tab.click("Start over")

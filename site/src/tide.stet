@@ -1,0 +1,26 @@
+// Each date has two pools. This names them, without drawing them.
+import time { Date }
+
+// Progress is saved under ids that begin with the prefix, so it mustn't change.
+pub table Depth | prefix: Str | par: Int {
+  ordinary      | "daily-"    | 3
+  deep          | "deep-"     | 4
+}
+
+pub data Tide { date: Date, depth: Depth }
+
+pub fn Tide.id(self) -> Text { "{@depth.prefix}{@date}" }
+
+pub fn tide_with_id(id: Str) -> Tide? {
+  claim every tide: Tide { (result == tide) == (id == tide.id()) }
+
+  if id.strip_prefix(Depth.ordinary.prefix) is some(date) {
+    return Tide { date: try Date.parse(date), depth: :ordinary }
+  }
+
+  Tide { date: try Date.parse(try id.strip_prefix(Depth.deep.prefix)), depth: :deep }
+}
+
+expect tide_with_id("daily-2027-03-01")?.depth == :ordinary
+expect tide_with_id("deep-2027-03-01")?.id() == "deep-2027-03-01"
+expect tide_with_id(each("deep-2027-02-30", "deep-2027-3-1", "deep-", "2027-03-01")) is none
