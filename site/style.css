@@ -220,6 +220,9 @@ dialog { width: 46rem; max-width: calc(100vw - 1.5rem); background: var(--paper)
 dialog > header { display: flex; align-items: center; justify-content: space-between }
 dialog h2 { margin: 0; font-size: 1.4rem }
 
+.streak { font-weight: bold }
+dialog .streak { margin: 0 0 0.6rem; color: var(--primary-text) }
+
 .pools { display: grid; grid-template-columns: repeat(auto-fill, minmax(13rem, 1fr)); gap: 0.6rem }
 
 .pools button {

@@ -7,11 +7,17 @@ import ./pointer
 import ./session
 import ./sound
 import ./stage { Stage }
+import ./today
 
 type Sheet = chooser | help
 
 view Page() {
   var sheet: Sheet? = none
+
+  fn browse() {
+    today.refresh()
+    @sheet = :chooser
+  }
 
   <div
     class="app light"
@@ -22,7 +28,7 @@ view Page() {
   >
     <header>
       <h1>"A Starfish Grows Back"</h1>
-      <button class="ghost" on.click={@sheet = :chooser}>
+      <button class="ghost" on.click={browse()}>
         <Icon name={icons.map}/><span>"Pools"</span>
       </button>
       <button class="ghost" on.click={@sheet = :help}>
@@ -39,7 +45,7 @@ view Page() {
     </header>
     <main key={session.level.id}>
       <Stage/>
-      <Panel on.browse={@sheet = :chooser}/>
+      <Panel on.browse={browse()}/>
     </main>
     if @sheet == :chooser { <Chooser on.close={@sheet = none}/> }
     if @sheet == :help { <Help on.close={@sheet = none}/> }

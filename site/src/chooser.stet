@@ -1,14 +1,14 @@
 // The dialog for choosing a pool.
-import locale
 import widgets/dialog
 import ./daily
 import ./game { pearls }
 import ./levels { Level, levels }
-import ./panel/panel { Pearls }
+import ./panel/panel { Pearls, StreakLine }
 import ./session
+import ./today
 
 pub view Chooser(on.close) {
-  var todays = locale.local_date(Clock.now()).map(date => daily.level_on(date))
+  live todays = daily.level_on(today.date)
 
   fn choose(level: Level) {
     session.open(level.id)
@@ -20,14 +20,13 @@ pub view Chooser(on.close) {
       <h2>"Choose a pool"</h2>
       <button class="ghost" on.click={on.close()}>"Close"</button>
     </header>
+    <StreakLine/>
     <div class="pools">
-      if @todays is some(level) {
-        <Choice
-          class="daily"
-          level={Level { ..level, title: "Today's tide" }}
-          on.choose={choose(level)}
-        />
-      }
+      <Choice
+        class="daily"
+        level={Level { ..@todays, title: "Today's tide" }}
+        on.choose={choose(@todays)}
+      />
       for level in levels { <Choice level={level} on.choose={choose(level)}/> }
     </div>
   </dialog.Dialog>

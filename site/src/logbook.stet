@@ -125,6 +125,21 @@ pub spec fn Logbook.counts(self, day: Date) -> Bool {
     or @best.has(Tide { date: day, depth: :deep }.id())
 }
 
+// The numbers of the days that count toward the streak.
+pub fn Logbook.counted_days(self) -> Set<Int> {
+  claim every day: Date { result.has(day.day_number()) == @counts(day) }
+  claim every number in result {
+    any day: Date { day.day_number() == number }
+  }
+
+  var days = Set<Int>()
+  for id, _ in @best {
+    if tide_with_id(id) is some(tide) { days.add(tide.date.day_number()) }
+  }
+
+  days
+}
+
 pub fn Logbook.open(edit self, id: Str) {
   claim @current == id and identical(@moves, old @moves)
 

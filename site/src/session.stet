@@ -8,6 +8,8 @@ import ./levels { Level, level_with_id, levels }
 import ./logbook as book { Logbook }
 import ./pool { Arm, Move }
 import ./sound
+import ./streak { streak_on }
+import ./tide { tide_with_id }
 import ./today
 import ./words { load_lexicon }
 
@@ -21,8 +23,10 @@ live logbook =
 live level_id = @logbook.value.current
 live moves = @logbook.value.moves.get(@level.id) else []
 pub live level = level_with_id(@level_id) else daily.level_with_id(@level_id) else levels[0]
+pub live open_tide = tide_with_id(@level.id)
 pub live game = @level.start().replayed(@moves, @lexicon)
 pub live has_lost_progress = @logbook.value.has_lost_progress
+pub live streak = streak_on(today.date.day_number(), @logbook.value.counted_days())
 pub var draft: Draft? = none
 
 tested claim if @draft is some(open) { open.fits(@game.pool, @lexicon) and not @game.is_won() }

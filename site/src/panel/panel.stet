@@ -81,6 +81,7 @@ view Victory(on.browse) {
     <Pearls count={pearls(@snips, @par)}/>
     <h2>"The pool has its five"</h2>
     <p role="status">{summary(@snips, @par)}</p>
+    if session.open_tide is not none { <StreakLine/> }
     if session.level.next() is some(next) {
       <button autofocus={@takes_focus} on.click={session.open(next.id)}>"Next pool"</button>
     } else {
@@ -105,4 +106,8 @@ pub view Pearls(count: Int) {
   <span class="pearls" role="img" aria-label="{count} of 3 pearls">
     for index in 0..3 { <i class.lit={index < count}></i> }
   </span>
+}
+
+pub view StreakLine() {
+  <p class="streak">"Streak {session.streak.current}, longest {session.streak.longest}"</p>
 }

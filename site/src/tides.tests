@@ -1,0 +1,131 @@
+// The days' pools and the streak, as the page shows them.
+import test_tabs { BrowserTab, css, open_blank_tab, role, wait }
+import ./player { animals, open_game, open_pool, open_saved_game, saved_text, snip }
+
+with test_tabs
+
+fn streak_in_pools(tab: BrowserTab) -> Text {
+  tab.click("Pools")
+  shown = tab.texts(css(".chooser .streak")).join("")
+  tab.click("Close")
+  shown
+}
+
+fn streak_in_win(tab: BrowserTab) -> Text { tab.texts(css(".victory .streak")).join("") }
+
+fn begin_march_1(tab: BrowserTab) {
+  snip(tab, "PEAC|OCK", "h", "heml")
+  tab.click("Join Purple to Red")
+  snip(tab, "APR|ON", "icot", "lem")
+  tab.click("Join Purple to Red")
+}
+
+fn finish_march_1(tab: BrowserTab) { snip(tab, "TAN|GO", "sy", "gink") }
+
+fn win_march_1(tab: BrowserTab) {
+  begin_march_1(tab)
+  finish_march_1(tab)
+}
+
+// A hidden tab has no frames, so hours pass quickly.
+fn stay_away(tab: BrowserTab, time: Duration) {
+  tab.hide()
+  wait(time)
+  tab.show()
+}
+
+// It's 23:58 on March 1 there, and 07:58 on March 2 in UTC.
+fn open_late_in_los_angeles() -> BrowserTab {
+  tab = open_blank_tab()
+  tab.set_time_zone("America/Los_Angeles")
+  tab.set_frame_rate(4)
+  wait(22h + 58m)
+  tab.visit("/")
+  open_pool(tab, "Today's tide")
+  expect animals(tab)[0] == "PEACOCK APRON TANGO"
+  tab
+}
+
+test "a win just before local midnight counts" {
+  set_time_limit(120s)
+  tab = open_late_in_los_angeles()
+  begin_march_1(tab)
+  stay_away(tab, 1m)
+  finish_march_1(tab)
+  expect streak_in_win(tab) == "Streak 1, longest 1"
+}
+
+test "one just after it earns only its pearls, and the next tide comes with no reload" {
+  set_time_limit(120s)
+  tab = open_late_in_los_angeles()
+  begin_march_1(tab)
+  stay_away(tab, 3m)
+  finish_march_1(tab)
+  expect tab.is_visible(role(:img, "3 of 3 pearls")) and streak_in_win(tab) == "Streak 0, longest 0"
+  open_pool(tab, "Today's tide")
+  expect animals(tab)[0] == "PEPPER ROVER STILT"
+}
+
+test "the list of pools follows the date while it's open" {
+  set_time_limit(120s)
+  tab = open_late_in_los_angeles()
+  tab.click("Pools")
+  expect tab.has_text(css(".daily", showing: "Today's tide"), "trees, herbs or flowers")
+  stay_away(tab, 2m)
+  expect tab.has_text(css(".daily", showing: "Today's tide"), "things that live in the sea")
+}
+
+test "a damaged record costs its own day, and no other" {
+  set_time_limit(120s)
+  tab = open_saved_game(
+    `{"best":{"daily-2027-02-25":3,"daily-2027-02-26":"lots","daily-2027-02-27":3,"daily-2027-02-28":3}}`
+  )
+  expect tab.is_visible("Some of your saved progress couldn't be read.")
+  expect streak_in_pools(tab) == "Streak 2, longest 2"
+  open_pool(tab, "Today's tide")
+  win_march_1(tab)
+  tab.reload()
+  expect streak_in_pools(tab) == "Streak 3, longest 3"
+}
+
+test "a late win doesn't count after damage to it, or to anything round it" {
+  set_time_limit(120s)
+  tab = open_saved_game(`{"current":"daily-2027-03-01"}`)
+  stay_away(tab, 24h)
+  win_march_1(tab)
+  saved = saved_text(tab)
+  late = `"late_best":{"daily-2027-03-01":3}`
+  for (sound, damaged) in [
+    (late, `"late_best":{"daily-2027-03-01":"lots"}`),
+    (late, `"late_best":7`),
+    ("late_best", "wobble"),
+    (`"best":{}`, `"best":7`),
+  ] {
+    expect saved.contains(sound)
+    tab.store(:local, "logbook", saved.replace(sound, damaged))
+    expect streak_in_win(tab) == "Streak 0, longest 0"
+  }
+}
+
+test "Undo that brings back a win doesn't make its day count, but the winning move does" {
+  set_time_limit(120s)
+  tab = open_game()
+  open_pool(tab, "Today's tide")
+  win_march_1(tab)
+  tab.store(:local, "logbook", saved_text(tab).replace(`{"daily-2027-03-01":3}`, `{}`))
+  tab.click("Start over")
+  tab.click("Undo")
+  expect streak_in_win(tab) == "Streak 0, longest 0"
+  tab.click("Undo")
+  finish_march_1(tab)
+  expect streak_in_win(tab) == "Streak 1, longest 1"
+}
+
+test "one of the twelve pools doesn't count, and its win shows no streak" {
+  set_time_limit(120s)
+  tab = open_game()
+  snip(tab, "PLAN|ET", "k", "com")
+  tab.click("Join Blue to Purple")
+  expect tab.is_visible("The pool has its five") and streak_in_win(tab) == ""
+  expect streak_in_pools(tab) == "Streak 0, longest 0"
+}
