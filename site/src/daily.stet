@@ -4,24 +4,23 @@ import time { Date }
 import ./growth { Cut, split }
 import ./levels { Level }
 import ./subjects { Subject }
+import ./tide { Depth, Tide }
 import ./words
-
-const id_prefix = "daily-"
 
 // A snip gives at most two new words, so five can't be had in fewer than three.
 const arm_count = 3
 
 // A shorter word leaves too few cuts to choose from.
-const shortest_arm = 5
+pub const shortest_arm = 5
 
 // The subjects and their words, as they were when the days were drawn. Any change to this file can
 // change a day's pool, so words are mended in words/ instead.
 const stock_text: Str = embed "daily_stock.txt"
 
-data Stock { subject: Subject, words: Set<Text> }
+pub data Stock { subject: Subject, words: Set<Text> }
 
-// An unwanted word, with a cut that turns it into two wanted ones.
-data Sprout { cut: Cut, stump_word: Text, piece_word: Text }
+// A cut, with the two words that it's to give.
+pub data Sprout { cut: Cut, stump_word: Text, piece_word: Text }
 
 pub fn level_on(date: Date) -> Level {
   // The word list and the subjects can be mended, so a day's pool mustn't depend on them.
@@ -30,18 +29,16 @@ pub fn level_on(date: Date) -> Level {
 
   stocks = load_stocks()
   Level {
-    id: "{id_prefix}{date}",
+    id: Tide { date, depth: :ordinary }.id(),
     title: "The tide of {date}",
     subject: stock_on(date, stocks).subject,
     animals: [sprouts_on(date, stocks).map(sprout => sprout.cut.word()).join(" ")],
-    par: arm_count,
+    par: Depth.ordinary.par,
     tip: "The tide brings a new starfish every day. Each of its arms has a cut that gives two wanted words.",
   }
 }
 
-pub fn level_with_id(id: Str) -> Level? { level_on(try Date.parse(try id.strip_prefix(id_prefix))) }
-
-fn load_stocks() -> List<Stock> {
+pub fn load_stocks() -> List<Stock> {
   stock_text.split_text("\n\n").map(paragraph => {
     (name, some(list)) = paragraph.cut(':') else panic("a stock has no subject")
     subject = Subject.from_name(name) else panic("{name} isn't a subject")
@@ -49,7 +46,14 @@ fn load_stocks() -> List<Stock> {
   })
 }
 
-fn stock_on(date: Date, stocks: [Stock]) -> read Stock {
+pub fn words_in(stocks: [Stock]) -> Set<Text> {
+  var found = Set<Text>()
+  for stock in stocks { found.add_all(stock.words) }
+
+  found
+}
+
+pub fn stock_on(date: Date, stocks: [Stock]) -> read Stock {
   stocks[date.day_number().floor_mod(stocks.size)]
 }
 
@@ -87,11 +91,8 @@ fn sprouts_on(date: Date, stocks: [Stock]) -> List<Sprout> {
 
   var rng = random.new(date.day_number())
   wanted = stock_on(date, stocks).words
-  var all_words = Set<Text>()
-  for stock in stocks { all_words.add_all(stock.words) }
-
   var parents = List<Text>(), unused = List<Text>()
-  for word in all_words {
+  for word in words_in(stocks) {
     if wanted.has(word) {
       unused.push(word)
     } else if word.size >= shortest_arm {
@@ -108,7 +109,7 @@ fn sprouts_on(date: Date, stocks: [Stock]) -> List<Sprout> {
       wanted.has(word) and every used in sprouts { not has_word(used, word) }
     }
 
-    sprout = sprout_from(parent, unused) else continue
+    sprout = sprout_from(parent, unused, unused) else continue
     unused.retain(word => word != sprout.stump_word and word != sprout.piece_word)
     sprouts.push(sprout)
     if sprouts.size == arm_count { return sprouts }
@@ -118,19 +119,19 @@ fn sprouts_on(date: Date, stocks: [Stock]) -> List<Sprout> {
 }
 
 // Each part keeps at least two letters, since a single one gives the player too little to go on.
-fn sprout_from(parent: Str, prizes: [Text]) -> Sprout? {
+pub fn sprout_from(parent: Str, stump_words: [Text], piece_words: [Text]) -> Sprout? {
   claim if result is some(sprout) {
     is_sound(sprout)
       and sprout.cut.stump + sprout.cut.piece == parent
-      and prizes.has(sprout.stump_word)
-      and prizes.has(sprout.piece_word)
+      and stump_words.has(sprout.stump_word)
+      and piece_words.has(sprout.piece_word)
   }
 
   for at in 2..parent.size - 1 {
     cut = try split(parent, at)
     stump_word =
-      prizes.first_where(word => word.size > at and word.starts_with(cut.stump)) else continue
-    piece_word = prizes.first_where(word => {
+      stump_words.first_where(word => word.size > at and word.starts_with(cut.stump)) else continue
+    piece_word = piece_words.first_where(word => {
       word.size > cut.piece.size and word.ends_with(cut.piece) and word != stump_word
     }) else continue
 

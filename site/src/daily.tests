@@ -1,5 +1,6 @@
 import codec
 import sha256 { sha256 }
+import ./levels { level_with_id }
 import ./pool { Arm, Snip }
 import ./words { load_lexicon }
 
@@ -50,7 +51,7 @@ test "a day's pool is found again by its id, and differs from the next with its 
   later = level_on(Date { year: 2027, month: 1, day: 13 })
   expect level_with_id(level.id) == level
   expect later.subject == level.subject and later.animals != level.animals
-  expect level_with_id(each("daily-2027-02-30", "daily-", "solo")) is none
+  expect level_with_id(each("daily-2027-02-30", "daily-")) is none
 }
 
 fn outline(date: Date) -> Text {

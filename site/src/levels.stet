@@ -1,8 +1,11 @@
 // The pools that there are to play.
+import ./daily
+import ./deep
 import ./game { Game }
-import ./pool { Pool }
+import ./pool { Move, Pool }
 import ./starfish { Starfish }
 import ./subjects { Subject }
+import ./tide { Tide, tide_with_id }
 
 // The picture has places, and the starfish have colors, for no more than three.
 pub type Room = Int where 2 <= it <= 3
@@ -19,6 +22,8 @@ pub data Level {
   // The snips in the best solution that we know of.
   par: Int,
   tip: Text,
+  // A way to win in par, for a pool where the hints' search can't be relied on to find one.
+  known_way: List<Move> = [],
 }
 
 pub fn Level.start(self) -> Game {
@@ -30,7 +35,17 @@ fn starfish_of(text: Str) -> Starfish {
   Starfish.of(text.words().list().map(word => Text(word))) else panic("{text} isn't a starfish")
 }
 
-pub fn level_with_id(id: Str) -> Level? { levels.first_where(level => level.id == id) }
+pub fn level_with_id(id: Str) -> Level? {
+  if tide_with_id(id) is some(tide) { return level_of(tide) }
+  levels.first_where(level => level.id == id)
+}
+
+pub fn level_of(tide: Tide) -> Level {
+  match tide.depth {
+    :ordinary => daily.level_on(tide.date)
+    :deep => deep.level_on(tide.date)
+  }
+}
 
 pub fn Level.next(self) -> Level? {
   levels.get((try levels.find_where(level => level.id == @id)) + 1)

@@ -1,6 +1,5 @@
 // The game that's being played, and the snip that's being prepared.
 import storage
-import ./daily
 import ./draft { Draft }
 import ./game { Game }
 import ./growth { Side }
@@ -22,7 +21,7 @@ live logbook =
 
 live level_id = @logbook.value.current
 live moves = @logbook.value.moves.get(@level.id) else []
-pub live level = level_with_id(@level_id) else daily.level_with_id(@level_id) else levels[0]
+pub live level = level_with_id(@level_id) else levels[0]
 pub live open_tide = tide_with_id(@level.id)
 pub live game = @level.start().replayed(@moves, @lexicon)
 pub live has_lost_progress = @logbook.value.has_lost_progress

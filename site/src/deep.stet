@@ -1,0 +1,146 @@
+// Each day's second pool, where par needs a stepping stone. It's the same for everyone.
+import random
+import time { Date }
+import ./daily { Sprout, Stock, load_stocks, shortest_arm, sprout_from, stock_on, words_in }
+import ./growth { Side }
+import ./levels { Level }
+import ./pool { Arm, Move, Snip }
+import ./subjects { Subject }
+import ./tide { Depth, Tide }
+import ./words
+
+// What the subjects had gained since daily_stock.txt, when the deep tides were drawn. Like that
+// file, this must never be edited.
+table latecomers(subject: Subject) -> Str {
+  :garden  => "banana mango orange"
+  :produce => "nut"
+  else     => ""
+}
+
+// An arm that gives three wanted words in two snips. The `first` gives one, and on the other side
+// a stepping stone, which the `second` cuts.
+data Route { first: Sprout, stone_side: Side, second: Sprout }
+
+fn Route.arm(self) -> Text { @first.cut.word() }
+
+fn Route.prizes(self) -> List<Text> {
+  prize = if @stone_side == :stump { @first.piece_word } else { @first.stump_word }
+  [prize, @second.stump_word, @second.piece_word]
+}
+
+pub fn level_on(date: Date) -> Level {
+  // The word list and the subjects can be mended, so a day's pool mustn't depend on them.
+  claim never uses words.load_lexicon
+  claim never uses Subject.words
+
+  stocks = load_stocks()
+  stock = stock_on(date, stocks)
+  pairs = pairs_for(stock, stocks)
+
+  // A subject takes its pairs in turn. It has far more than the 31 days that it can have in a year.
+  turn = date.day_number().floor_div(stocks.size)
+  level_of(date, stock.subject, pairs[turn.floor_mod(pairs.size)])
+}
+
+fn level_of(date: Date, subject: Subject, pair: (Route, Route)) -> Level {
+  Level {
+    id: Tide { date, depth: :deep }.id(),
+    title: "The deep tide of {date}",
+    subject,
+    animals: ["{pair.0.arm()} {pair.1.arm()}"],
+    room: 2,
+    par: Depth.deep.par,
+    tip: "These arms won't give two wanted words at once, so par needs a stepping stone. Grow an unwanted word that cuts better, and then snip that.",
+    known_way: way_through(pair.0, pair.1),
+  }
+}
+
+// Each loose piece joins the first starfish, until the last isn't needed.
+fn way_through(one: Route, other: Route) -> List<Move> {
+  [
+    snip_at(0, one.first),
+    :join(1, 0),
+    snip_at(if one.stone_side == :stump { 0 } else { 2 }, one.second),
+    :join(1, 0),
+    snip_at(1, other.first),
+    :join(1, 0),
+    snip_at(if other.stone_side == :stump { 1 } else { 4 }, other.second),
+  ]
+}
+
+fn snip_at(place: Int, sprout: Sprout) -> Move {
+  Sprout { cut, stump_word, piece_word } = sprout
+  :snip(Snip { arm: Arm { berth: 0, place }, at: cut.stump.size, stump_word, piece_word })
+}
+
+// Every two arms whose six wanted words all differ, in an order that never changes.
+fn pairs_for(stock: Stock, stocks: [Stock]) -> List<(Route, Route)> {
+  routes = routes_to(stock, stocks)
+  prizes = routes.map(route => route.prizes())
+  var pairs = List<(Route, Route)>()
+  for later in 0..routes.size {
+    for earlier in 0..later {
+      if Set.of(prizes[earlier] + prizes[later]).size == 6 {
+        pairs.push((routes[earlier], routes[later]))
+      }
+    }
+  }
+
+  var rng = random.new(0)
+  rng.shuffle(edit pairs)
+  pairs
+}
+
+fn wanted_when_drawn(stock: Stock) -> List<Text> {
+  stock.words.keys() + words.lexicon_of(latecomers(stock.subject)).words.keys()
+}
+
+// Arms and stepping stones come from the other subjects, whose words a player can picture.
+fn routes_to(stock: Stock, stocks: [Stock]) -> List<Route> {
+  claim every route in result { is_stubborn(route.arm(), wanted_when_drawn(stock)) }
+
+  (prizes, wanted) = (stock.words.keys(), wanted_when_drawn(stock))
+  others = words_in(stocks).keys().filter(word => not wanted.has(word))
+  var seconds = Map<Text, Sprout>()
+  for word in others {
+    if sprout_from(word, prizes, prizes) is some(sprout) { seconds[word] = sprout }
+  }
+
+  stones = seconds.keys()
+  var routes = List<Route>()
+  for arm in others {
+    if arm.size < shortest_arm or has_double_cut(arm, wanted) { continue }
+    if sprout_from(arm, prizes, stones) is some(first)
+        and seconds.get(first.piece_word) is some(second) {
+      routes.push(Route { first, stone_side: :piece, second })
+    } else if sprout_from(arm, stones, prizes) is some(first)
+        and seconds.get(first.stump_word) is some(second) {
+      routes.push(Route { first, stone_side: :stump, second })
+    }
+  }
+
+  routes
+}
+
+// It isn't wanted, and wherever it's cut, at most one part can grow into a wanted word.
+spec fn is_stubborn(arm: Str, wanted: [Text]) -> Bool {
+  not wanted.has(arm) and every at in 1..arm.size {
+    (every word in wanted {
+      word.size <= at or not word.bytes.starts_with(arm.bytes[..at])
+    })
+      or every word in wanted {
+        word.size <= arm.size - at or not word.bytes.ends_with(arm.bytes[at..])
+      }
+  }
+}
+
+fn has_double_cut(arm: [u8], wanted: [Text]) -> Bool {
+  for at in 1..arm.size {
+    if wanted.any(word => word.size > at and word.bytes.starts_with(arm[..at]))
+        and wanted.any(word => word.size > arm.size - at and word.bytes.ends_with(arm[at..])) {
+      return true
+    }
+  }
+
+  false
+}
