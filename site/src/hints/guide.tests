@@ -1,7 +1,7 @@
 import random
 import ../game { Game }
 import ../growth { Lexicon }
-import ../levels { levels }
+import ../levels { Level, level_with_id, levels }
 import ../pool { Arm, Snip }
 import ../words { load_lexicon }
 import ./planner
@@ -177,15 +177,25 @@ fn blunder(game: Game, lexicon: Lexicon) -> Move {
   panic("nothing can be cut")
 }
 
-fn Memory.ask_in(edit self, game: Game, lexicon: Lexicon) {
+fn Memory.ask_in(edit self, game: Game, lexicon: Lexicon, known_way: [Move]) {
   @follow(game.moves)
-  @ask(() => planner.plan(game, lexicon))
+  @ask(() => planner.plan(game, lexicon, known_way))
 }
 
 test "the hints win each pool in par, though a blunder is made and undone before every move" {
   set_time_limit(240s)
+  expect_hints_win_in_par(levels)
+}
+
+test "so they do a deep tide" {
+  set_time_limit(240s)
+  ids = ["deep-2026-01-01", "deep-2027-03-01", "deep-2027-03-10"]
+  expect_hints_win_in_par(ids.map(id => level_with_id(id) else panic("{id} is no pool")))
+}
+
+fn expect_hints_win_in_par(pools: [Level]) {
   lexicon = load_lexicon()
-  for level in levels {
+  for level in pools {
     var memory = Memory()
 
     // The second game begins with Start over.
@@ -196,10 +206,10 @@ test "the hints win each pool in par, though a blunder is made and undone before
           var astray = copy game
           expect astray.play(blunder(game, lexicon), lexicon)
           memory.follow(game.moves)
-          memory.ask_in(astray, lexicon)
+          memory.ask_in(astray, lexicon, level.known_way)
         }
 
-        memory.ask_in(game, lexicon)
+        memory.ask_in(game, lexicon, level.known_way)
         expect game.play(memory.guide.way?.first() else panic("{level.id} has no hint"), lexicon)
       }
 

@@ -47,9 +47,9 @@ pub live can_spell = @open_snip is not none
 
 pub fn ask() {
   if @open_snip is some(snip) { return spell(copy snip) }
-  (game, lexicon) = (session.game, session.lexicon)
+  (game, lexicon, known_way) = (session.game, session.lexicon, session.level.known_way)
   var asked = copy @memory
-  asked.ask(() => planner.plan(game, lexicon))
+  asked.ask(() => planner.plan(game, lexicon, known_way))
   @memories[session.level.id] = asked
   if @planned is some(:snip(snip)) { cutter.begin_cut(snip.arm, snip.at) } else { session.cancel() }
 }

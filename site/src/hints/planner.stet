@@ -1,5 +1,5 @@
 // Looks for a way to win. It's a beam search: after each snip, only the best few pools are kept.
-import ../game { Game, is_win }
+import ../game { Game, is_win, price, snip_count }
 import ../growth { Cut, Lexicon }
 import ../pool { Arm, Move, Pool, Snip }
 import ./prospects { Prospects }
@@ -11,8 +11,27 @@ const most_snips = 10
 data Line { pool: Pool, moves: List<Move> }
 
 // Moves that win from here. They're not always the fewest, and none doesn't mean that it's
-// hopeless.
-pub fn plan(game: Game, lexicon: Lexicon) -> List<Move>? {
+// hopeless. `known_way` is from the pool's start, and is followed unless the search beats it.
+pub fn plan(game: Game, lexicon: Lexicon, known_way: [Move] = []) -> List<Move>? {
+  claim if result is some(moves) { is_win(game, moves, lexicon) }
+  claim if game.moves == [] and game.replayed(known_way, lexicon).is_won() {
+    result is some(moves) and moves.sum(price) <= known_way.sum(price)
+  }
+
+  found = checked_search(game, lexicon)
+  known = rest_of(known_way, game, lexicon) else return found
+  if found is some(moves) and snip_count(moves) < snip_count(known) { moves } else { known }
+}
+
+// What's left of a way, if the game has kept to it. A word that has been added can make it win
+// early.
+fn rest_of(way: [Move], game: Game, lexicon: Lexicon) -> List<Move>? {
+  if not way.starts_with(game.moves) { return none }
+  end = game.replayed(way[game.moves.size..], lexicon)
+  if end.is_won() { end.moves[game.moves.size..] } else { none }
+}
+
+fn checked_search(game: Game, lexicon: Lexicon) -> List<Move>? {
   claim if result is some(moves) { is_win(game, moves, lexicon) }
 
   // The search only proposes. The rules decide.

@@ -1,4 +1,5 @@
-import ../levels { Level, Room, levels }
+import ../helpers
+import ../levels { Level, Room, level_with_id, levels }
 import ../subjects { Subject }
 import ../words { load_lexicon }
 
@@ -38,4 +39,36 @@ test "a plan gives up on a starfish that has an arm whose regrowths go round in 
   set_time_limit(120s)
   expect planned_snips(game_with(["captain polyp letter"], :produce, room: 2)) == 5
   expect planned_snips(game_with(["dragon kernel cattle"], :vehicles, room: 2)) == 5
+}
+
+fn deep_tide() -> Level {
+  level_with_id("deep-2027-03-01") else panic("there's no such pool")
+}
+
+test "a plan takes up the known way wherever the game is on it, as after a reload" {
+  set_time_limit(120s)
+  (level, lexicon, made) = (deep_tide(), load_lexicon(), each(0, 3))
+  game = level.start().replayed(level.known_way[..made], lexicon)
+  expect plan(game, lexicon, level.known_way) == level.known_way[made..]
+}
+
+// The way grows MARLIN into MARIGOLD and VIOLIN, as the fourth and fifth arms.
+test "a known way stops at the win, if its stepping stone has become wanted" {
+  (level, lexicon) = (deep_tide(), load_lexicon())
+  var wanted = level.subject.words()
+  wanted.add("violin")
+  expect rest_of(level.known_way, Game(level.start().pool, wanted), lexicon) == level.known_way[..6]
+}
+
+test "a known way that doesn't win, or is longer than the search's, isn't taken" {
+  set_time_limit(120s)
+  (game, lexicon) = (levels[0].start(), load_lexicon())
+  long_way: List<Move> = [
+    helpers.snip(0, 3, "cand|le", "candy", "apple"),
+    :release(2),
+    helpers.snip(0, 1, "plan|et", "plank", "comet"),
+    :join(2, 1),
+  ]
+
+  expect plan(game, lexicon, long_way[..each(1, 4)]) == plan(game, lexicon)
 }

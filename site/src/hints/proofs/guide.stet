@@ -122,6 +122,7 @@ pub type Event = saved(moves: List<Move>, is_restored: Bool) | ask
 pub fn the_way_wins(
   pool: Pool,
   wanted: Set<Text>,
+  known_way: [Move],
   events: [Event],
   lexicon: Lexicon,
 ) -> (Game, Guide) {
@@ -140,7 +141,7 @@ pub fn the_way_wins(
         memory.follow(game.moves, is_restored: is_restored)
       }
       :ask => {
-        memory.ask(() => planner.plan(game, lexicon))
+        memory.ask(() => planner.plan(game, lexicon, known_way))
         prove if memory.guide.way is some(way) {
           is_win(start, memory.guide.moves + way, lexicon)
         } by {
