@@ -215,6 +215,7 @@ h2 { font-family: var(--font-heading) }
 .app > header button { background: none; color: inherit }
 .app > header button:hover { background: rgb(255 255 255 / 0.14) }
 .victory button { border: 0; background: var(--gold); color: var(--gold-ink); font-weight: bold }
+.victory .secondary { background: rgb(255 255 255 / 0.14); color: inherit }
 
 dialog { width: 46rem; max-width: calc(100vw - 1.5rem); background: var(--paper) }
 dialog > header { display: flex; align-items: center; justify-content: space-between }
@@ -238,7 +239,8 @@ dialog .streak { margin: 0 0 0.6rem; color: var(--primary-text) }
 
 .pools button:hover, .pools [aria-current="true"] { box-shadow: 0 0 0 2px var(--primary) }
 .pools button > span { display: flex; align-items: center; justify-content: space-between; margin-top: 0.3rem }
-.pools .daily { grid-column: 1 / -1; background: #dcefe9 }
+.tides { grid-template-columns: 1fr 1fr; margin-bottom: 0.6rem }
+.pools .daily { align-content: space-between; background: #dcefe9 }
 
 .help { width: 36rem }
 .help p { margin: 0.9rem 0 0 }

@@ -1,17 +1,16 @@
 // The dialog for choosing a pool.
+import time { Date }
 import widgets/dialog
-import ./daily
 import ./game { pearls }
-import ./levels { Level, levels }
+import ./levels { Level, level_of, levels }
 import ./panel/panel { Pearls, StreakLine }
 import ./session
+import ./tide { Depth, Tide }
 import ./today
 
 pub view Chooser(on.close) {
-  live todays = daily.level_on(today.date)
-
-  fn choose(level: Level) {
-    session.open(level.id)
+  fn choose(id: Str) {
+    session.open(id)
     on.close()
   }
 
@@ -21,15 +20,25 @@ pub view Chooser(on.close) {
       <button class="ghost" on.click={on.close()}>"Close"</button>
     </header>
     <StreakLine/>
+    <Tides date={today.date} title_start="Today's" on.choose={choose(value)}/>
     <div class="pools">
-      <Choice
-        class="daily"
-        level={Level { ..@todays, title: "Today's tide" }}
-        on.choose={choose(@todays)}
-      />
-      for level in levels { <Choice level={level} on.choose={choose(level)}/> }
+      for level in levels { <Choice level={level} on.choose={choose(level.id)}/> }
     </div>
   </dialog.Dialog>
+}
+
+// A day's two pools, side by side. It sends the id of the one that's chosen.
+pub view Tides(date: Date, title_start: Str, on.choose: Text) {
+  live pools = Depth.all.map(depth => Level {
+    ..level_of(Tide { date, depth }),
+    title: "{title_start} {depth.noun}",
+  })
+
+  <div class="pools tides">
+    for level in @pools {
+      <Choice class="daily" level={level} on.choose={on.choose(level.id)}/>
+    }
+  </div>
 }
 
 view Choice(level: Level, on.choose, ...button) {

@@ -67,3 +67,30 @@ pub fn saved_text(tab: BrowserTab) -> Text {
 pub fn save_unheard(tab: BrowserTab, text: Str) {
   tab.store(:local, "logbook", text, is_heard: false)
 }
+
+pub fn hint_text(tab: BrowserTab) -> Text { tab.texts(css(".hint")).join("") }
+
+// Makes the move that the hint on the screen names.
+pub fn obey(tab: BrowserTab) {
+  if hint_text(tab).starts_with("Snip") {
+    tab.click("Spell it")
+    tab.click("Grow both")
+  } else {
+    tab.click(hint_text(tab).replace(".", ""))
+  }
+}
+
+pub fn follow_one_hint(tab: BrowserTab) {
+  tab.click("Hint")
+  obey(tab)
+}
+
+// Follows the hints until the pool is won, and returns what's said of the score.
+pub fn follow_hints(tab: BrowserTab) -> Text {
+  for _ in 0..20 {
+    if tab.count(css(".victory")) == 1 { break }
+    follow_one_hint(tab)
+  }
+
+  tab.texts(css(".victory [role=status]")).join("")
+}

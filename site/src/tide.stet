@@ -2,12 +2,20 @@
 import time { Date }
 
 // Progress is saved under ids that begin with the prefix, so it mustn't change.
-pub table Depth | prefix: Str | par: Int {
-  ordinary      | "daily-"    | 3
-  deep          | "deep-"     | 4
+pub table Depth | prefix: Str | par: Int | noun: Str {
+  ordinary      | "daily-"    | 3        | "tide"
+  deep          | "deep-"     | 4        | "deep tide"
 }
 
 pub data Tide { date: Date, depth: Depth }
+
+pub const first_day = Date { year: 2026, month: 1, day: 1 }
+
+pub fn can_be_chosen(day: Date, today: Date) -> Bool {
+  claim result == (day.year >= 2026 and not day.is_after(today))
+
+  first_day <= day <= today
+}
 
 pub fn Tide.id(self) -> Text { "{@depth.prefix}{@date}" }
 

@@ -1,39 +1,14 @@
 import test_tabs { BrowserTab, css }
-import ../player { animals, choose_cut, open_game, open_pool, snip }
+import ../player {
+  animals, choose_cut, follow_hints, follow_one_hint, hint_text, obey, open_game, open_pool, snip,
+}
 
 with test_tabs
-
-fn hint_text(tab: BrowserTab) -> Text { tab.texts(css(".hint")).join("") }
 
 // Presses Hint, and returns what it says.
 fn ask_for_hint(tab: BrowserTab) -> Text {
   tab.click("Hint")
   hint_text(tab)
-}
-
-// Makes the move that the hint on the screen names.
-fn obey(tab: BrowserTab) {
-  if hint_text(tab).starts_with("Snip") {
-    tab.click("Spell it")
-    tab.click("Grow both")
-  } else {
-    tab.click(hint_text(tab).replace(".", ""))
-  }
-}
-
-fn follow_one_hint(tab: BrowserTab) {
-  tab.click("Hint")
-  obey(tab)
-}
-
-// Follows the hints until the pool is won, and returns what's said of the score.
-fn follow_hints(tab: BrowserTab) -> Text {
-  for _ in 0..20 {
-    if tab.count(css(".victory")) == 1 { break }
-    follow_one_hint(tab)
-  }
-
-  tab.texts(css(".victory p")).join("")
 }
 
 test "a hint opens the cut, and a second press spells the words" {

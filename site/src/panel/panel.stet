@@ -5,6 +5,8 @@ import ../game { pearls }
 import ../hints/hint
 import ../session
 import ../starfish { place_count }
+import ../tide { Tide, can_be_chosen }
+import ../today
 import ./roster { Roster }
 
 pub view Panel(on.browse) {
@@ -84,6 +86,13 @@ view Victory(on.browse) {
     if session.open_tide is not none { <StreakLine/> }
     if session.level.next() is some(next) {
       <button autofocus={@takes_focus} on.click={session.open(next.id)}>"Next pool"</button>
+    } else if session.open_tide is some(tide)
+        and tide.depth == :ordinary
+        and can_be_chosen(tide.date, today.date) {
+      <button autofocus={@takes_focus} on.click={session.open(Tide { ..tide, depth: :deep }.id())}>
+        "Go deeper"
+      </button>
+      <button class="secondary" on.click={on.browse()}>"Choose another pool"</button>
     } else {
       <button autofocus={@takes_focus} on.click={on.browse()}>"Choose another pool"</button>
     }
