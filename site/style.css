@@ -222,7 +222,8 @@ dialog > header { display: flex; align-items: center; justify-content: space-bet
 dialog h2 { margin: 0; font-size: 1.4rem }
 
 .streak { font-weight: bold }
-dialog .streak { margin: 0 0 0.6rem; color: var(--primary-text) }
+dialog .streak { margin: 0; color: var(--primary-text) }
+.chooser > .row { justify-content: space-between; margin-bottom: 0.6rem }
 
 .pools { display: grid; grid-template-columns: repeat(auto-fill, minmax(13rem, 1fr)); gap: 0.6rem }
 
@@ -240,7 +241,41 @@ dialog .streak { margin: 0 0 0.6rem; color: var(--primary-text) }
 .pools button:hover, .pools [aria-current="true"] { box-shadow: 0 0 0 2px var(--primary) }
 .pools button > span { display: flex; align-items: center; justify-content: space-between; margin-top: 0.3rem }
 .tides { grid-template-columns: 1fr 1fr; margin-bottom: 0.6rem }
-.pools .daily { align-content: space-between; background: #dcefe9 }
+.pools .daily { grid-template-rows: auto 1fr auto; align-items: start; background: #dcefe9 }
+.pools .daily > span { flex-wrap: wrap; gap: 0.2rem 0.4rem }
+
+/* It hangs from the top, so that the arrows stay put as months of different heights go by. */
+.calendar { width: 32rem; max-height: 92dvh; margin-top: 4dvh; padding: 1rem min(1.5rem, 3vw) }
+.calendar > header { margin-bottom: 0 }
+.calendar h3 { margin: 0; font-size: 1.1rem }
+.months { display: flex; align-items: center; justify-content: space-between; margin-top: 0.5rem }
+
+.calendar table { width: 100%; margin: 0.25rem 0 0.5rem; table-layout: fixed }
+.calendar tr { background: none }
+.calendar th, .calendar td { height: auto; padding: 2px; border: 0; background: none; text-align: center }
+
+.day {
+  display: grid;
+  grid-template: 1.3rem 0.8rem 0.8rem / 100%;
+  place-items: center;
+  gap: 0;
+  width: 100%;
+  padding: 0 0 0.2rem;
+  border-radius: 0.5rem;
+}
+
+.day:enabled { background: #fff; box-shadow: 0 0 0 1px var(--line) }
+.day[aria-current] { background: #dcefe9 }
+.day:enabled:hover, .day[aria-pressed="true"] { box-shadow: 0 0 0 2px var(--primary) }
+.standing { display: flex; font-size: 0.62rem; line-height: 1 }
+
+/* Pearls this small need more contrast. */
+.standing i { background: none; box-shadow: inset 0 0 0 1px var(--line) }
+.standing .lit { background: radial-gradient(circle at 35% 30%, #fff 5%, #c9a5d6 40%, #55529a) }
+.standing small { color: var(--primary-text); font-size: inherit; font-weight: bold }
+
+#offers p { margin: 0; font-size: 0.85rem }
+#offers .tides { margin: 0.4rem 0 0 }
 
 .help { width: 36rem }
 .help p { margin: 0.9rem 0 0 }

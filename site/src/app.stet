@@ -1,4 +1,5 @@
 import icons { Icon }
+import ./calendar { Calendar }
 import ./chooser { Chooser }
 import ./help { Help }
 import ./panel/cutter
@@ -9,14 +10,14 @@ import ./sound
 import ./stage { Stage }
 import ./today
 
-type Sheet = chooser | help
+type Sheet = chooser | calendar | help
 
 view Page() {
   var sheet: Sheet? = none
 
-  fn browse() {
+  fn browse(pools: Sheet) {
     today.refresh()
-    @sheet = :chooser
+    @sheet = pools
   }
 
   <div
@@ -28,7 +29,7 @@ view Page() {
   >
     <header>
       <h1>"A Starfish Grows Back"</h1>
-      <button class="ghost" on.click={browse()}>
+      <button class="ghost" on.click={browse(:chooser)}>
         <Icon name={icons.map}/><span>"Pools"</span>
       </button>
       <button class="ghost" on.click={@sheet = :help}>
@@ -45,9 +46,12 @@ view Page() {
     </header>
     <main key={session.level.id}>
       <Stage/>
-      <Panel on.browse={browse()}/>
+      <Panel on.browse={browse(:chooser)}/>
     </main>
-    if @sheet == :chooser { <Chooser on.close={@sheet = none}/> }
+    if @sheet == :chooser {
+      <Chooser on.close={@sheet = none} on.calendar={browse(:calendar)}/>
+    }
+    if @sheet == :calendar { <Calendar on.close={@sheet = none}/> }
     if @sheet == :help { <Help on.close={@sheet = none}/> }
   </div>
 }

@@ -1,4 +1,5 @@
 // The dialog for choosing a pool.
+import icons { Icon }
 import time { Date }
 import widgets/dialog
 import ./game { pearls }
@@ -8,7 +9,7 @@ import ./session
 import ./tide { Depth, Tide }
 import ./today
 
-pub view Chooser(on.close) {
+pub view Chooser(on.close, on.calendar) {
   fn choose(id: Str) {
     session.open(id)
     on.close()
@@ -19,7 +20,12 @@ pub view Chooser(on.close) {
       <h2>"Choose a pool"</h2>
       <button class="ghost" on.click={on.close()}>"Close"</button>
     </header>
-    <StreakLine/>
+    <div class="row">
+      <StreakLine/>
+      <button on.click={on.calendar()}>
+        <Icon name={icons.calendar_days}/>"Tide calendar"
+      </button>
+    </div>
     <Tides date={today.date} title_start="Today's" on.choose={choose(value)}/>
     <div class="pools">
       for level in levels { <Choice level={level} on.choose={choose(level.id)}/> }
@@ -42,7 +48,7 @@ pub view Tides(date: Date, title_start: Str, on.choose: Text) {
 }
 
 view Choice(level: Level, on.choose, ...button) {
-  live best = session.best_snips(level)
+  live best = session.best_snips(level.id)
 
   <button class="plain" aria-current={level.id == session.level.id} on.click={on.choose()} ...>
     <b>{level.title}</b>

@@ -104,7 +104,9 @@ fn catch_up() {
   if @erased?.level_id != @level.id or not @moves.is_empty() { @erased = none }
 }
 
-pub fn best_snips(level: Level) -> Int? { @logbook.value.record(level.id) }
+pub fn best_snips(id: Str) -> Int? { @logbook.value.record(id) }
+
+pub fn has_moves(id: Str) -> Bool { not (@logbook.value.moves.get(id) else []).is_empty() }
 
 // Drops whatever belongs to the pool as it was, since it's about to be different.
 fn drop_unsaved() {

@@ -6,38 +6,38 @@ import ./player {
 
 with test_tabs
 
-fn streak_in_pools(tab: BrowserTab) -> Text {
+pub fn streak_in_pools(tab: BrowserTab) -> Text {
   tab.click("Pools")
   shown = tab.texts(css(".chooser .streak")).join("")
   tab.click("Close")
   shown
 }
 
-fn streak_in_win(tab: BrowserTab) -> Text { tab.texts(css(".victory .streak")).join("") }
+pub fn streak_in_win(tab: BrowserTab) -> Text { tab.texts(css(".victory .streak")).join("") }
 
-fn begin_march_1(tab: BrowserTab) {
+pub fn begin_march_1(tab: BrowserTab) {
   snip(tab, "PEAC|OCK", "h", "heml")
   tab.click("Join Purple to Red")
   snip(tab, "APR|ON", "icot", "lem")
   tab.click("Join Purple to Red")
 }
 
-fn finish_march_1(tab: BrowserTab) { snip(tab, "TAN|GO", "sy", "gink") }
+pub fn finish_march_1(tab: BrowserTab) { snip(tab, "TAN|GO", "sy", "gink") }
 
-fn win_march_1(tab: BrowserTab) {
+pub fn win_march_1(tab: BrowserTab) {
   begin_march_1(tab)
   finish_march_1(tab)
 }
 
 // A hidden tab has no frames, so hours pass quickly.
-fn stay_away(tab: BrowserTab, time: Duration) {
+pub fn stay_away(tab: BrowserTab, time: Duration) {
   tab.hide()
   wait(time)
   tab.show()
 }
 
 // It's 23:58 on March 1 there, and 07:58 on March 2 in UTC.
-fn open_late_in_los_angeles() -> BrowserTab {
+pub fn open_late_in_los_angeles() -> BrowserTab {
   tab = open_blank_tab()
   tab.set_time_zone("America/Los_Angeles")
   tab.set_frame_rate(4)
