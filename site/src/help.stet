@@ -36,6 +36,18 @@ pub view Help(on.close) {
       <dd>
         "Only snips are counted. Match par for three pearls, or come within two for two. Peeks, hints and Undo are free."
       </dd>
+      <dt>"Calendar"</dt>
+      <dd>
+        "Every day has two pools. Pools leads to the tide calendar, where you can play any day from January 1, 2026 to today, or go on with one that you've begun."
+      </dd>
+      <dt>"Deep tide"</dt>
+      <dd>
+        "It's the day's harder pool, with two arms and room for two. Par needs a stepping stone: an unwanted word that you grow so as to snip it again."
+      </dd>
+      <dt>"Streak"</dt>
+      <dd>
+        "A day counts if you win either of its pools on that very date, by your own clock. Your streak is the run of such days up to today, or yesterday. A late win earns its pearls, but doesn't count."
+      </dd>
     </dl>
     <p class="muted">
       "The list has nearly 14,000 words of three to eight letters, in American spelling, with few plurals or verb forms. Every move also has a button in the list of starfish."

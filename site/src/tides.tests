@@ -171,3 +171,9 @@ test "but not if that date is still to come" {
   expect follow_hints(tab) == "You took 3 snips, right on par."
   expect streak_in_win(tab) == "Streak 0, longest 0" and not tab.is_visible("Go deeper")
 }
+
+test "the help explains the calendar, the deep tide and the streak" {
+  tab = open_game()
+  tab.click("How to play")
+  expect tab.texts(css(".help dt")).ends_with(["Calendar", "Deep tide", "Streak"])
+}
