@@ -31,6 +31,12 @@ pub fn Figure.angle(self) -> F64 {
   }
 }
 
+// In play a word reads outward, so that its stump is next to the body. After a win, one on an arm
+// that points left is turned over to read inward. The margin leaves a vertical arm alone.
+pub fn Figure.reads_inward(self, place: Int) -> Bool {
+  @role is :champion | :onlooker and (@angle() + F64(place) * layout.arm_spacing).cos() < -0.01
+}
+
 pub fn Figure.position(self, berth: Int) -> Point {
   match @role {
     :champion => Point { y: 10.0 }

@@ -1,3 +1,4 @@
+import ../helpers
 import ../levels { levels }
 import ../words { load_lexicon }
 
@@ -36,4 +37,23 @@ test "anything at all can be typed" (stump_typed: Text, piece_typed: Text) {
   cut = Cut { stump: "plan", piece: "et" }
   open = Draft { arm: Arm { berth: 0, place: 1 }, word: "planet", cut, stump_typed, piece_typed }
   expect figures(levels[0].start(), open, lexicon).all(figure => figure is not none)
+}
+
+fn inward_words(game: Game) -> List<Text> {
+  var found = List<Text>()
+  for figure in figures(game, none, load_lexicon()).filter_map(figure => figure) {
+    for place, limb in figure.limbs {
+      if figure.reads_inward(place) { found.push(spelled(limb)) }
+    }
+  }
+
+  found
+}
+
+test "words read outward in play, and after a win those that would be upside down read inward" {
+  lexicon = load_lexicon()
+  game = levels[0].start().replayed([helpers.snip(0, 1, "plan|et", "plank", "comet")], lexicon)
+  expect inward_words(game) == []
+  expect inward_words(game.replayed([:join(2, 1)], lexicon))
+    == ["CANDLE", "SHELL", "VENUS*", "COMET*"]
 }

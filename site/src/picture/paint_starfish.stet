@@ -1,5 +1,6 @@
 // Paints one starfish.
 import browser
+import math { pi }
 import ../species { Species, species_in }
 import ../starfish { place_count }
 import ./body { Body }
@@ -59,7 +60,7 @@ pub fn paint_starfish(pen: Pen, body: Body, seconds: F64) {
       placed(pen, Point {}, body.arm_angle(place), () => {
         paint_gilding(pen, spine, body.gilding[place])
         paint_bumps(pen, spine)
-        if body.figure.limbs.get(place) is some(limb) { paint_word(pen, spine, limb) }
+        if body.figure.limbs.get(place) is some(limb) { paint_word(pen, spine, limb, body.figure.reads_inward(place)) }
       })
     }
 
@@ -128,14 +129,15 @@ fn paint_bumps(pen: Pen, spine: Spine) {
   pen.fill()
 }
 
-fn paint_word(pen: Pen, spine: Spine, limb: Limb) {
+fn paint_word(pen: Pen, spine: Spine, limb: Limb, reads_inward: Bool) {
   pen.text_align = :center
   pen.text_baseline = :middle
   pen.font = "bold 22px {font_family}"
   for index, letter in limb.letters {
-    center = spine.point(layout.letter_distance(index))
+    slot = if reads_inward { limb.letters.size - 1 - index } else { index }
+    center = spine.point(layout.letter_distance(slot))
     pen.fill_style = ink(limb.is_wanted, letter.is_new)
-    pen.fill_text("{letter.sign}", center.x, center.y + 1.0, 19)
+    placed(pen, center, if reads_inward { pi } else { 0.0 }, () => pen.fill_text("{letter.sign}", 0, 1, 19))
   }
 }
 
