@@ -286,19 +286,25 @@ dialog .streak { margin: 0; color: var(--primary-text) }
 .example { display: flex; flex-wrap: wrap; align-items: center; justify-content: center; gap: 0.5rem }
 .example .arm { display: inline-flex; align-items: center }
 
+/* On a phone, the subject stays at the top of the panel while an arm is being cut. */
+@media (max-width: 52rem), (max-height: 32rem) {
+  .goal { display: contents }
+  .goal h2 { margin: -0.3rem -1rem; padding: 0.3rem 1rem; background: var(--paper); font-size: 1.3rem }
+  .panel:has(.cutter) { scroll-padding: 4rem 0 0.5rem }
+  .panel:has(.cutter) .goal h2 { position: sticky; top: -1rem; z-index: 1 }
+}
+
 /* An upright phone has the pool above the panel, which scrolls beneath it. */
 @media (max-width: 52rem) and (orientation: portrait) {
   .app > main { grid-template: min(90vw, 42dvh) minmax(0, 1fr) / minmax(0, 1fr) }
   .panel { gap: 0.6rem }
-  .eyebrow { display: none }
-  .goal h2 { font-size: 1.3rem }
+  .eyebrow:not(.dated) { display: none }
 }
 
 @media (max-width: 52rem) and (orientation: landscape) {
   .app > main { grid-template-columns: 1fr 1fr }
   .tools { gap: 0.3rem; padding: 0.4rem 0.5rem }
   .tools button { padding-inline: 0.4rem; font-size: 0.85rem }
-  .goal h2 { font-size: 1.3rem }
 }
 
 /* The buttons' words are still there for screen readers. */

@@ -1,7 +1,7 @@
 import test_tabs { BrowserTab, css, role }
 import ./player {
-  animals, choose_cut, open_game, open_pool, open_saved_game, records, save_unheard, saved_text,
-  snip,
+  animals, are_in_sight, choose_cut, open_game, open_pool, open_saved_game, records, save_unheard,
+  saved_text, snip,
 }
 
 with test_tabs
@@ -284,6 +284,32 @@ test "it fits a small phone, with the pool in sight while a word is typed" {
   expect not tab.overflows_horizontally(css("html, .panel, .tools"))
   pool = tab.bounding_box(css("#pool"))
   expect pool.y >= 0.0 and pool.height > 220.0 and not pool.overlaps(tab.bounding_box("Stump"))
+}
+
+test "on a phone, the subject stays in sight while a snip is typed, and covers neither field" {
+  set_time_limit(240s)
+  tab = open_game()
+  for (pool, cut) in [("First snip", "PLAN|ET"), ("Low tide", "TEA|POT")] {
+    open_pool(tab, pool)
+    if pool == "Low tide" { tab.click("Release Purple") }
+    for (width, height) in [(390, 800), (320, 568), (568, 320), (844, 390)] {
+      tab.resize(width, height)
+      choose_cut(tab, cut)
+      for field in ["Stump", "Loose piece", "Stump"] {
+        tab.type(field, "k")
+        expect are_in_sight(tab, [css(".goal em"), field])
+        expect not tab.bounding_box(field).overlaps(tab.bounding_box(css(".goal h2")))
+      }
+
+      tab.press("escape")
+    }
+  }
+}
+
+test "a phone shows which day's pool is open" {
+  tab = open_saved_game(`{"current":"deep-2027-02-28"}`)
+  tab.resize(360, 740)
+  expect tab.is_visible("The deep tide of 2027-02-28")
 }
 
 test "on a phone that's on its side, a hint doesn't cover the field that's being typed in" {

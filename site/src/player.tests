@@ -94,3 +94,12 @@ pub fn follow_hints(tab: BrowserTab) -> Text {
 
   tab.texts(css(".victory [role=status]")).join("")
 }
+
+// Whether all of these are in the part of the panel that's scrolled into sight.
+pub fn are_in_sight(tab: BrowserTab, targets: [Str]) -> Bool {
+  panel = tab.bounding_box(css(".panel"))
+  targets.all(target => {
+    box = tab.bounding_box(target)
+    box.y >= panel.y and box.y + box.height <= panel.y + panel.height
+  })
+}

@@ -44,7 +44,7 @@ view Goal() {
   live progress = session.game.progress()
 
   <div class="goal">
-    <p class="eyebrow">{session.level.title}</p>
+    <p class="eyebrow" class.dated={session.open_tide is not none}>{session.level.title}</p>
     <h2>"The pool wants five " <em>{session.level.subject.title}</em></h2>
     <div class="figures">
       <span class="pips" aria-hidden="true">
