@@ -1,7 +1,8 @@
 // The days' pools and the streak, as the page shows them.
 import test_tabs { BrowserTab, css, open_blank_tab, role, wait }
 import ./player {
-  animals, follow_hints, follow_one_hint, open_game, open_pool, open_saved_game, saved_text, snip,
+  animals, are_in_sight, follow_hints, follow_one_hint, open_game, open_pool, open_saved_game,
+  saved_text, snip,
 }
 
 with test_tabs
@@ -176,4 +177,13 @@ test "the help explains the calendar, the deep tide and the streak" {
   tab = open_game()
   tab.click("How to play")
   expect tab.texts(css(".help dt")).ends_with(["Calendar", "Deep tide", "Streak"])
+}
+
+test "on a phone, a win brings its pearls and the streak into sight" {
+  set_time_limit(120s)
+  tab = open_game()
+  tab.resize(360, 740)
+  open_pool(tab, "Today's tide")
+  win_march_1(tab)
+  expect are_in_sight(tab, [css(".victory")]) and tab.is_focused("Go deeper")
 }

@@ -79,7 +79,7 @@ view Victory(on.browse) {
   // If Undo has brought the win back, a second press of Enter has to reach Undo too.
   live takes_focus = not session.is_restored
 
-  <div class="victory">
+  <div class="victory" id="victory" on.mount={Window.scroll_into_view("victory")}>
     <Pearls count={pearls(@snips, @par)}/>
     <h2>"The pool has its five"</h2>
     <p role="status">{summary(@snips, @par)}</p>
