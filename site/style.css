@@ -157,7 +157,8 @@ h2 { font-family: var(--font-heading) }
 .piece input { text-align: right }
 .verdict { min-height: 1.5em; font-size: 0.8rem }
 
-.peek { padding-bottom: 0.5rem }
+/* A long list scrolls by itself, to leave room for the rest of the form. Half a row shows that it does. */
+.peek { max-height: 7.4rem; margin: 0 -0.25rem 0.25rem; padding: 0.25rem; overflow-y: auto }
 .peek .arm { min-height: 1.7rem; font-size: 0.75rem }
 .peek .arm:not(.wanted) { background: #efe8d5; color: var(--foreground) }
 

@@ -306,6 +306,39 @@ test "on a phone, the subject stays in sight while a snip is typed, and covers n
   }
 }
 
+test "on a laptop, an open Peek leaves both fields and Grow both in sight, and so do two" {
+  set_time_limit(120s)
+  tab = open_game()
+  tab.resize(1280, 800)
+  form: List<Str> = ["Stump", "Loose piece", "Grow both"]
+  open_pool(tab, "Anatomy lesson")
+  choose_cut(tab, "SP|IDER")
+  tab.click("Peek at words for the stump")
+  expect are_in_sight(tab, form)
+  expect tab.bounding_box("SPINE").overlaps(tab.bounding_box(css(".peek")))
+    and are_in_sight(tab, [css(".peek")])
+
+  // This is lower in the panel, and has two long lists and a hint.
+  open_pool(tab, "First snip")
+  tab.click("Hint")
+  choose_cut(tab, "ST|AR")
+  for side in ["piece", "stump"] {
+    tab.click("Peek at words for the {side}")
+    expect are_in_sight(tab, form) and are_in_sight(tab, [css(".{side} .peek")])
+  }
+}
+
+test "on a phone, Peek's words come into sight" {
+  set_time_limit(120s)
+  tab = open_game()
+  tab.resize(360, 740)
+  choose_cut(tab, "ST|AR")
+  for side in ["stump", "piece"] {
+    tab.click("Peek at words for the {side}")
+    expect are_in_sight(tab, [css(".goal em"), css(".{side} input"), css(".{side} .peek")])
+  }
+}
+
 test "a phone shows which day's pool is open" {
   tab = open_saved_game(`{"current":"deep-2027-02-28"}`)
   tab.resize(360, 740)

@@ -24,13 +24,21 @@ pub view RegrowthField(cut: Cut, side: Side, typed: Str, is_blocking: Bool) {
   live is_wrong =
     @current.verdict is :refused(_) or (is_blocking and @current.verdict == :unfinished)
 
+  // The whole form is shown if it fits, and otherwise at least this side's words.
+  fn toggle_peek() {
+    @is_peeking = not @is_peeking
+    if not @is_peeking { return }
+    Window.scroll_into_view("cutter")
+    Window.scroll_into_view("side-{side.name}")
+  }
+
   fn pick(word: Str) {
     session.set_typed(side, new_letters(cut, side, word))
     @is_peeking = false
     Window.focus(field_id(side))
   }
 
-  <div class="regrowth {side.name}">
+  <div class="regrowth {side.name}" id="side-{side.name}">
     <div class="caption">
       <label for={field_id(side)}>{field_label(side)}</label>
       <span class="tally">
@@ -42,7 +50,7 @@ pub view RegrowthField(cut: Cut, side: Side, typed: Str, is_blocking: Bool) {
         class="link"
         aria-label="Peek at words for the {side.name}"
         aria-expanded={@is_peeking}
-        on.click={@is_peeking = not @is_peeking}
+        on.click={toggle_peek()}
       >
         "Peek"
       </button>
