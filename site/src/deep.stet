@@ -36,10 +36,22 @@ pub fn level_on(date: Date) -> Level {
   stocks = load_stocks()
   stock = stock_on(date, stocks)
   pairs = pairs_for(stock, stocks)
+  level_of(date, stock.subject, pairs[pair_number(date, stocks.size, pairs.size)])
+}
 
-  // A subject takes its pairs in turn. It has far more than the 31 days that it can have in a year.
-  turn = date.day_number().floor_div(stocks.size)
-  level_of(date, stock.subject, pairs[turn.floor_mod(pairs.size)])
+// The subjects take the days in turn, and each takes its pairs in turn.
+fn pair_number(date: Date, subject_count: Int, pair_count: Int) -> Int {
+  date.day_number().floor_div(subject_count).floor_mod(pair_count)
+}
+
+// One of twelve subjects has at most 31 days in a year, so that many pairs are enough.
+pub proof fn a_year_repeats_no_pair(one: Date, other: Date, pair_count: Int) {
+  require pair_count >= 31
+  claim if one != other
+      and one.year == other.year
+      and one.day_number().floor_mod(12) == other.day_number().floor_mod(12) {
+    pair_number(one, 12, pair_count) != pair_number(other, 12, pair_count)
+  }
 }
 
 fn level_of(date: Date, subject: Subject, pair: (Route, Route)) -> Level {
@@ -109,17 +121,24 @@ fn routes_to(stock: Stock, stocks: [Stock]) -> List<Route> {
   stones = seconds.keys()
   var routes = List<Route>()
   for arm in others {
+    invariant every route in routes { is_stubborn(route.arm(), wanted) }
+
     if arm.size < shortest_arm or has_double_cut(arm, wanted) { continue }
-    if sprout_from(arm, prizes, stones) is some(first)
-        and seconds.get(first.piece_word) is some(second) {
-      routes.push(Route { first, stone_side: :piece, second })
-    } else if sprout_from(arm, stones, prizes) is some(first)
-        and seconds.get(first.stump_word) is some(second) {
-      routes.push(Route { first, stone_side: :stump, second })
-    }
+    if route_from(arm, prizes, stones, seconds) is some(route) { routes.push(route) }
   }
 
   routes
+}
+
+fn route_from(arm: Str, prizes: [Text], stones: [Text], seconds: Map<Text, Sprout>) -> Route? {
+  claim if result is some(route) { route.arm() == arm }
+
+  if sprout_from(arm, prizes, stones) is some(first) {
+    return Route { first, stone_side: :piece, second: try seconds.get(first.piece_word) }
+  }
+
+  first = try sprout_from(arm, stones, prizes)
+  Route { first, stone_side: :stump, second: try seconds.get(first.stump_word) }
 }
 
 // It isn't wanted, and wherever it's cut, at most one part can grow into a wanted word.
@@ -134,10 +153,14 @@ spec fn is_stubborn(arm: Str, wanted: [Text]) -> Bool {
   }
 }
 
-fn has_double_cut(arm: [u8], wanted: [Text]) -> Bool {
+fn has_double_cut(arm: Str, wanted: [Text]) -> Bool {
+  claim result or wanted.has(arm) or is_stubborn(arm, wanted)
+
   for at in 1..arm.size {
-    if wanted.any(word => word.size > at and word.bytes.starts_with(arm[..at]))
-        and wanted.any(word => word.size > arm.size - at and word.bytes.ends_with(arm[at..])) {
+    if wanted.any(word => word.size > at and word.bytes.starts_with(arm.bytes[..at]))
+        and wanted.any(
+          word => word.size > arm.size - at and word.bytes.ends_with(arm.bytes[at..])
+        ) {
       return true
     }
   }

@@ -18,6 +18,7 @@ fn expect_won_in_par(level: Level, lexicon: Lexicon) {
 test "every deep tide that there can be has two different arms, and can be won in par" {
   set_time_limit(240s)
   (lexicon, stocks) = (load_lexicon(), load_stocks())
+  expect Set.of(stocks.map(stock => stock.subject)).size == 12 and stocks.size == 12
   for stock in stocks {
     var seen = Set<List<Text>>()
     for pair in pairs_for(stock, stocks) {

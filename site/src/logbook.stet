@@ -134,6 +134,14 @@ pub fn Logbook.counted_days(self) -> Set<Int> {
 
   var days = Set<Int>()
   for id, _ in @best {
+    invariant every tide: Tide {
+      if @best.has(tide.id()) and not _rest.has(tide.id()) { days.has(tide.date.day_number()) }
+    }
+
+    invariant every number in days {
+      any day: Date { day.day_number() == number and @counts(day) }
+    }
+
     if tide_with_id(id) is some(tide) { days.add(tide.date.day_number()) }
   }
 

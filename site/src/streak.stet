@@ -37,11 +37,18 @@ spec fn is_longest(counted: Set<Int>, length: Int) -> Bool {
 fn longest_run(counted: Set<Int>) -> Int {
   claim is_longest(counted, result)
 
-  var longest = 0, length = 0, previous: Int? = none
-  for day in counted.keys().sorted() {
-    length = if previous == day - 1 { length + 1 } else { 1 }
+  days = counted.keys().sorted()
+  var longest = 0, length = 0
+  for index, day in days {
+    // `length` is that of the whole run up to the day before in the list.
+    invariant index == 0
+      or (is_run(counted, days[index - 1], length) and not counted.has(days[index - 1] - length))
+    invariant longest == 0 or any last in counted { is_run(counted, last, longest) }
+    invariant every last in days[..index] { not is_run(counted, last, longest + 1) }
+
+    prove counted.has(day - 1) == (index > 0 and days[index - 1] == day - 1)
+    length = if counted.has(day - 1) { length + 1 } else { 1 }
     longest = max(longest, length)
-    previous = day
   }
 
   longest

@@ -60,7 +60,9 @@ pub fn paint_starfish(pen: Pen, body: Body, seconds: F64) {
       placed(pen, Point {}, body.arm_angle(place), () => {
         paint_gilding(pen, spine, body.gilding[place])
         paint_bumps(pen, spine)
-        if body.figure.limbs.get(place) is some(limb) { paint_word(pen, spine, limb, body.figure.reads_inward(place)) }
+        if body.figure.limbs.get(place) is some(limb) {
+          paint_word(pen, spine, limb, body.figure.reads_inward(place))
+        }
       })
     }
 
@@ -137,7 +139,12 @@ fn paint_word(pen: Pen, spine: Spine, limb: Limb, reads_inward: Bool) {
     slot = if reads_inward { limb.letters.size - 1 - index } else { index }
     center = spine.point(layout.letter_distance(slot))
     pen.fill_style = ink(limb.is_wanted, letter.is_new)
-    placed(pen, center, if reads_inward { pi } else { 0.0 }, () => pen.fill_text("{letter.sign}", 0, 1, 19))
+    placed(
+      pen,
+      center,
+      if reads_inward { pi } else { 0.0 },
+      () => pen.fill_text("{letter.sign}", 0, 1, 19),
+    )
   }
 }
 
