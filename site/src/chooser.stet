@@ -2,10 +2,12 @@
 import icons { Icon }
 import time { Date }
 import widgets/dialog
+import ./daily
 import ./game { pearls }
-import ./levels { Level, level_of, levels }
+import ./levels { levels }
 import ./panel/panel { Pearls, StreakLine }
 import ./session
+import ./subjects { Subject }
 import ./tide { Depth, Tide }
 import ./today
 
@@ -28,35 +30,34 @@ pub view Chooser(on.close, on.calendar) {
     </div>
     <Tides date={today.date} title_start="Today's" on.choose={choose(value)}/>
     <div class="pools">
-      for level in levels { <Choice level={level} on.choose={choose(level.id)}/> }
+      for level in levels { <Choice pool_id={level.id} name={level.title} subject={level.subject} par={level.par} on.choose={choose(level.id)}/> }
     </div>
   </dialog.Dialog>
 }
 
-// A day's two pools, side by side. It sends the id of the one that's chosen.
+// A day's two pools, side by side. It sends the id of the one that's chosen. Neither is drawn until
+// then, since a deep tide takes a moment.
 pub view Tides(date: Date, title_start: Str, on.choose: Text) {
-  live pools = Depth.all.map(depth => Level {
-    ..level_of(Tide { date, depth }),
-    title: "{title_start} {depth.noun}",
-  })
+  live subject = daily.subject_on(date)
 
   <div class="pools tides">
-    for level in @pools {
-      <Choice class="daily" level={level} on.choose={on.choose(level.id)}/>
+    for depth in Depth.all {
+      id = Tide { date, depth }.id()
+      <Choice class="daily" pool_id={id} name="{title_start} {depth.noun}" subject={@subject} par={depth.par} on.choose={on.choose(id)}/>
     }
   </div>
 }
 
-view Choice(level: Level, on.choose, ...button) {
-  live best = session.best_snips(level.id)
+view Choice(pool_id: Str, name: Str, subject: Subject, par: Int, on.choose, ...button) {
+  live best = session.best_snips(pool_id)
 
-  <button class="plain" aria-current={level.id == session.level.id} on.click={on.choose()} ...>
-    <b>{level.title}</b>
-    <small>"Five {level.subject.title}"</small>
+  <button class="plain" aria-current={pool_id == session.level.id} on.click={on.choose()} ...>
+    <b>{name}</b>
+    <small>"Five {subject.title}"</small>
     <span>
-      <Pearls count={if @best is some(snips) { pearls(snips, level.par) } else { 0 }}/>
+      <Pearls count={if @best is some(snips) { pearls(snips, par) } else { 0 }}/>
       <small>
-        if @best is some(snips) { "Best {snips}, par {level.par}" } else { "Par {level.par}" }
+        if @best is some(snips) { "Best {snips}, par {par}" } else { "Par {par}" }
       </small>
     </span>
   </button>

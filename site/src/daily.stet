@@ -38,6 +38,8 @@ pub fn level_on(date: Date) -> Level {
   }
 }
 
+pub fn subject_on(date: Date) -> Subject { stock_on(date, load_stocks()).subject }
+
 pub fn load_stocks() -> List<Stock> {
   stock_text.split_text("\n\n").map(paragraph => {
     (name, some(list)) = paragraph.cut(':') else panic("a stock has no subject")

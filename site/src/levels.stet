@@ -5,7 +5,7 @@ import ./game { Game }
 import ./pool { Move, Pool }
 import ./starfish { Starfish }
 import ./subjects { Subject }
-import ./tide { Tide, tide_with_id }
+import ./tide { tide_with_id }
 
 // The picture has places, and the starfish have colors, for no more than three.
 pub type Room = Int where 2 <= it <= 3
@@ -36,11 +36,7 @@ fn starfish_of(text: Str) -> Starfish {
 }
 
 pub fn level_with_id(id: Str) -> Level? {
-  if tide_with_id(id) is some(tide) { return level_of(tide) }
-  levels.first_where(level => level.id == id)
-}
-
-pub fn level_of(tide: Tide) -> Level {
+  tide = tide_with_id(id) else return levels.first_where(level => level.id == id)
   match tide.depth {
     :ordinary => daily.level_on(tide.date)
     :deep => deep.level_on(tide.date)
