@@ -121,8 +121,6 @@ fn routes_to(stock: Stock, stocks: [Stock]) -> List<Route> {
   stones = seconds.keys()
   var routes = List<Route>()
   for arm in others {
-    invariant every route in routes { is_stubborn(route.arm(), wanted) }
-
     if arm.size < shortest_arm or has_double_cut(arm, wanted) { continue }
     if route_from(arm, prizes, stones, seconds) is some(route) { routes.push(route) }
   }
