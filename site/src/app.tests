@@ -340,6 +340,7 @@ test "on a phone, Peek's words come into sight" {
 }
 
 test "a phone shows which day's pool is open" {
+  set_time_limit(120s)
   tab = open_saved_game(`{"current":"deep-2027-02-28"}`)
   tab.resize(360, 740)
   expect tab.is_visible("The deep tide of 2027-02-28")

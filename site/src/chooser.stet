@@ -30,7 +30,15 @@ pub view Chooser(on.close, on.calendar) {
     </div>
     <Tides date={today.date} title_start="Today's" on.choose={choose(value)}/>
     <div class="pools">
-      for level in levels { <Choice pool_id={level.id} name={level.title} subject={level.subject} par={level.par} on.choose={choose(level.id)}/> }
+      for level in levels {
+        <Choice
+          pool_id={level.id}
+          name={level.title}
+          subject={level.subject}
+          par={level.par}
+          on.choose={choose(level.id)}
+        />
+      }
     </div>
   </dialog.Dialog>
 }
@@ -43,7 +51,14 @@ pub view Tides(date: Date, title_start: Str, on.choose: Text) {
   <div class="pools tides">
     for depth in Depth.all {
       id = Tide { date, depth }.id()
-      <Choice class="daily" pool_id={id} name="{title_start} {depth.noun}" subject={@subject} par={depth.par} on.choose={on.choose(id)}/>
+      <Choice
+        class="daily"
+        pool_id={id}
+        name="{title_start} {depth.noun}"
+        subject={@subject}
+        par={depth.par}
+        on.choose={on.choose(id)}
+      />
     }
   </div>
 }
