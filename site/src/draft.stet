@@ -1,5 +1,6 @@
 // A snip that the player is still working on. Nothing happens to the pool until it's finished.
 import ./growth { Cut, Fault, Lexicon, Side, is_regrowth }
+import ./plural { Plural, as_plural, singular_of, stems }
 import ./pool { Arm, Pool, Snip, is_allowed }
 
 pub data Draft {
@@ -34,8 +35,9 @@ pub fn Draft.set_typed(edit self, side: Side, text: Str) {
 // `unfinished` letters aren't a word yet, but more letters could make them one.
 pub type Verdict = blank | unfinished | refused(Fault) | ready
 
-// What's been typed for one side, as a whole word.
-pub data Attempt { word: Text, verdict: Verdict }
+// What's been typed for one side, as a whole word. If that's a plural, `word` is its singular,
+// unless that lacks the kept part or the letters are unfinished.
+pub data Attempt { word: Text, verdict: Verdict, plural: Plural? = none }
 
 // Spaces around the letters, and their case, don't matter.
 spec fn letters_in(typed: Str) -> Str { typed.trim().lower_ascii() }
@@ -50,10 +52,24 @@ spec fn grown(cut: Cut, side: Side, letters: Str) -> Str {
 
 // The player types just the new letters. Many will type the whole word, so that's understood too,
 // unless it also makes a word as new letters.
-spec fn word_meant(lexicon: Lexicon, cut: Cut, side: Side, typed: Str) -> Str? {
+spec fn word_spelled(lexicon: Lexicon, cut: Cut, side: Side, typed: Str) -> Str? {
   letters = letters_in(typed)
   if is_regrowth(lexicon, cut, side, grown(cut, side, letters)) { return grown(cut, side, letters) }
   if is_regrowth(lexicon, cut, side, letters) { letters } else { none }
+}
+
+// The regrowth that a text is the plural of.
+spec fn singular_meant(lexicon: Lexicon, cut: Cut, side: Side, text: Str) -> Str? {
+  word = try singular_of(lexicon, text)
+  if is_regrowth(lexicon, cut, side, word) { word } else { none }
+}
+
+// Letters that spell no regrowth may spell the plural of one, in the same two ways.
+spec fn word_meant(lexicon: Lexicon, cut: Cut, side: Side, typed: Str) -> Str? {
+  letters = letters_in(typed)
+  if word_spelled(lexicon, cut, side, typed) is some(word) { return word }
+  if singular_meant(lexicon, cut, side, grown(cut, side, letters)) is some(word) { return word }
+  singular_meant(lexicon, cut, side, letters)
 }
 
 spec fn has_part(cut: Cut, side: Side, word: Str) -> Bool {
@@ -75,8 +91,25 @@ pub fn attempt(lexicon: Lexicon, cut: Cut, side: Side, typed: Str) -> Attempt {
 
   claim (result.verdict == :blank) == begun.is_empty()
 
-  // What's shown is what was typed, and the picture can always find the kept part in it.
-  claim result.word == grown(cut, side, begun) or result.word == begun
+  // No plural takes letters away from a word that they spell, and nothing unlisted is ready to
+  // grow.
+  claim if word_spelled(lexicon, cut, side, typed) is some(word) {
+    result.verdict == :ready and result.word == word and result.plural is none
+  }
+
+  claim if result.verdict == :ready { lexicon.words.has(result.word) }
+
+  // What's shown is what was typed or its singular, and the picture can always find the kept part
+  // in it.
+  claim result.word == grown(cut, side, begun)
+    or result.word == begun
+    or result.word == result.plural?.singular
+  claim if result.plural is some(plural) {
+    (plural.word == grown(cut, side, begun) or plural.word == begun)
+      and singular_of(lexicon, plural.word) == plural.singular
+      and if result.verdict == :ready { result.word == plural.singular }
+  }
+
   claim has_part(cut, side, result.word)
 
   // Letters that have the kept part and more are refused as that word, and not with the part twice.
@@ -85,10 +118,10 @@ pub fn attempt(lexicon: Lexicon, cut: Cut, side: Side, typed: Str) -> Attempt {
     result.word == if is_whole { begun } else { grown(cut, side, begun) }
   }
 
-  // A player who is on the way to a word isn't told that it's unlisted, and no other is left
-  // hoping.
-  spec is_on_way = any word in lexicon.words {
-    is_regrowth(lexicon, cut, side, word)
+  // A player who is on the way to a word or its plural isn't told that it's wrong, and no other is
+  // left hoping.
+  spec is_on_way = any word: Text {
+    (is_regrowth(lexicon, cut, side, word) or singular_meant(lexicon, cut, side, word) is not none)
       and (word.starts_with(begun) or word.starts_with(grown(cut, side, begun)))
   }
 
@@ -97,7 +130,7 @@ pub fn attempt(lexicon: Lexicon, cut: Cut, side: Side, typed: Str) -> Attempt {
     if fault == :same_word {
       result.word == cut.stump + cut.piece
     } else {
-      fault == :unlisted and not is_on_way
+      (fault == :unlisted) == (result.plural is none) and not is_on_way
     }
   }
 
@@ -107,16 +140,51 @@ pub fn attempt(lexicon: Lexicon, cut: Cut, side: Side, typed: Str) -> Attempt {
   if letters.is_empty() { return Attempt { word: joined, verdict: :blank } }
   whole_fault = lexicon.fault(cut, side, letters)
     else return Attempt { word: letters, verdict: :ready }
-  if letters == cut.word() {
-    return Attempt { word: letters, verdict: :refused(:same_word) }
+  if growing_plural(lexicon, cut, side, joined) is some(ready) { return ready }
+  if growing_plural(lexicon, cut, side, letters) is some(ready) { return ready }
+  if letters == cut.word() or fault == :same_word {
+    return Attempt { word: cut.word(), verdict: :refused(:same_word) }
   }
 
-  could_go_on = fault == :unlisted
-    and lexicon.regrowths(cut, side)
-      .any(word => word.starts_with(letters) or word.starts_with(joined))
-  if could_go_on { return Attempt { word: joined, verdict: :unfinished } }
-  is_whole_word = fault == :unlisted and whole_fault == :unlisted
-  Attempt { word: if is_whole_word { letters } else { joined }, verdict: :refused(fault) }
+  // Nothing grows, so what's left is to say why. Letters that have the kept part, before or after
+  // they lose a plural's ending, were meant as a whole word.
+  is_whole_word = whole_fault == :unlisted
+  is_whole_plural = is_whole_word or stems(letters).any(stem => cut.is_kept_by(side, stem))
+  whole_plural = if is_whole_plural { as_plural(lexicon, letters) } else { none }
+  plural = if as_plural(lexicon, joined) is some(found) { found } else { whole_plural }
+  if plural?.singular == cut.word() {
+    return Attempt { word: cut.word(), verdict: :refused(:same_word), plural }
+  }
+
+  could_go_on =
+    lexicon.regrowths(cut, side).any(word => word.starts_with(letters) or word.starts_with(joined))
+  if could_go_on {
+    return Attempt { word: joined, verdict: :unfinished, plural }
+  }
+
+  word = if is_whole_word { letters } else { joined }
+  if nears_plural(lexicon, cut, side, joined) or nears_plural(lexicon, cut, side, letters) {
+    return Attempt { word, verdict: :unfinished, plural }
+  }
+
+  singular = plural?.singular else return Attempt { word, verdict: :refused(:unlisted) }
+  if cut.is_kept_by(side, singular) {
+    Attempt { word: singular, verdict: :refused(:not_grown), plural }
+  } else {
+    Attempt { word, verdict: :refused(:part_changed), plural }
+  }
+}
+
+// Returns none unless the word is a plural, and its singular may be grown.
+fn growing_plural(lexicon: Lexicon, cut: Cut, side: Side, word: Str) -> Attempt? {
+  plural = try as_plural(lexicon, word)
+  if lexicon.fault(cut, side, plural.singular) is not none { return none }
+  Attempt { word: plural.singular, verdict: :ready, plural }
+}
+
+// Whether letters stop partway through the ending of a plural that would grow, as TANSI does.
+fn nears_plural(lexicon: Lexicon, cut: Cut, side: Side, letters: Str) -> Bool {
+  ["s", "es"].any(rest => growing_plural(lexicon, cut, side, letters + rest) is not none)
 }
 
 // The letters that a regrowth adds to its part of the cut.

@@ -29,3 +29,57 @@ test "the old word and unlisted words are refused" {
   expect judged(:stump, "z") == ("planz", :refused(:unlisted))
   expect judged(:piece, "é") == ("éet", :refused(:unlisted))
 }
+
+// The cut is written as in "plan|et".
+fn judged_in(list: Str, bar_cut: Str, side: Side, typed: Str) -> (Text, Verdict, Text?) {
+  (stump, piece) = bar_cut.cut('|')
+  cut = Cut { stump, piece: piece else panic("{bar_cut} has no bar") }
+  result = attempt(lexicon_of(list), cut, side, typed)
+  (result.word, result.verdict, result.plural?.word)
+}
+
+test "a plural is taken as its singular, as new letters or whole" {
+  expect judged_in("plank", "plan|et", :stump, each("ks", " Planks "))
+    == ("plank", :ready, "planks")
+  expect judged_in("tansy", "tan|go", :stump, each("sies", "tansies"))
+    == ("tansy", :ready, "tansies")
+  expect judged_in("dress", "venu|s", :piece, each("dresse", "dresses"))
+    == ("dress", :ready, "dresses")
+}
+
+test "a listed word comes before a plural, and then new letters before a whole word" {
+  expect judged_in("bus", "venu|s", :piece, "bus") == ("bus", :ready, none)
+  expect judged_in("ooze oozes", "o|wl", :stump, "ozes") == ("oozes", :ready, none)
+  expect judged_in("ooze ozes", "o|wl", :stump, "ozes") == ("ozes", :ready, none)
+  expect judged_in("eel eeel", "e|gg", :stump, "eels") == ("eeel", :ready, "eeels")
+}
+
+test "a singular is never taken for new letters" {
+  expect judged_in("sock socket", "plan|et", :piece, "socks")
+    == ("sockset", :refused(:unlisted), none)
+}
+
+test "a singular has to obey the cut" {
+  expect judged_in("planet", "plan|et", each(Side.stump, Side.piece), "planets")
+    == ("planet", :refused(:same_word), "planets")
+  expect judged_in("plan", "plan|et", :stump, each("s", "plans"))
+    == ("plan", :refused(:not_grown), "plans")
+  expect judged_in("city", "citi|zen", :stump, each("es", "cities"))
+    == ("cities", :refused(:part_changed), "cities")
+  expect judged_in("sock", "venu|s", :piece, each("sock", "socks"))
+    == ("socks", :refused(:part_changed), "socks")
+  expect judged_in("pinkie pinky", "s|ky", :piece, "pinkies")
+    == ("pinkiesky", :refused(:part_changed), "pinkies")
+}
+
+test "a listed word that's been cut isn't taken for a plural" {
+  expect judged_in("trunk trunks", "t|runks", :stump, each("runks", "trunks"))
+    == ("trunks", :refused(:same_word), none)
+}
+
+test "letters on the way to a plural, or through one, aren't called wrong" {
+  expect judged_in("tansy", "tan|go", :stump, each("si", "sie", "tansi", "tansie")).1 == :unfinished
+  expect judged_in("mango", "tan|go", :piece, "mangoe").1 == :unfinished
+  expect judged_in("sun sunset", "sun|ny", :stump, "s") == ("suns", :unfinished, "suns")
+  expect judged(:stump, "ke") == ("planke", :refused(:unlisted))
+}

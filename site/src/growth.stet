@@ -21,6 +21,13 @@ pub fn Cut.part(self, side: Side) -> Str {
   }
 }
 
+pub fn Cut.is_kept_by(self, side: Side, word: Str) -> Bool {
+  match side {
+    :stump => word.starts_with(@stump)
+    :piece => word.ends_with(@piece)
+  }
+}
+
 // The brief's rules, in its own terms. The claims hold the code to these.
 pub spec fn is_stump_regrowth(lexicon: Lexicon, cut: Cut, word: Str) -> Bool {
   lexicon.words.has(word)
@@ -54,12 +61,7 @@ pub spec fn is_offered(lexicon: Lexicon, cut: Cut) -> Bool {
 pub fn Lexicon.fault(self, cut: Cut, side: Side, word: Str) -> Fault? {
   claim (result is none) == is_regrowth(self, cut, side, word)
 
-  keeps_part = match side {
-    :stump => word.starts_with(cut.stump)
-    :piece => word.ends_with(cut.piece)
-  }
-
-  if not keeps_part { return :part_changed }
+  if not cut.is_kept_by(side, word) { return :part_changed }
   if word.size <= cut.part(side).size { return :not_grown }
   if word == cut.word() { return :same_word }
   if not @words.has(word) { return :unlisted }

@@ -16,7 +16,7 @@ spec fn makes(way: Way, singular: Str, word: Str) -> Bool {
 }
 
 // Whether an unlisted word is made from this listed one, and from none in an earlier way.
-pub spec fn is_plural_of(lexicon: Lexicon, word: Str, singular: Str) -> Bool {
+spec fn is_plural_of(lexicon: Lexicon, word: Str, singular: Str) -> Bool {
   not lexicon.words.has(word) and lexicon.words.has(singular) and any way: Way {
     makes(way, singular, word) and every earlier: Way {
       Int(earlier) >= Int(way) or every other in lexicon.words { not makes(earlier, other, word) }
@@ -24,15 +24,14 @@ pub spec fn is_plural_of(lexicon: Lexicon, word: Str, singular: Str) -> Bool {
   }
 }
 
+pub spec fn singular_of(lexicon: Lexicon, word: Str) -> Text? {
+  lexicon.words.keys().first_where(singular => is_plural_of(lexicon, word, singular))
+}
+
 // Returns none unless the word is a plural.
 pub fn as_plural(lexicon: Lexicon, word: Str) -> Plural? {
-  claim if result is some(plural) {
-    plural.word == word and is_plural_of(lexicon, word, plural.singular)
-  }
-
-  claim every singular in lexicon.words {
-    if is_plural_of(lexicon, word, singular) { result?.singular == singular }
-  }
+  claim result?.singular == singular_of(lexicon, word)
+  claim if result is some(plural) { plural.word == word }
 
   if lexicon.words.has(word) { return none }
   Plural { word, singular: try stems(word).first_where(stem => lexicon.words.has(stem)) }

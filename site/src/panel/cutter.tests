@@ -41,8 +41,8 @@ test "each mistake is explained, and leaves the pool as it was" {
     == ["It can't grow back into PLANET.", "ZZET isn't in the word list."]
   tab.type("Stump", "etary")
   expect tab.is_visible("Words here have no more than eight letters.")
-  tab.type("Stump", "ks")
-  expect tab.is_visible("PLANKS isn't listed. Few plurals or verb forms are.")
+  tab.type("Stump", "ked")
+  expect tab.is_visible("PLANKED isn't listed. Few plurals or verb forms are.")
   tab.type("Stump", "k")
   tab.type("Loose piece", "")
   tab.click("Grow both")
@@ -59,9 +59,9 @@ test "each mistake is explained, and leaves the pool as it was" {
 test "a whole word that's refused is explained as that word" {
   set_time_limit(120s)
   tab = open_game()
-  snip(tab, "PLAN|ET", "planks", "frisket")
+  snip(tab, "PLAN|ET", "planked", "frisket")
   expect tab.texts(css(".verdict"))
-    == ["PLANKS isn't listed. Few plurals or verb forms are.", "FRISKET isn't in the word list."]
+    == ["PLANKED isn't listed. Few plurals or verb forms are.", "FRISKET isn't in the word list."]
   tab.type("Stump", "planetary")
   expect tab.is_visible("Words here have no more than eight letters.")
 }

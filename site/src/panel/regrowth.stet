@@ -6,8 +6,10 @@ import ../words { longest_word }
 
 const most_listed = 30
 
-// A whole word that's too long has to be seen as that, and not as its first eight letters.
-const most_typed = longest_word + 1
+const longest_plural = longest_word + 2
+
+// A whole word that's too long has to be seen as that, and not as its first ten letters.
+const most_typed = longest_plural + 1
 
 pub fn field_id(side: Side) -> HtmlName { "field-{side.name}" }
 
@@ -72,18 +74,28 @@ pub view RegrowthField(cut: Cut, side: Side, typed: Str, is_blocking: Bool) {
       if side == :piece { <b>{cut.piece.upper_ascii()}</b> }
     </div>
     <p id="verdict-{side.name}" class="verdict" class.danger={@is_wrong} aria-live="polite">
-      {remark(@current, side, is_blocking)}
+      {remark(@current, cut, side, is_blocking)}
     </p>
     if @is_peeking { <WordList options={@options} on.pick={pick(value)}/> }
   </div>
 }
 
-fn remark(current: Attempt, side: Side, is_blocking: Bool) -> Text {
+fn remark(current: Attempt, cut: Cut, side: Side, is_blocking: Bool) -> Text {
+  if current.verdict is :blank | :unfinished and not is_blocking { return "" }
+  plural = current.plural else return remark_on_word(current, side)
+  of_singular = match session.lexicon.fault(cut, side, plural.singular) {
+    some(:part_changed) => "The {side.name} has to keep {cut.part(side).upper_ascii()}."
+    some(:not_grown) => "The {side.name} has to grow too."
+    else => remark_on_word(current, side)
+  }
+
+  "{plural.word.upper_ascii()} is taken as {plural.singular.upper_ascii()}. {of_singular}"
+}
+
+fn remark_on_word(current: Attempt, side: Side) -> Text {
   word = current.word.upper_ascii()
   match current.verdict {
-    :blank if is_blocking => "The {side.name} has to grow too."
-    :blank => ""
-    :unfinished if not is_blocking => ""
+    :blank => "The {side.name} has to grow too."
     :refused(:same_word) => "It can't grow back into {word}."
     :refused(_) if word.char_count() > longest_word => "Words here have no more than eight letters."
     :unfinished | :refused(_) if looks_inflected(current.word) =>
@@ -97,7 +109,7 @@ fn remark(current: Attempt, side: Side, is_blocking: Bool) -> Text {
 }
 
 fn looks_inflected(word: Str) -> Bool {
-  ["s", "es", "ed", "d", "ing"].any(ending => {
+  ["es", "ed", "d", "ing"].any(ending => {
     word.strip_suffix(ending) is some(stem) and session.lexicon.words.has(stem)
   })
 }

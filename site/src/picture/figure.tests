@@ -27,6 +27,13 @@ test "a cut arm and its loose piece show the letters that have been typed" {
   expect drawn("k", each("com", "comet"))[2] == "comET*"
 }
 
+test "a plural is drawn as its singular" {
+  expect drawn(each("ks", "planks"), "comets")
+    == ["PICNIC PLANk SPADE CANDLE SHELL", "MOON* STAR* ORBIT* VENUS*", "comET*"]
+  expect drawn("s", "planets")
+    == ["PICNIC PLAN? SPADE CANDLE SHELL", "MOON* STAR* ORBIT* VENUS*", "planET"]
+}
+
 test "the old word isn't shown as wanted, and nonsense can't outgrow the berth" {
   expect drawn("planet", "é字zzzzzz")
     == ["PICNIC PLANet SPADE CANDLE SHELL", "MOON* STAR* ORBIT* VENUS*", "é字zzzzET"]
