@@ -26,6 +26,10 @@ pub view Help(on.close) {
       <dd>
         "Type a new ending for the stump, and a new beginning for the loose piece, which becomes a new starfish. Neither can be the word that you cut."
       </dd>
+      <dt>"Plurals"</dt>
+      <dd>
+        "A plural in S, ES or IES is taken as its singular, so SOCKS grows as SOCK. A listed word such as TRUNKS is always itself."
+      </dd>
       <dt>"Join"</dt>
       <dd>
         "Drag one starfish onto another. They become one, if they have no more than five arms in all."
@@ -50,7 +54,7 @@ pub view Help(on.close) {
       </dd>
     </dl>
     <p class="muted">
-      "The list has nearly 14,000 words of three to eight letters, in American spelling, with few plurals or verb forms. Every move also has a button in the list of starfish."
+      "The list has nearly 14,000 words of three to eight letters, in American spelling, with few verb forms. Every move also has a button in the list of starfish."
     </p>
   </dialog.Dialog>
 }

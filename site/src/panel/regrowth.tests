@@ -132,3 +132,9 @@ test "a plural on the way to another word is explained only when it stops the sn
   tab.click("Grow both")
   expect verdicts(tab)[0] == "SPAS is taken as SPA. The stump has to grow too."
 }
+
+test "the help mentions plurals" {
+  tab = open_game()
+  tab.click("How to play")
+  expect tab.has_text(css(".help"), "is taken as its singular, so SOCKS grows as SOCK.")
+}
