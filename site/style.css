@@ -268,12 +268,17 @@ dialog .streak { margin: 0; color: var(--primary-text) }
 .day:enabled { background: #fff; box-shadow: 0 0 0 1px var(--line) }
 .day[aria-current] { background: #dcefe9 }
 .day:enabled:hover, .day[aria-pressed="true"] { box-shadow: 0 0 0 2px var(--primary) }
+.date { display: flex; align-items: center; gap: 0.1rem }
 .standing { display: flex; font-size: 0.62rem; line-height: 1 }
 
 /* Pearls this small need more contrast. */
 .standing i { background: none; box-shadow: inset 0 0 0 1px var(--line) }
 .standing .lit { background: radial-gradient(circle at 35% 30%, #fff 5%, #c9a5d6 40%, #55529a) }
 .standing small { color: var(--primary-text); font-size: inherit; font-weight: bold }
+
+.counted { display: flex; padding: 0.1rem; border-radius: 50%; background: var(--primary); color: #fff }
+.counted svg { width: 0.6rem; height: 0.6rem; margin: 0; stroke-width: 4 }
+.legend { display: flex; align-items: baseline; gap: 0.3rem; margin: 0; font-size: 0.8rem }
 
 #offers p { margin: 0; font-size: 0.85rem }
 #offers .tides { margin: 0.4rem 0 0 }

@@ -45,6 +45,10 @@ pub view Calendar(on.close) {
       <button class="ghost" on.click={on.close()}>"Close"</button>
     </header>
     <StreakLine/>
+    <p class="legend muted">
+      <span role="img" aria-label="A check mark"><CountedMark/></span>
+      "means a pool was won on that very day, so the day counts toward the streak."
+    </p>
     <div class="months">
       <button
         class="icon"
@@ -102,8 +106,13 @@ fn standing_in(tide: Tide) -> Standing {
   if session.has_moves(tide.id()) { :begun } else { :earned(0) }
 }
 
+view CountedMark() {
+  <span class="counted"><Icon name={icons.check}/></span>
+}
+
 view Day(day: Date, ...button) {
   live is_open = can_be_chosen(day, today.date)
+  live counts = session.counted_days.has(day.day_number())
 
   <button
     class="plain day"
@@ -111,7 +120,10 @@ view Day(day: Date, ...button) {
     aria-current={if day == today.date { "date" } else { none }}
     ...
   >
-    <b aria-hidden="true">"{day.day}"</b>
+    <span class="date" aria-hidden="true">
+      <b>"{day.day}"</b>
+      if @counts { <CountedMark/> }
+    </span>
     <span class="sr-only">{day_name(day)}</span>
     if @is_open {
       for depth in Depth.all {
@@ -124,5 +136,6 @@ view Day(day: Date, ...button) {
         </span>
       }
     }
+    if @counts { <span class="sr-only">", counts toward the streak"</span> }
   </button>
 }

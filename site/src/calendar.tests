@@ -20,6 +20,17 @@ fn marks(tab: BrowserTab, day: Str) -> List<Text> {
   tab.name_of(day_button(day)).split(',').list()[2..].map(mark => Text(mark.trim()))
 }
 
+// The days that show a check mark. A screen reader has to be told of just the same ones.
+fn counted_days(tab: BrowserTab) -> List<Text> {
+  shown = tab.texts(css(".day:has(.counted) b"))
+  (month, _) = month_shown(tab).cut(' ')
+  expect shown == tab.texts(css(".day b")).filter(day => {
+    tab.name_of(day_button("{month} {day}")).ends_with(", counts toward the streak")
+  })
+
+  shown
+}
+
 fn open_day(tab: BrowserTab, day: Str, title: Str) {
   open_calendar(tab)
   tab.click(day_button(day))
@@ -84,6 +95,39 @@ test "a deep tide's pearls go by its own par, and a record hides the mark of a n
   expect marks(tab, "February 1") == ["tide 0 of 3 pearls", "deep tide begun"]
   expect marks(tab, "February 2")[1] == "deep tide 2 of 3 pearls"
   expect marks(tab, "February 3")[1] == "deep tide 3 of 3 pearls"
+}
+
+test "the days that count are marked, and a late win isn't" {
+  set_time_limit(120s)
+  tab = open_saved_game(
+    `{"best":{"daily-2027-02-24":3,"daily-2027-02-25":3,"daily-2027-02-27":3,"deep-2027-02-28":4},"late_best":{"daily-2027-02-26":3}}`
+  )
+  tab.resize(360, 740)
+  open_calendar(tab)
+  expect tab.texts(css(".calendar .streak")) == ["Streak 2, longest 2"] and counted_days(tab) == []
+  tab.click("Previous month")
+  expect counted_days(tab) == ["24", "25", "27", "28"]
+  expect marks(tab, "February 26") == ["tide 3 of 3 pearls", "deep tide 0 of 3 pearls"]
+
+  // The mark is still explained once a day is chosen.
+  tab.click(day_button("February 26"))
+  expect tab.is_visible(role(:img, "A check mark"))
+  expect tab.has_text(css(".legend"), "the day counts toward the streak.")
+  expect tab.count(css("th")) == 7
+    and not tab.overflows_horizontally(css("html, dialog, table, .day"))
+  for box in tab.bounding_boxes(css("th, .day, .daily, .legend")) {
+    expect box.x >= 0.0 and box.x + box.width <= 360.0 and box.y + box.height <= 740.0
+  }
+}
+
+test "a day is marked as soon as another tab wins it" {
+  set_time_limit(120s)
+  (other, tab) = (open_game(), open_game())
+  open_calendar(other)
+  expect counted_days(other) == []
+  open_pool(tab, "Today's tide")
+  win_march_1(tab)
+  expect counted_days(other) == ["1"]
 }
 
 test "nothing takes a counted day away, or makes up for a missed one" {

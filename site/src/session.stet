@@ -25,7 +25,8 @@ pub live level = level_with_id(@level_id) else levels[0]
 pub live open_tide = tide_with_id(@level.id)
 pub live game = @level.start().replayed(@moves, @lexicon)
 pub live has_lost_progress = @logbook.value.has_lost_progress
-pub live streak = streak_on(today.date.day_number(), @logbook.value.counted_days())
+pub live counted_days = @logbook.value.counted_days()
+pub live streak = streak_on(today.date.day_number(), @counted_days)
 pub var draft: Draft? = none
 
 tested claim if @draft is some(open) { open.fits(@game.pool, @lexicon) and not @game.is_won() }
