@@ -90,7 +90,7 @@ view GrowForm(draft: Draft, cut: Cut) {
     }
     <footer>
       <button type="button" class="ghost" on.click={put_down()}>"Cancel"</button>
-      <button class="primary">"Grow both"</button>
+      <button id="grow-both" class="primary">"Grow both"</button>
     </footer>
   </form>
 }
