@@ -1,6 +1,6 @@
 // A snip that the player is still working on. Nothing happens to the pool until it's finished.
 import ./growth { Cut, Fault, Lexicon, Side, is_regrowth }
-import ./plural { Plural, as_plural, singular_of, stems }
+import ./plural { Plural, as_plural, beginnings_of_a_plural, singular_of, stems }
 import ./pool { Arm, Pool, Snip, is_allowed }
 
 pub data Draft {
@@ -165,6 +165,14 @@ pub fn attempt(lexicon: Lexicon, cut: Cut, side: Side, typed: Str) -> Attempt {
   word = if is_whole_word { letters } else { joined }
   if nears_plural(lexicon, cut, side, joined) or nears_plural(lexicon, cut, side, letters) {
     return Attempt { word, verdict: :unfinished, plural }
+  }
+
+  prove every other: Text {
+    singular_meant(lexicon, cut, side, other) is none
+      or not (other.starts_with(letters) or other.starts_with(joined))
+  } by {
+    beginnings_of_a_plural(lexicon, other, letters)
+    beginnings_of_a_plural(lexicon, other, joined)
   }
 
   singular = plural?.singular else return Attempt { word, verdict: :refused(:unlisted) }

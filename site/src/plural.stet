@@ -28,6 +28,13 @@ pub spec fn singular_of(lexicon: Lexicon, word: Str) -> Text? {
   lexicon.words.keys().first_where(singular => is_plural_of(lexicon, word, singular))
 }
 
+// Letters that begin a plural begin its singular too, unless all that they lack is S or ES.
+pub proof fn beginnings_of_a_plural(lexicon: Lexicon, word: Str, begun: Str) {
+  claim if singular_of(lexicon, word) is some(singular) and word.starts_with(begun) {
+    singular.starts_with(begun) or word == begun or word == begun + "s" or word == begun + "es"
+  }
+}
+
 // Returns none unless the word is a plural.
 pub fn as_plural(lexicon: Lexicon, word: Str) -> Plural? {
   claim result?.singular == singular_of(lexicon, word)
