@@ -1,5 +1,5 @@
 import test_tabs { BrowserTab, css, role }
-import ./player { animals, follow_hints, open_game, open_pool, open_saved_game, snip }
+import ./player { animals, follow_hints, open_game, open_pool, open_saved_game, records, snip }
 import ./tides { open_late_in_los_angeles, stay_away, streak_in_pools, streak_in_win, win_march_1 }
 
 with test_tabs
@@ -209,4 +209,18 @@ test "the keyboard alone goes back to the first day, on a phone that shows every
   tab.press("tab")
   tab.press("enter")
   expect animals(tab)[0] == "MANGO BANGLE DRAFT" and tab.is_focused("Pools")
+}
+
+const misspelled_sections = `{"current":"first-snip","movez":{"first-snip":[{"snip":{"arm":{"berth":0,"place":1},"at":4,"stump_word":"plank","piece_word":"comet"}}]},"best":{"paint-box":2,"daily-2027-02-28":3},"late_bust":{"daily-2027-02-27":3}}`
+
+test "a save's strange sections aren't guessed at, and its others are read" {
+  set_time_limit(120s)
+  tab = open_saved_game(misspelled_sections)
+  expect tab.texts(role(:alert)) == ["Some of your saved progress couldn't be read."]
+  expect animals(tab) == ["PICNIC PLANET SPADE CANDLE SHELL", "MOON STAR ORBIT VENUS", ""]
+  expect records(tab)[2] == "Best 2, par 2" and streak_in_pools(tab) == "Streak 1, longest 1"
+  open_calendar(tab)
+  tab.click("Previous month")
+  expect marks(tab, "February 27") == ["tide 0 of 3 pearls", "deep tide 0 of 3 pearls"]
+  expect counted_days(tab) == ["28"]
 }

@@ -4,6 +4,7 @@ import ./helpers
 import ./player {
   animals, open_game, open_pool, open_saved_game, records, save_unheard, saved_text, snip,
 }
+import ./tides { streak_in_pools }
 
 with test_tabs
 
@@ -83,6 +84,26 @@ test "it's told of in a pool that's won, too" {
   set_time_limit(120s)
   tab = open_saved_game(bad_move_and_record.replace(`{"wobble":1},`, ""))
   expect tab.is_visible("You took 1 snip, right on par.") and tells_of_loss(tab)
+}
+
+const misspelled_best = `{"bust":{"first-snip":1,"daily-2027-02-27":3,"daily-2027-02-28":3}}`
+
+test "a section that the game doesn't know is a loss, and its text is kept" {
+  set_time_limit(120s)
+  tab = open_saved_game(misspelled_best)
+  expect tells_of_loss(tab)
+  tab.reload()
+  expect tells_of_loss(tab) and streak_in_pools(tab) == "Streak 0, longest 0"
+  tab.click("Release Red")
+  expect not tells_of_loss(tab) and tab.stored(:local, "logbook.unread") == misspelled_best
+}
+
+test "a section that's only missing is no loss" {
+  set_time_limit(120s)
+  tab = open_saved_game(misspelled_best.replace("bust", "best"))
+  expect not tells_of_loss(tab) and records(tab)[0] == "Best 1, par 1"
+  expect streak_in_pools(tab) == "Streak 2, longest 2"
+  expect not tells_of_loss(open_saved_game("\{\}"))
 }
 
 test "a move that the rules refuse, or a pool that there isn't, is no loss" {
