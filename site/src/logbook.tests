@@ -104,6 +104,61 @@ test "so it does where a whole part of the save is junk" (junk: Junk) {
     == [:release(1)]
 }
 
+// A save with something in every section.
+const sections: List<(Text, Text)> = [
+  ("current", `"solo"`),
+  (
+    "moves",
+    `{"solo":[{"snip":{"arm":{"berth":0,"place":0},"at":3,"stump_word":"tree","piece_word":"measure"}}]}`,
+  ),
+  ("best", `{"solo":4}`),
+  ("late_best", `{"deep-2027-03-02":5}`),
+  ("has_lost_progress", "false"),
+]
+
+// What has become of one section. An older save has some missing.
+type Fate = kept | missing | renamed(Text) | blanked
+type Fates = List<Fate> where it.size <= 5
+
+fn save_after(fates: [Fate]) -> Text {
+  var members = List<Text>()
+  for index, (name, value) in sections {
+    match fates.get(index) else :kept {
+      :kept => members.push("\"{name}\":{value}")
+      :missing => continue
+      :renamed(more) => members.push("{json.quote("{name}?{more}")}:{value}")
+      :blanked => members.push("\"{name}\":null")
+    }
+  }
+
+  "\{{members.join(",")}\}"
+}
+
+test "a loss is told of exactly when a section is there but unread, and the others are read" (
+  fates: Fates,
+) {
+  is_lost = fates.any(fate => fate is :renamed(_) | :blanked)
+  rest = save_after(fates.map(fate => if fate == :kept { Fate.kept } else { :missing }))
+  expect is_damaged(save_after(fates)) == is_lost
+  expect logbook_in(save_after(fates))
+    == Logbook { ..json.decode<Logbook>(rest), has_lost_progress: is_lost }
+}
+
+test "so it is when any object in a save has a name that means nothing there" {
+  sound = save_after([])
+  for at, byte in sound.bytes {
+    if byte != '{' { continue }
+    text = "{sound[..at + 1]}\"stray\":true,{sound[at + 1..]}"
+    expect is_damaged(text) and logbook_in(text).has_lost_progress
+  }
+}
+
+test "another way to write the same save is no loss" {
+  sound = save_after([])
+  text = each(json.pretty(sound), sound.replace("4", "4.0"), sound.replace("best", `b\u0065st`))
+  expect not is_damaged(text) and logbook_in(text) == logbook_in(sound)
+}
+
 fn march(day: Int) -> Date { Date.of(2027, 3, day) else panic("no such day") }
 
 // The logbook takes any game for any pool, so these are games of First snip, in one snip or two.
