@@ -47,17 +47,28 @@ pub Logbook is Json
 
 pub fn Logbook.new() -> Logbook { Logbook {} }
 
-pub fn is_damaged(text: Str) -> Bool { json.try_decode<Logbook>(text) is none }
+// Returns none unless every part of the save is read. Plain decoding would skip a name that it
+// doesn't know, and take null for an empty section.
+fn read_whole(text: Str) -> Logbook? {
+  json.decode_strict<Logbook>(text) catch _ {
+    // That also refuses 3.0 for 3, which is no loss. Normalizing mends it, but hides a repeated
+    // name.
+    if json.try_decode<Logbook>(text) is none { return none }
+    json.decode_strict<Logbook>(json.normalize(text)) catch _ { none }
+  }
+}
+
+pub fn is_damaged(text: Str) -> Bool { read_whole(text) is none }
 
 // Whatever can be read of a save. There's always something, if only an empty logbook.
 pub fn from_text(text: Str) -> Logbook? {
   claim if is_damaged(text) {
     result?.has_lost_progress == true
   } else {
-    identical(result, json.try_decode<Logbook>(text))
+    identical(result, read_whole(text))
   }
 
-  json.try_decode<Logbook>(text) else salvage(text)
+  read_whole(text) else salvage(text)
 }
 
 fn salvage(text: Str) -> Logbook {

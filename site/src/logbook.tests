@@ -153,6 +153,10 @@ test "so it is when any object in a save has a name that means nothing there" {
   }
 }
 
+test "a repeated name is a loss, since only one of its values is read" {
+  expect is_damaged(each(`{"best":{"solo":4},"best":{}}`, `{"best":{"solo":4,"solo":5}}`))
+}
+
 test "another way to write the same save is no loss" {
   sound = save_after([])
   text = each(json.pretty(sound), sound.replace("4", "4.0"), sound.replace("best", `b\u0065st`))
