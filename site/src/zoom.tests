@@ -1,6 +1,6 @@
 // The panel on a very small page, such as a window that's zoomed to 400%.
 import test_tabs { BoundingBox, BrowserTab, css }
-import ./player { are_in_sight, open_game }
+import ./player { choose_cut, open_game, open_saved_game }
 
 with test_tabs
 
@@ -59,4 +59,50 @@ test "on a phone, the subject and the tools stay in sight during a hinted snip" 
     tab.type(field, letters)
     expect [field, css(".goal em"), css(".hint"), "Undo"].all(target => shows(tab, target))
   }
+}
+
+// The longest subject, and a word with as many letters and scissors as there can be.
+table Crowded | save: Str            | cut: Str    | stump_plural: Str {
+  sea         | `{"current":"low-tide","moves":{"low-tide":[{"release":1}]}}` | "TEA|POT" | "chers"
+  solo        | `{"current":"solo"}` | "TRE|ASURE" | "mors"
+}
+
+fn expect_usable(width: Int, height: Int, pool: Crowded, has_hint: Bool) {
+  tab = open_saved_game(pool.save)
+  tab.resize(width, height)
+  if has_hint { tab.click("Hint") }
+  if tab.count(css(".cutter")) == 1 { tab.press("escape") }
+  choose_cut(tab, pool.cut)
+  tab.click("Peek at words for the stump")
+  for (field, letters) in [("Stump", pool.stump_plural), ("Loose piece", "zzz"), ("Stump", "z")] {
+    tab.type(field, letters)
+    expect shows(tab, field) and shows(tab, css(".goal em"))
+    expect tab.bounding_box(field).width >= 60.0
+  }
+
+  tab.click("Peek at words for the stump")
+  expect not tab.overflows_horizontally(css("html, .column, .panel, .tools, .animal"))
+  parts = css(".column button, .column input, .figures, .tally, .verdict, .hint:not(:empty)")
+  for index in 0..tab.count(parts) { expect can_scroll_to(tab, parts, index) }
+
+  tab.close()
+}
+
+test "on the most cramped pages, every part can be reached, and a field shows with the subject" {
+  set_time_limit(240s)
+  (width, height) = each((320, 240), (480, 240), (1280, 240), (320, 321), (400, 330), (320, 480))
+  expect_usable(width, height, each(Crowded.sea, Crowded.solo), true)
+}
+
+type Width = Int where 320 <= it <= 900
+type Height = Int where 240 <= it <= 600
+
+test "so it is on a page of any size" (
+  width: Width,
+  height: Height,
+  pool: Crowded,
+  has_hint: Bool,
+) {
+  set_time_limit(240s)
+  expect_usable(width, height, pool, has_hint)
 }
