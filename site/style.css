@@ -117,7 +117,7 @@ h2 { font-family: var(--font-heading) }
 
 .regrowth { display: grid; gap: 0.2rem }
 .caption { display: flex; align-items: baseline; gap: 0.5rem; font-size: 0.8rem }
-.caption label { font-size: inherit; font-weight: bold; white-space: nowrap }
+.caption label { flex: none; font-size: inherit; font-weight: bold; white-space: nowrap }
 .caption button { margin-left: auto; font-size: inherit }
 .tally { color: var(--muted-foreground) }
 .tally mark { padding: 0 0.3em; border-radius: 0.3em; background: var(--gold); color: var(--gold-ink); white-space: nowrap }
@@ -164,8 +164,12 @@ h2 { font-family: var(--font-heading) }
 
 /* The goal, and reaching it */
 
-.goal { display: grid; gap: 0.3rem }
-.goal h2 { font-size: 1.7rem; line-height: 1.15 }
+/* The subject stays at the top of the panel while an arm is being cut. */
+.goal { display: contents }
+.goal h2 { margin: -0.75rem -1rem; padding: 0.3rem 1rem; background: var(--paper); font-size: 1.7rem; line-height: 1.15 }
+.panel:has(.cutter) { scroll-padding-top: 5rem }
+.panel:has(.cutter) .goal h2 { position: sticky; top: -1rem; z-index: 1 }
+
 .goal em { color: var(--primary-text) }
 .eyebrow { color: var(--muted-foreground); font-size: 0.75rem; letter-spacing: 0.1em; text-transform: uppercase }
 .figures { display: flex; flex-wrap: wrap; align-items: center; gap: 0.1rem 0.4rem; font-size: 0.8rem }
@@ -292,12 +296,10 @@ dialog .streak { margin: 0; color: var(--primary-text) }
 .example { display: flex; flex-wrap: wrap; align-items: center; justify-content: center; gap: 0.5rem }
 .example .arm { display: inline-flex; align-items: center }
 
-/* On a phone, the subject stays at the top of the panel while an arm is being cut. */
+/* A phone has less room for the subject. */
 @media (max-width: 52rem), (max-height: 32rem) {
-  .goal { display: contents }
-  .goal h2 { margin: -0.3rem -1rem; padding: 0.3rem 1rem; background: var(--paper); font-size: 1.3rem }
+  .goal h2 { margin-block: -0.3rem; font-size: 1.3rem }
   .panel:has(.cutter) { scroll-padding: 4rem 0 0.5rem }
-  .panel:has(.cutter) .goal h2 { position: sticky; top: -1rem; z-index: 1 }
 }
 
 /* An upright phone has the pool above the panel, which scrolls beneath it. */
@@ -308,9 +310,22 @@ dialog .streak { margin: 0; color: var(--primary-text) }
 }
 
 @media (max-width: 52rem) and (orientation: landscape) {
-  .app > main { grid-template-columns: 1fr 1fr }
+  .app > main { grid-template-columns: 1fr minmax(14rem, 1fr) }
   .tools { gap: 0.3rem; padding: 0.4rem 0.5rem }
   .tools button { padding-inline: 0.4rem; font-size: 0.85rem }
+}
+
+/* Here the tools and a hint could fill the column, so they scroll with the panel. */
+@media (max-height: 19.9rem), (max-width: 35rem) and (max-height: 32rem) {
+  .column { position: relative; display: flex; flex-direction: column; overflow-y: auto }
+  .column:has(.cutter) { scroll-padding: 4rem 0 1rem }
+  .panel { flex: 1 0 auto; padding: 0.5rem; overflow-y: visible }
+  .goal h2 { margin-inline: -0.5rem; padding-inline: 0.5rem; font-size: 1rem }
+  .panel:has(.cutter) .goal h2 { top: 0 }
+  .roster > li, .spelling { padding-inline: 0.4rem }
+  .letters, .spelling { font-size: 1rem }
+  .caption, .cutter footer { flex-wrap: wrap; row-gap: 0 }
+  .tally { order: 1; flex: 100% }
 }
 
 /* The buttons' words are still there for screen readers. */

@@ -22,11 +22,14 @@ fn is_clear(tab: BrowserTab, part: BoundingBox) -> Bool {
 
 fn shows(tab: BrowserTab, target: Str) -> Bool { is_clear(tab, tab.bounding_box(target)) }
 
-// Turns the wheel until one match of the target is just below the subject, if it can get there.
+// Scrolls until one match of the target is just below the subject, if it can get there.
 fn can_scroll_to(tab: BrowserTab, target: Str, index: Int = 0) -> Bool {
   if is_clear(tab, tab.bounding_boxes(target)[index]) { return true }
   top = tab.bounding_box(css(".column")).y + tab.bounding_box(css(".goal h2")).height + 2.0
-  tab.scroll_by(css(".column"), 0.0, tab.bounding_boxes(target)[index].y - top)
+  for scroller in [".panel", ".column"] {
+    tab.scroll_by(css(scroller), 0.0, tab.bounding_boxes(target)[index].y - top)
+  }
+
   is_clear(tab, tab.bounding_boxes(target)[index])
 }
 
@@ -67,7 +70,21 @@ table Crowded | save: Str            | cut: Str    | stump_plural: Str {
   solo        | `{"current":"solo"}` | "TRE|ASURE" | "mors"
 }
 
-fn expect_usable(width: Int, height: Int, pool: Crowded, has_hint: Bool) {
+// These sizes are the most cramped for each of the style sheet's layouts.
+test "on any page, each part of the panel can be reached, and a field shows with the subject" {
+  set_time_limit(240s)
+  (width, height) = each(
+    (320, 240),
+    (480, 240),
+    (833, 240),
+    (320, 321),
+    (320, 513),
+    (514, 513),
+    (561, 319),
+    (833, 319),
+    (833, 513),
+  )
+  (pool, has_hint) = each((Crowded.sea, true), (Crowded.solo, false))
   tab = open_saved_game(pool.save)
   tab.resize(width, height)
   if has_hint { tab.click("Hint") }
@@ -84,25 +101,4 @@ fn expect_usable(width: Int, height: Int, pool: Crowded, has_hint: Bool) {
   expect not tab.overflows_horizontally(css("html, .column, .panel, .tools, .animal"))
   parts = css(".column button, .column input, .figures, .tally, .verdict, .hint:not(:empty)")
   for index in 0..tab.count(parts) { expect can_scroll_to(tab, parts, index) }
-
-  tab.close()
-}
-
-test "on the most cramped pages, every part can be reached, and a field shows with the subject" {
-  set_time_limit(240s)
-  (width, height) = each((320, 240), (480, 240), (1280, 240), (320, 321), (400, 330), (320, 480))
-  expect_usable(width, height, each(Crowded.sea, Crowded.solo), true)
-}
-
-type Width = Int where 320 <= it <= 900
-type Height = Int where 240 <= it <= 600
-
-test "so it is on a page of any size" (
-  width: Width,
-  height: Height,
-  pool: Crowded,
-  has_hint: Bool,
-) {
-  set_time_limit(240s)
-  expect_usable(width, height, pool, has_hint)
 }

@@ -26,13 +26,15 @@ pub view RegrowthField(cut: Cut, side: Side, typed: Str, is_blocking: Bool) {
   live is_wrong =
     @current.verdict is :refused(_) or (is_blocking and @current.verdict == :unfinished)
 
-  // What's said of a plural can take a second line, which would push Grow both out of sight.
+  // What's said of a plural can take a second line, which would push Grow both out of sight. Where
+  // there isn't room for it all, the field matters most.
   task make_room {
     restart on @current.plural
 
     if @current.plural is none { return }
     Window.scroll_into_view("grow-both")
     Window.scroll_into_view("side-{side.name}")
+    Window.scroll_into_view(field_id(side))
   }
 
   // The whole form is shown if it fits, and otherwise at least this side's words.
