@@ -58,6 +58,63 @@ test "a starfish that's dropped on another joins it, if their arms fit" {
   expect animals(tab)[1..] == ["MOON STAR ORBIT VENUS COMET", ""]
 }
 
+// A starfish with one arm has its body a little to the left of its berth.
+fn lone_body(berth: Point) -> Point { berth - Point { x: 35.0 } }
+
+// The middle of a letter, counted from 1, on an arm that points this many degrees below the level.
+fn on_letter(berth: Point, degrees: F64, letter: Int) -> Point {
+  berth + polar(degrees.to_radians(), 17.0 + 20.0 * F64(letter))
+}
+
+// Drags a starfish, and says whether there's a label, which is a dark bar above the pointer.
+fn carry(tab: BrowserTab, from: Point, to: Point) -> Bool {
+  wait(3s)
+  point_at(tab, from)
+  tab.pointer_down()
+  point_at(tab, to)
+  wait(1s)
+  pixel = pixel_of(tab, to)
+  color = tab.color_at(css("#pool"), pixel.x, pixel.y - 49.0)
+  tab.pointer_up()
+  color.a > 200 and max(color.r, color.b) < 90
+}
+
+fn open_with_parsnip() -> BrowserTab {
+  tab = open_game()
+  open_pool(tab, "Tight squeeze")
+  snip(tab, "PAR|ROT", "snip", "car")
+  tab
+}
+
+test "a starfish joins on the last letter of PARSNIP or CAPTAIN, as it does further in" {
+  set_time_limit(120s)
+  tab = open_with_parsnip()
+  (degrees, letter) = each((0.0, 7), (-72.0, 7), (0.0, 6))
+  expect carry(tab, lone_body(purple), on_letter(red, degrees, letter))
+  expect animals(tab) == ["CAPTAIN PARSNIP LETTER CARROT", "", ""]
+}
+
+test "it doesn't in the water beyond the tip" {
+  set_time_limit(120s)
+  tab = open_with_parsnip()
+  tip = red + Point { x: 184.0 }
+  expect not carry(tab, lone_body(purple), (tip + lone_body(purple)) / 2.0)
+  expect animals(tab) == ["CAPTAIN PARSNIP LETTER", "CARROT", ""]
+}
+
+test "the end of the longest arm takes a drop too, and joins only if the arms fit" {
+  set_time_limit(120s)
+  tab = open_game()
+  snip(tab, "PLAN|ET", "kton", "com")
+  expect carry(tab, lone_body(blue), on_letter(red, -18.0, 8))
+  expect animals(tab) == ["PICNIC PLANKTON SPADE CANDLE SHELL", "MOON STAR ORBIT VENUS", "COMET"]
+
+  open_pool(tab, "Two broods")
+  snip(tab, "CAR|ROT", "dinal", "par")
+  expect carry(tab, lone_body(blue), on_letter(red, -36.0, 8))
+  expect animals(tab) == ["CARDINAL MAGNET PARROT", "JUNGLE CACTUS", ""]
+}
+
 test "a starfish that's dragged out to sea is released, unless it's the last" {
   set_time_limit(120s)
   tab = open_game()
