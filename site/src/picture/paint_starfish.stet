@@ -39,13 +39,19 @@ fn Spine.outline(self) -> List<Point> {
     + stops.reversed().map(along => @point(along, @half_width(along)))
 }
 
-pub fn paint_starfish(pen: Pen, body: Body, seconds: F64) {
-  spines = List.filled_by(place_count, place => spine_of(body, place, seconds))
+// The corners of a starfish's skin, from its middle.
+pub fn outline_of(body: Body, seconds: F64) -> List<Point> {
   var outline = List<Point>()
-  for place, spine in spines {
-    outline.append(spine.outline().map(corner => corner.rotated(body.arm_angle(place))))
+  for place in 0..place_count {
+    corners = spine_of(body, place, seconds).outline()
+    outline.append(corners.map(corner => corner.rotated(body.arm_angle(place))))
   }
 
+  outline
+}
+
+pub fn paint_starfish(pen: Pen, body: Body, seconds: F64) {
+  spines = List.filled_by(place_count, place => spine_of(body, place, seconds))
   species = species_in(body.berth)
   placed(pen, body.position, 0.0, () => {
     pen.scale(body.size, body.size)
@@ -54,7 +60,7 @@ pub fn paint_starfish(pen: Pen, body: Body, seconds: F64) {
       placed(pen, Point {}, body.arm_angle(place), () => paint_empty_place(pen))
     }
 
-    paint_skin(pen, outline, species)
+    paint_skin(pen, outline_of(body, seconds), species)
     pen.clip()
     for place, spine in spines {
       placed(pen, Point {}, body.arm_angle(place), () => {
