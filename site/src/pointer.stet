@@ -45,15 +45,13 @@ pub live aimed_cut = if @aim is some((_, distance)) {
   none
 }
 
-live drop = if @grip is some(held) { held.drop(session.game.pool, @corner) } else { none }
+// This goes by the scene as it is now, since an arm can move under a pointer that's still.
+fn drop(scene: Scene) -> Move? { (try @grip).drop(session.game.pool, scene.bodies, @corner) }
 
 // What to say beside the pointer, and where that is.
-pub live label: (Point, Text)? = if @drop is some(move) {
-  (@spot, drop_label(move))
-} else if @aimed_word is some(word) {
-  (@spot, cut_label(word.upper_ascii()))
-} else {
-  none
+pub fn label(scene: Scene) -> (Point, Text)? {
+  if drop(scene) is some(move) { return (@spot, drop_label(move)) }
+  (@spot, cut_label((try @aimed_word).upper_ascii()))
 }
 
 // The cut that's being worked on. A stray click there shouldn't wipe what has been typed.
@@ -90,9 +88,9 @@ pub fn follow(event: PointerEvent, scene: Scene) {
   if edit @grip is some(held) { held.move_to(@spot) }
 }
 
-pub fn let_go(event: PointerEvent) {
+pub fn let_go(event: PointerEvent, scene: Scene) {
   if is_second_finger(event) { return }
-  (held, move) = (copy @grip, copy @drop)
+  (held, move) = (copy @grip, drop(scene))
   forget()
   if move is some(chosen) {
     session.play(chosen)

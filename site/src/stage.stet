@@ -36,7 +36,7 @@ fn paint_pointer(context: Pen, viewport: Viewport, scene: Scene) {
     paint_cuts(context, body, arm.place, pointer.offered, pointer.aimed_cut)
   }
 
-  if pointer.label is some((spot, text)) { paint_label(context, viewport, spot, text) }
+  if pointer.label(scene) is some((spot, text)) { paint_label(context, viewport, spot, text) }
 }
 
 pub view Stage() {
@@ -73,7 +73,7 @@ pub view Stage() {
       on.mount={await animate(element)}
       on.pointerdown={pointer.press(event, @scene)}
       on.pointermove={pointer.follow(event, @scene)}
-      on.pointerup={pointer.let_go(event)}
+      on.pointerup={pointer.let_go(event, @scene)}
       on.pointercancel={pointer.forget()}
       on.pointerleave={pointer.leave()}
     ></canvas>

@@ -58,7 +58,7 @@ pub fn Grip.move_to(edit self, spot: Point) {
 }
 
 // The move that dropping the starfish here asks for. `corner` is where the channel is.
-pub fn Grip.drop(self, pool: Pool, corner: Point) -> Move? {
+pub fn Grip.drop(self, pool: Pool, bodies: [Body?], corner: Point) -> Move? {
   if not @is_drag { return none }
   from = @touch.berth()
   if (@spot - corner).length() < sea_reach { return :release(from) }
@@ -67,5 +67,20 @@ pub fn Grip.drop(self, pool: Pool, corner: Point) -> Move? {
     if is_over and into != from and pool.berths[into] is not none { return :join(from, into) }
   }
 
-  none
+  // A long arm reaches out of its berth, and can even meet another starfish's.
+  touched = bodies
+    .filter_map(body => body)
+    .filter(body => body.berth != from and touch_on(body, @spot) is not none)
+  :join(from, (try touched.min_by(body => distance_to(body, @spot))).berth)
+}
+
+// How far a spot is from the middle line of the nearest arm.
+fn distance_to(body: Body, spot: Point) -> F64 {
+  var least = (spot - body.position).length()
+  for place, length in body.lengths {
+    local = (spot - body.position).rotated(-body.arm_angle(place))
+    least = min(least, (local - Point { x: local.x.clamp(0.0, length) }).length())
+  }
+
+  least
 }

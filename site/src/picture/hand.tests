@@ -34,7 +34,7 @@ fn dropped(from: Int, others: [Body], spot: Point) -> Move? {
   }
 
   grip = Grip { pointer: 1, touch: :body(from), start: layout.berths[from], spot, is_drag: true }
-  grip.drop(pool, corner)
+  grip.drop(pool, bodies, corner)
 }
 
 test "a drop anywhere on the skin that's painted is a drop on that starfish" (
