@@ -1,0 +1,113 @@
+#!/usr/bin/env node
+// With the browser's colors forced, words can be read and pearls counted. It goes by the pixels.
+import { with_chromium } from "./support/chromium.mjs";
+
+const save = `{"best":{"first-snip":1,"two-for-one":2,"paint-box":6,"daily-2027-02-27":3,"daily-2027-02-28":5}}`;
+
+// This runs in the page, before the game. It's 09:00 on 2027-03-01 there.
+function prepare(save) {
+  const now = Date.now, shift = new Date(2027, 2, 1, 9) - now();
+  Date.now = () => now() + shift;
+  localStorage.clear();
+  localStorage.setItem("logbook", save);
+
+  let picture;
+  window.look_at = async (png) => {
+    const image = await createImageBitmap(new Blob([Uint8Array.from(atob(png), (c) => c.charCodeAt(0))]));
+    picture = new OffscreenCanvas(image.width, image.height).getContext("2d", { willReadFrequently: true });
+    picture.drawImage(image, 0, 0);
+  };
+
+  // WCAG's ratio, between the lightest and the darkest pixels of a box.
+  function contrast({ x, y, width, height }) {
+    const { data } = picture.getImageData(...[x, y, width, height].map((n) => n * devicePixelRatio));
+    const linear = (n) => (n <= 10 ? n / 3294.6 : ((n / 255 + 0.055) / 1.055) ** 2.4);
+    let least = 1, most = 0;
+    for (let at = 0; at < data.length; at += 4) {
+      const light = 0.2126 * linear(data[at]) + 0.7152 * linear(data[at + 1]) + 0.0722 * linear(data[at + 2]);
+      [least, most] = [Math.min(least, light), Math.max(most, light)];
+    }
+
+    return { ratio: (most + 0.05) / (least + 0.05), least, most };
+  }
+
+  // The words and icons inside an element that are too faint to read.
+  window.faint_in = (selector) => {
+    const faint = [], walker = document.createTreeWalker(document.querySelector(selector));
+    for (let node; (node = walker.nextNode()); ) {
+      const is_words = node instanceof Text && node.data.trim() !== "";
+      if (!(is_words || node.matches?.("svg, input")) || node.parentElement.closest(".sr-only")) continue;
+      const range = new Range();
+      range.selectNode(node);
+      const box = range.getBoundingClientRect();
+      if (contrast(box).ratio < 4.5) faint.push(is_words ? node.data : node.parentElement.outerHTML.slice(0, 90));
+    }
+
+    return faint;
+  };
+
+  // How many of a row's dots have a middle that stands out from what's around them.
+  window.dots_in = (row) =>
+    [...row.children].filter((dot) => {
+      const { x, y, width, height } = dot.getBoundingClientRect();
+      const [middle, around] = [{ x: x + width / 2, y: y + height / 2 }, { x: x - 1, y: y - 0.5 }]
+        .map((spot) => contrast({ ...spot, width: 0.5, height: 0.5 }).most + 0.05);
+      return Math.max(middle / around, around / middle) >= 3;
+    }).length;
+}
+
+await with_chromium(async (send, address) => {
+  async function run(action, ...values) {
+    const expression = `(${action})(...${JSON.stringify(values)})`;
+    const reply = await send("Runtime.evaluate", { expression, awaitPromise: true, returnByValue: true });
+    if (reply.exceptionDetails) throw new Error(`${expression}: ${reply.result.description}`);
+    return reply.result.value;
+  }
+
+  // Presses the button whose name begins so, once there is one, and then takes a picture.
+  async function press(name) {
+    await run(async (name) => {
+      const find = () =>
+        [...(document.querySelector("dialog") ?? document).querySelectorAll("button")]
+          .find((button) => (button.ariaLabel ?? button.textContent).trim().startsWith(name));
+      while (!find()) await new Promise(requestAnimationFrame);
+      find().click();
+      for (const _ of [1, 2]) await new Promise(requestAnimationFrame);
+      for (const animation of document.getAnimations()) animation.finish();
+    }, name);
+
+    await run((png) => look_at(png), (await send("Page.captureScreenshot")).data);
+  }
+
+  await send("Page.addScriptToEvaluateOnNewDocument", { source: `(${prepare})(${JSON.stringify(save)})` });
+  await send("Emulation.setDeviceMetricsOverride", { width: 900, height: 1000, deviceScaleFactor: 2, mobile: false });
+  for (const scheme of ["light", "dark"]) {
+    function expect(what, found, wanted) {
+      if (JSON.stringify(found) === JSON.stringify(wanted)) return;
+      console.error(`${scheme}, ${what}: ${JSON.stringify(found)}, and not ${JSON.stringify(wanted)}`);
+      process.exitCode = 1;
+    }
+
+    const faint = (selector) => run((selector) => faint_in(selector), selector);
+    const pearls = (selector) => run((selector) => [...document.querySelectorAll(selector)].map(dots_in), selector);
+
+    const features = { "forced-colors": "active", "prefers-color-scheme": scheme };
+    await send("Emulation.setEmulatedMedia", { features: Object.entries(features).map(([name, value]) => ({ name, value })) });
+    await send("Page.navigate", { url: address });
+
+    for (const state of ["off", "on"]) {
+      await press("Sound");
+      expect(`faint with the sound ${state}`, await faint(".app > header"), []);
+    }
+
+    await press("Pools");
+    expect("pearls in Pools", (await pearls(".pools:not(.tides) .pearls")).slice(0, 4), [3, 2, 1, 0]);
+    expect("faint in the open pool's card", await faint(".pools [aria-current=true]"), []);
+    await press("Tide calendar");
+    expect("faint in today", await faint(".day[aria-current]"), []);
+    await press("Previous month");
+    expect("pearls of February 26 to 28", (await pearls(".ordinary .pearls")).slice(-3), [0, 3, 2]);
+    for (const name of ["Close", "Hint", "Spell it", "Grow both", "Join Blue to Purple"]) await press(name);
+    expect("pearls in a win", await pearls(".victory .pearls"), [3]);
+  }
+});
