@@ -4,12 +4,22 @@ import { with_chromium } from "./support/chromium.mjs";
 
 const save = `{"best":{"first-snip":1,"two-for-one":2,"paint-box":6,"daily-2027-02-27":3,"daily-2027-02-28":5}}`;
 
+const tour = [
+  "Sound", "Undo", "Start over", "Hint", "Peek at words for the piece", "Grow both", "Spell it", "Grow both",
+  "Join Blue to Purple", "How to play", "Close", "Pools", "Tide calendar", "1March", "Previous month", "28February",
+  "The tide", "Pools",
+];
+
 // This runs in the page, before the game. It's 09:00 on 2027-03-01 there.
 function prepare(save) {
   const now = Date.now, shift = new Date(2027, 2, 1, 9) - now();
   Date.now = () => now() + shift;
   localStorage.clear();
   localStorage.setItem("logbook", save);
+
+  // A canvas keeps its own colors, and painting it would take most of the time.
+  document.adoptedStyleSheets.push(new CSSStyleSheet());
+  document.adoptedStyleSheets[0].insertRule("canvas { display: none }");
 
   let picture;
   window.look_at = async (png) => {
@@ -18,18 +28,17 @@ function prepare(save) {
     picture.drawImage(image, 0, 0);
   };
 
-  // WCAG's ratio, between the lightest and the darkest pixels of a box.
-  function contrast({ x, y, width, height }) {
+  // How light each pixel of a box is. WCAG's contrast is the ratio of two of these.
+  function lights_in({ x, y, width, height }) {
     const { data } = picture.getImageData(...[x, y, width, height].map((n) => n * devicePixelRatio));
     const linear = (n) => (n <= 10 ? n / 3294.6 : ((n / 255 + 0.055) / 1.055) ** 2.4);
-    let least = 1, most = 0;
-    for (let at = 0; at < data.length; at += 4) {
-      const light = 0.2126 * linear(data[at]) + 0.7152 * linear(data[at + 1]) + 0.0722 * linear(data[at + 2]);
-      [least, most] = [Math.min(least, light), Math.max(most, light)];
-    }
-
-    return { ratio: (most + 0.05) / (least + 0.05), least, most };
+    return Array.from({ length: data.length / 4 }, (_, pixel) => {
+      const [red, green, blue] = [...data.subarray(pixel * 4, pixel * 4 + 3)].map(linear);
+      return 0.2126 * red + 0.7152 * green + 0.0722 * blue + 0.05;
+    });
   }
+
+  const contrast = (lights) => lights.reduce((a, b) => Math.max(a, b)) / lights.reduce((a, b) => Math.min(a, b));
 
   // The words and icons inside an element that are too faint to read.
   window.faint_in = (selector) => {
@@ -40,7 +49,9 @@ function prepare(save) {
       const range = new Range();
       range.selectNode(node);
       const box = range.getBoundingClientRect();
-      if (contrast(box).ratio < 4.5) faint.push(is_words ? node.data : node.parentElement.outerHTML.slice(0, 90));
+      const top = document.elementFromPoint(box.x + box.width / 2, box.y + box.height / 2);
+      const is_in_sight = node.parentElement.contains(top) || top?.contains(node) && top.matches("button");
+      if (is_in_sight && contrast(lights_in(box)) < 4.5) faint.push(is_words ? node.data : node.parentElement.outerHTML.slice(0, 90));
     }
 
     return faint;
@@ -50,9 +61,8 @@ function prepare(save) {
   window.dots_in = (row) =>
     [...row.children].filter((dot) => {
       const { x, y, width, height } = dot.getBoundingClientRect();
-      const [middle, around] = [{ x: x + width / 2, y: y + height / 2 }, { x: x - 1, y: y - 0.5 }]
-        .map((spot) => contrast({ ...spot, width: 0.5, height: 0.5 }).most + 0.05);
-      return Math.max(middle / around, around / middle) >= 3;
+      const spots = [{ x: x + width / 2, y: y + height / 2 }, { x: x - 1, y: y - 0.5 }];
+      return contrast(spots.flatMap((spot) => lights_in({ ...spot, width: 0.5, height: 0.5 }))) >= 3;
     }).length;
 }
 
@@ -76,7 +86,7 @@ await with_chromium(async (send, address) => {
       for (const animation of document.getAnimations()) animation.finish();
     }, name);
 
-    await run((png) => look_at(png), (await send("Page.captureScreenshot")).data);
+    await run((png) => look_at(png), (await send("Page.captureScreenshot", { optimizeForSpeed: true })).data);
   }
 
   await send("Page.addScriptToEvaluateOnNewDocument", { source: `(${prepare})(${JSON.stringify(save)})` });
@@ -109,5 +119,16 @@ await with_chromium(async (send, address) => {
     expect("pearls of February 26 to 28", (await pearls(".ordinary .pearls")).slice(-3), [0, 3, 2]);
     for (const name of ["Close", "Hint", "Spell it", "Grow both", "Join Blue to Purple"]) await press(name);
     expect("pearls in a win", await pearls(".victory .pearls"), [3]);
+
+    // Every screen, with each kind of button chosen, unchosen and disabled.
+    for (const name of tour) {
+      await press(name);
+      const screen = await run(() => (document.querySelector("dialog") ? "dialog" : "body"));
+      const dots = `${screen} :is(.pearls, .pips)`;
+      const said = await run((dots) => [...document.querySelectorAll(dots)]
+        .map((row) => parseInt(row.ariaLabel ?? row.nextElementSibling.textContent)), dots);
+      expect(`faint after ${name}`, await faint(screen), []);
+      expect(`pearls and pips after ${name}`, await pearls(dots), said);
+    }
   }
 });
