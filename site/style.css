@@ -336,3 +336,17 @@ dialog .streak { margin: 0; color: var(--primary-text) }
   .app > header span { position: absolute; width: 1px; overflow: hidden; clip-path: inset(50%) }
   .tools button { padding-inline: 0.4rem; font-size: 0.85rem }
 }
+
+/* Forced colors drop our backgrounds and shadows, so whatever those showed is shown by borders. The
+   look would let a chosen button keep its own colors, which then clash with ours. */
+@media (forced-colors: active) {
+  .app button { forced-color-adjust: auto; background: ButtonFace; color: ButtonText }
+  .app button:disabled { color: GrayText; opacity: 1 }
+  .app :is(.arm, .animal, .victory, .victory button, .counted) { border: 1px solid }
+  .app .arm.wanted, .app .day[aria-current] { border: 3px double }
+  .app button:is([aria-pressed="true"], [aria-current="true"], .arm[aria-expanded="true"]) { border: 3px solid Highlight }
+  .spelling:focus-within { border-color: Highlight }
+  .pips i, .pearls i { border: 1px solid }
+  .pips .lit, .pearls .lit { background: CanvasText }
+  .standing .pearls { font-size: 0.5rem }
+}
