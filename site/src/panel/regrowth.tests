@@ -133,6 +133,49 @@ test "a plural on the way to another word is explained only when it stops the sn
   expect verdicts(tab)[0] == "SPAS is taken as SPA. The stump has to grow too."
 }
 
+test "a whole word's plural is refused as the word that was typed" {
+  set_time_limit(120s)
+  tab = open_game()
+  choose_cut(tab, "PLAN|ET")
+  for (typed, verdict) in [
+    ("applets", "APPLETS isn't in the word list."),
+    ("friskets", "FRISKETS isn't in the word list."),
+    ("blets", "BLETS isn't in the word list."),
+    ("applet", "APPLET isn't in the word list."),
+    ("zzz", "ZZZET isn't in the word list."),
+    ("ets", "ETSET isn't in the word list."),
+    ("supermarket", "Words here have no more than eight letters."),
+    ("clarinets", "CLARINETS is taken as CLARINET. CLARINET will grow, but it isn't wanted."),
+  ] {
+    tab.type("Loose piece", typed)
+    expect verdicts(tab)[1] == verdict
+  }
+}
+
+test "so is a whole word that's unfinished, when it stops the snip" {
+  set_time_limit(120s)
+  tab = open_game()
+  choose_cut(tab, "PLAN|ET")
+  tab.type("Stump", "plankto")
+  expect verdicts(tab)[0] == "" and tab.count(css(".wrong")) == 0
+  tab.click("Grow both")
+  expect verdicts(tab)[0] == "PLANKTO isn't in the word list."
+  tab.press("n")
+  expect verdicts(tab)[0] == "PLANKTON will grow, but it isn't wanted."
+}
+
+test "a listed word that only looks like a plural isn't called unlisted" {
+  set_time_limit(120s)
+  tab = open_game()
+  choose_cut(tab, "ORBI|T")
+  for word in ["shorts", "pants"] {
+    tab.type("Loose piece", word)
+    tab.type("Stump", "ter")
+    tab.click("Grow both")
+    expect verdicts(tab)[1] == "The piece has to keep T."
+  }
+}
+
 test "the help mentions plurals" {
   tab = open_game()
   tab.click("How to play")
