@@ -1,6 +1,6 @@
 // A snip that the player is still working on. Nothing happens to the pool until it's finished.
 import ./growth { Cut, Fault, Lexicon, Side, is_regrowth }
-import ./plural { Plural, as_plural, beginnings_of_a_plural, singular_of, stems }
+import ./plural { Plural, as_plural, beginnings_of_a_plural, is_made_from, singular_of, stems }
 import ./pool { Arm, Pool, Snip, is_allowed }
 
 pub data Draft {
@@ -193,6 +193,47 @@ fn growing_plural(lexicon: Lexicon, cut: Cut, side: Side, word: Str) -> Attempt?
 // Whether letters stop partway through the ending of a plural that would grow, as TANSI does.
 fn nears_plural(lexicon: Lexicon, cut: Cut, side: Side, letters: Str) -> Bool {
   ["s", "es"].any(rest => growing_plural(lexicon, cut, side, letters + rest) is not none)
+}
+
+// Why letters don't grow, and the word that this is said of.
+pub data Objection { word: Text, fault: Fault }
+
+// Letters that have the kept part and more, as they stand or without a plural's ending.
+spec fn is_typed_whole(cut: Cut, side: Side, letters: Str) -> Bool {
+  any stem: Text {
+    (stem == letters or is_made_from(letters, stem))
+      and has_part(cut, side, stem)
+      and stem.size > cut.part(side).size
+  }
+}
+
+pub fn objection(lexicon: Lexicon, cut: Cut, side: Side, typed: Str) -> Objection? {
+  spec begun = letters_in(typed)
+  spec as_new = grown(cut, side, begun)
+  claim (result is none) == (word_meant(lexicon, cut, side, typed) is not none)
+
+  // The word is one that the letters spell, or its singular, and the reason is true of it.
+  claim if result is some(Objection { word, .. }) {
+    word == begun or word == as_new or singular_of(lexicon, begun) == word or singular_of(lexicon, as_new) == word
+  }
+
+  claim if result is some(Objection { word, fault }) {
+    match fault {
+      :part_changed => not has_part(cut, side, word)
+      :not_grown => word == cut.part(side)
+      :same_word => word == cut.stump + cut.piece
+      :unlisted => not lexicon.words.has(word)
+    }
+  }
+
+  // A whole word is never called unlisted with the kept part added to it.
+  claim if result is some(Objection { word, fault: :unlisted }) {
+    word == if is_typed_whole(cut, side, begun) { begun } else { as_new }
+  }
+
+  tried = attempt(lexicon, cut, side, typed)
+  word = tried.plural?.singular else tried.word
+  Objection { word, fault: try lexicon.fault(cut, side, word) }
 }
 
 // The letters that a regrowth adds to its part of the cut.

@@ -15,6 +15,8 @@ spec fn makes(way: Way, singular: Str, word: Str) -> Bool {
   }
 }
 
+pub spec fn is_made_from(word: Str, stem: Str) -> Bool { any way: Way { makes(way, stem, word) } }
+
 // Whether an unlisted word is made from this listed one, and from none in an earlier way.
 spec fn is_plural_of(lexicon: Lexicon, word: Str, singular: Str) -> Bool {
   not lexicon.words.has(word) and lexicon.words.has(singular) and any way: Way {

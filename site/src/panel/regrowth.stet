@@ -1,5 +1,5 @@
 // The field for one side of a cut, with what the pool makes of the letters in it.
-import ../draft { Attempt, attempt, new_letters }
+import ../draft { Attempt, Objection, attempt, new_letters, objection }
 import ../growth { Cut, Side }
 import ../session
 import ../words { longest_word }
@@ -85,38 +85,43 @@ pub view RegrowthField(cut: Cut, side: Side, typed: Str, is_blocking: Bool) {
       if side == :piece { <b>{cut.piece.upper_ascii()}</b> }
     </div>
     <p id="verdict-{side.name}" class="verdict" class.danger={@is_wrong} aria-live="polite">
-      {remark(@current, cut, side, is_blocking)}
+      {remark(@current, cut, side, typed, is_blocking)}
     </p>
     if @is_peeking { <WordList options={@options} on.pick={pick(value)}/> }
   </div>
 }
 
-fn remark(current: Attempt, cut: Cut, side: Side, is_blocking: Bool) -> Text {
+fn remark(current: Attempt, cut: Cut, side: Side, typed: Str, is_blocking: Bool) -> Text {
   if current.verdict is :blank | :unfinished and not is_blocking { return "" }
-  plural = current.plural else return remark_on_word(current, side)
-  of_singular = match session.lexicon.fault(cut, side, plural.singular) {
-    some(:part_changed) => "The {side.name} has to keep {cut.part(side).upper_ascii()}."
-    some(:not_grown) => "The {side.name} has to grow too."
-    else => remark_on_word(current, side)
+  of_word = match objection(session.lexicon, cut, side, typed) {
+    some(found) => reason(found, cut, side, is_unfinished: current.verdict == :unfinished)
+    none => outlook(current.word)
   }
 
-  "{plural.word.upper_ascii()} is taken as {plural.singular.upper_ascii()}. {of_singular}"
+  plural = current.plural else return of_word
+  "{plural.word.upper_ascii()} is taken as {plural.singular.upper_ascii()}. {of_word}"
 }
 
-fn remark_on_word(current: Attempt, side: Side) -> Text {
-  word = current.word.upper_ascii()
-  match current.verdict {
-    :blank => "The {side.name} has to grow too."
-    :refused(:same_word) => "It can't grow back into {word}."
-    :refused(_) if word.char_count() > longest_word => "Words here have no more than eight letters."
-    :unfinished | :refused(_) if looks_inflected(current.word) =>
+// Unfinished letters aren't too long, since they can be on the way to a plural of ten.
+fn reason(found: Objection, cut: Cut, side: Side, is_unfinished: Bool) -> Text {
+  word = found.word.upper_ascii()
+  match found.fault {
+    :part_changed => "The {side.name} has to keep {cut.part(side).upper_ascii()}."
+    :not_grown => "The {side.name} has to grow too."
+    :same_word => "It can't grow back into {word}."
+    :unlisted if word.char_count() > longest_word and not is_unfinished =>
+      "Words here have no more than eight letters."
+    :unlisted if looks_inflected(found.word) =>
       "{word} isn't listed. Few plurals or verb forms are."
-    :unfinished | :refused(_) => "{word} isn't in the word list."
-    :ready if not session.game.wanted.has(current.word) => "{word} will grow, but it isn't wanted."
-    :ready if session.game.pool.words().has(current.word) =>
-      "{word} is wanted, but twins count only once."
-    :ready => "{word} is wanted!"
+    :unlisted => "{word} isn't in the word list."
   }
+}
+
+fn outlook(word: Str) -> Text {
+  shown = word.upper_ascii()
+  if not session.game.wanted.has(word) { return "{shown} will grow, but it isn't wanted." }
+  if session.game.pool.words().has(word) { return "{shown} is wanted, but twins count only once." }
+  "{shown} is wanted!"
 }
 
 fn looks_inflected(word: Str) -> Bool {
