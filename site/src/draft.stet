@@ -214,7 +214,10 @@ pub fn objection(lexicon: Lexicon, cut: Cut, side: Side, typed: Str) -> Objectio
 
   // The word is one that the letters spell, or its singular, and the reason is true of it.
   claim if result is some(Objection { word, .. }) {
-    word == begun or word == as_new or singular_of(lexicon, begun) == word or singular_of(lexicon, as_new) == word
+    word == begun
+      or word == as_new
+      or singular_of(lexicon, begun) == word
+      or singular_of(lexicon, as_new) == word
   }
 
   claim if result is some(Objection { word, fault }) {
@@ -233,7 +236,18 @@ pub fn objection(lexicon: Lexicon, cut: Cut, side: Side, typed: Str) -> Objectio
 
   tried = attempt(lexicon, cut, side, typed)
   word = tried.plural?.singular else tried.word
-  Objection { word, fault: try lexicon.fault(cut, side, word) }
+  fault = try lexicon.fault(cut, side, word)
+  letters = typed.trim().lower_ascii()
+  is_whole =
+    cut.is_outgrown_by(side, letters) or stems(letters).any(stem => cut.is_outgrown_by(side, stem))
+  prove is_whole == is_typed_whole(cut, side, letters)
+  if fault != :unlisted or not is_whole { return Objection { word, fault } }
+
+  // A listed word is no plural, so SHORTS doesn't end in T.
+  Objection {
+    word: letters,
+    fault: if lexicon.words.has(letters) { :part_changed } else { :unlisted },
+  }
 }
 
 // The letters that a regrowth adds to its part of the cut.

@@ -28,6 +28,11 @@ pub fn Cut.is_kept_by(self, side: Side, word: Str) -> Bool {
   }
 }
 
+// Whether a word has one side's letters, and more.
+pub fn Cut.is_outgrown_by(self, side: Side, word: Str) -> Bool {
+  @is_kept_by(side, word) and word.size > @part(side).size
+}
+
 // The brief's rules, in its own terms. The claims hold the code to these.
 pub spec fn is_stump_regrowth(lexicon: Lexicon, cut: Cut, word: Str) -> Bool {
   lexicon.words.has(word)

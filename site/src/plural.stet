@@ -15,7 +15,9 @@ spec fn makes(way: Way, singular: Str, word: Str) -> Bool {
   }
 }
 
-pub spec fn is_made_from(word: Str, stem: Str) -> Bool { any way: Way { makes(way, stem, word) } }
+pub spec fn is_made_from(word: Str, stem: Str) -> Bool {
+  any way: Way { makes(way, stem, word) }
+}
 
 // Whether an unlisted word is made from this listed one, and from none in an earlier way.
 spec fn is_plural_of(lexicon: Lexicon, word: Str, singular: Str) -> Bool {
@@ -48,6 +50,8 @@ pub fn as_plural(lexicon: Lexicon, word: Str) -> Plural? {
 
 // What each way would have made this word from, listed or not.
 pub fn stems(word: Str) -> List<Text> {
+  claim every stem: Text { result.has(stem) == is_made_from(word, stem) }
+
   var found = List<Text>()
   if word.strip_suffix("s") is some(stem) { found.push(stem) }
   if word.strip_suffix("es") is some(stem)
