@@ -17,7 +17,8 @@ function serve(request, response) {
 
 // Calls `steps` with `send`, which makes one call of the DevTools protocol, and the site's address.
 export async function with_chromium(steps) {
-  const server = http.createServer(serve).listen(process.env.PORT, "127.0.0.1");
+  const server = http.createServer(serve).listen(0, "127.0.0.1");
+  await once(server, "listening");
   const profile = fs.mkdtempSync(path.join(os.tmpdir(), "starfish-"));
   const flags = ["--headless", "--no-sandbox", "--remote-debugging-pipe", `--user-data-dir=${profile}`];
   const browser = spawn(process.env.CHROME_PATH || process.env.CHROME || "chromium", flags, {
@@ -49,7 +50,7 @@ export async function with_chromium(steps) {
     const { targetId } = await send("Target.createTarget", { url: "about:blank" });
     ({ sessionId } = await send("Target.attachToTarget", { targetId, flatten: true }));
     await send("Page.enable");
-    await steps(send, `http://127.0.0.1:${process.env.PORT}/`);
+    await steps(send, `http://127.0.0.1:${server.address().port}/`);
   } finally {
     browser.kill();
     await ended;
