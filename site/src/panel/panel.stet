@@ -23,7 +23,7 @@ pub view Panel(on.browse) {
   </div>
 }
 
-// These stay in sight as the panel scrolls, so a hint is shown here and not with the notice.
+// Where there's room, these stay put as the panel scrolls, so a hint is here and not in the notice.
 view Tools() {
   <div class="tools">
     <p class="hint" role="status">{hint.message else ""}</p>
