@@ -226,6 +226,18 @@ test "if it's one of the day's arms, it's gold from the start, and par is still 
   expect tab.texts(css("#progress, #snips")) == ["1 of 5 on one starfish", "0 snips · par 3"]
 }
 
+test "an arm that's gold from the start lets a tide be won under par" {
+  set_time_limit(120s)
+  tab = open_saved_game(`{"current":"daily-2027-01-12"}`)
+  snip(tab, "CYC|LE", "lamen", "app")
+  tab.click("Join Purple to Red")
+  snip(tab, "WA|GON", "lnut", "tarra")
+  tab.click("Join Purple to Red")
+  expect tab.is_visible("You took 2 snips, which beats par!")
+  expect tab.is_visible(role(:img, "3 of 3 pearls")) and tab.is_visible("Streak 0, longest 0")
+  expect saved_text(tab).contains(`"best":{},"late_best":{"daily-2027-01-12":2}`)
+}
+
 test "the sound can be turned off, and stays off" {
   tab = open_game()
   expect tab.attribute("Sound", "aria-pressed") == "true"

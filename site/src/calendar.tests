@@ -174,6 +174,21 @@ test "a day can be chosen from local midnight, with no reload" {
   expect animals(tab)[0] == "PEPPER ROVER STILT"
 }
 
+test "turning the month forgets the chosen day, and the last month takes the focus" {
+  set_time_limit(120s)
+  tab = open_game()
+  open_calendar(tab)
+  tab.click(day_button("March 1"))
+  expect tab.texts(css(".daily b")) == ["The tide", "The deep tide"]
+  for button in ["Previous month", "Next month"] {
+    tab.click(button)
+    expect tab.texts(css("#offers"))
+      == ["Choose a day. Its tide's pearls are above its deep tide's."]
+  }
+
+  expect month_shown(tab) == "March 2027" and tab.is_focused(css("#month"))
+}
+
 fn tab_to(tab: BrowserTab, target: Str) {
   for _ in 0..10 {
     if not tab.is_focused(target) { tab.press("tab") }
@@ -223,4 +238,17 @@ test "a save's strange sections aren't guessed at, and its others are read" {
   tab.click("Previous month")
   expect marks(tab, "February 27") == ["tide 0 of 3 pearls", "deep tide 0 of 3 pearls"]
   expect counted_days(tab) == ["28"]
+}
+
+const stray_name_in_a_move = `{"moves":{"first-snip":[{"snip":{"arm":{"berth":0,"place":1},"at":4,"stump_word":"plank","piece_word":"comet","stray":1}},{"release":0}]},"best":null,"late_best":{"daily-2027-02-27":3.0}}`
+
+test "a move with a strange name in it is still made, and a late win stays late" {
+  set_time_limit(120s)
+  tab = open_saved_game(stray_name_in_a_move)
+  expect tab.texts(role(:alert)) == ["Some of your saved progress couldn't be read."]
+  expect animals(tab) == ["", "MOON STAR ORBIT VENUS", "COMET"]
+  expect streak_in_pools(tab) == "Streak 0, longest 0"
+  open_calendar(tab)
+  tab.click("Previous month")
+  expect marks(tab, "February 27") == ["tide 3 of 3 pearls", "deep tide 0 of 3 pearls"]
 }

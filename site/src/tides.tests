@@ -173,6 +173,14 @@ test "but not if that date is still to come" {
   expect streak_in_win(tab) == "Streak 0, longest 0" and not tab.is_visible("Go deeper")
 }
 
+test "a tide from before the calendar can be won, but doesn't lead deeper" {
+  set_time_limit(120s)
+  tab = open_saved_game(`{"current":"daily-2025-12-31"}`)
+  expect animals(tab)[0] == "DIPPER PERIGEE ROVER"
+  expect follow_hints(tab) == "You took 3 snips, right on par."
+  expect tab.texts(css(".victory button")) == ["Choose another pool"]
+}
+
 test "the help explains the calendar, the deep tide and the streak" {
   tab = open_game()
   tab.click("How to play")

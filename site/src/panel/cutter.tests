@@ -76,6 +76,25 @@ test "another cut starts with empty fields, and the same cut keeps them" {
   expect tab.value("Stump") == ""
 }
 
+test "an arm asks where to snip, and a second click puts it down" {
+  tab = open_game()
+  tab.click("PLANET")
+  expect tab.texts(css(".cutter > p"))
+    == ["Choose where to snip. Scissors show wherever both parts can grow into something new."]
+  tab.click("PLANET")
+  expect tab.count(css(".cutter")) == 0
+}
+
+test "Cancel gives the focus back to the arm, and forgets what was typed" {
+  tab = open_game()
+  choose_cut(tab, "PLAN|ET")
+  tab.type("Stump", "k")
+  tab.click("Cancel")
+  expect tab.count(css(".cutter")) == 0 and tab.is_focused("PLANET")
+  choose_cut(tab, "PLAN|ET")
+  expect tab.value("Stump") == ""
+}
+
 test "the words that fit are counted, and can be peeked at" {
   tab = open_game()
   choose_cut(tab, "PLAN|ET")
@@ -91,6 +110,17 @@ test "the words that fit are counted, and can be peeked at" {
   expect tab.texts(css(".peek .wanted")) == ["COMET", "ROCKET", "SUNSET", "MOONSET"]
   tab.click("COMET")
   expect tab.value("Loose piece") == "com" and tab.is_visible("COMET is wanted!")
+}
+
+test "Peek lists thirty words, the wanted and the shortest first, and counts the rest" {
+  tab = open_game()
+  choose_cut(tab, "PLAN|ET")
+  expect tab.texts(css(".piece .tally")) == ["218 words fit, 4 wanted"]
+  tab.click("Peek at words for the piece")
+  listed = tab.texts(css(".peek .arm"))
+  expect listed.size == 30 and listed.last() == "CADET"
+  expect listed[..6] == ["COMET", "ROCKET", "SUNSET", "MOONSET", "BET", "GET"]
+  expect tab.texts(css(".peek > :last-child")) == ["and 188 more"]
 }
 
 test "BANANA is a tree, and NUT is a fruit or vegetable" {

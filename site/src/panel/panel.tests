@@ -1,5 +1,5 @@
 import test_tabs { BrowserTab, css, role }
-import ../player { animals, choose_cut, open_game, open_pool, snip }
+import ../player { animals, choose_cut, follow_hints, open_game, open_pool, snip }
 
 with test_tabs
 
@@ -116,4 +116,15 @@ test "a snip can win, and the keyboard goes on to the next pool" {
   expect figures(tab) == ["4 of 5 on one starfish", "2 snips · par 1"]
   snip(tab, "O|THER", "rca", "mo")
   expect tab.is_visible("You took 3 snips, 2 over par.") and tab.is_focused("Next pool")
+}
+
+test "the last pool's win leads to the list of pools" {
+  set_time_limit(120s)
+  tab = open_game()
+  open_pool(tab, "Low tide")
+  expect follow_hints(tab) == "You took 5 snips, right on par."
+  expect tab.texts(css(".victory button")) == ["Choose another pool"]
+  expect tab.is_focused("Choose another pool")
+  tab.press("enter")
+  expect tab.is_visible("Choose a pool")
 }

@@ -164,6 +164,18 @@ test "so is a whole word that's unfinished, when it stops the snip" {
   expect verdicts(tab)[0] == "PLANKTON will grow, but it isn't wanted."
 }
 
+test "a whole word is named as it was typed, however it's drawn" {
+  set_time_limit(120s)
+  tab = open_game()
+  choose_cut(tab, "PLAN|ET")
+  type_both(tab, "plankto", "blets")
+  expect verdicts(tab) == ["", "BLETS isn't in the word list."]
+  expect tab.count(css(".stump .wrong")) == 0 and tab.count(css(".piece .wrong")) == 1
+  type_both(tab, "planked", "blet")
+  expect verdicts(tab)
+    == ["PLANKED isn't listed. Few plurals or verb forms are.", "BLET isn't in the word list."]
+}
+
 test "a listed word that only looks like a plural isn't called unlisted" {
   set_time_limit(120s)
   tab = open_game()

@@ -34,6 +34,13 @@ test "a plural is drawn as its singular" {
     == ["PICNIC PLAN? SPADE CANDLE SHELL", "MOON* STAR* ORBIT* VENUS*", "planET"]
 }
 
+test "a refused whole word is drawn alone, but not its plural or an unfinished one" {
+  expect drawn("planked", "blet")
+    == ["PICNIC PLANked SPADE CANDLE SHELL", "MOON* STAR* ORBIT* VENUS*", "blET"]
+  expect drawn("plankto", "blets")
+    == ["PICNIC PLANplan SPADE CANDLE SHELL", "MOON* STAR* ORBIT* VENUS*", "bletsET"]
+}
+
 test "the old word isn't shown as wanted, and nonsense can't outgrow the berth" {
   expect drawn("planet", "é字zzzzzz")
     == ["PICNIC PLANet SPADE CANDLE SHELL", "MOON* STAR* ORBIT* VENUS*", "é字zzzzET"]
