@@ -1,6 +1,6 @@
 #!/usr/bin/env node
 // With the browser's colors forced, words can be read and pearls counted. It goes by the pixels.
-import { with_chromium } from "./support/chromium.mjs";
+import { expect, press_button, with_chromium } from "./support/chromium.mjs";
 
 const save = `{"best":{"first-snip":1,"two-for-one":2,"paint-box":6,"daily-2027-02-27":3,"daily-2027-02-28":5}}`;
 
@@ -66,38 +66,16 @@ function prepare(save) {
     }).length;
 }
 
-await with_chromium(async (send, address) => {
-  async function run(action, ...values) {
-    const expression = `(${action})(...${JSON.stringify(values)})`;
-    const reply = await send("Runtime.evaluate", { expression, awaitPromise: true, returnByValue: true });
-    if (reply.exceptionDetails) throw new Error(`${expression}: ${reply.result.description}`);
-    return reply.result.value;
-  }
-
-  // Presses the button whose name begins so, once there is one, and then takes a picture.
+await with_chromium(async ({ address, send, run }) => {
+  // Presses a button, and then takes a picture.
   async function press(name) {
-    await run(async (name) => {
-      const find = () =>
-        [...(document.querySelector("dialog") ?? document).querySelectorAll("button")]
-          .find((button) => (button.ariaLabel ?? button.textContent).trim().startsWith(name));
-      while (!find()) await new Promise(requestAnimationFrame);
-      find().click();
-      for (const _ of [1, 2]) await new Promise(requestAnimationFrame);
-      for (const animation of document.getAnimations()) animation.finish();
-    }, name);
-
+    await run(press_button, name);
     await run((png) => look_at(png), (await send("Page.captureScreenshot", { optimizeForSpeed: true })).data);
   }
 
   await send("Page.addScriptToEvaluateOnNewDocument", { source: `(${prepare})(${JSON.stringify(save)})` });
   await send("Emulation.setDeviceMetricsOverride", { width: 900, height: 1000, deviceScaleFactor: 2, mobile: false });
   for (const scheme of ["light", "dark"]) {
-    function expect(what, found, wanted) {
-      if (JSON.stringify(found) === JSON.stringify(wanted)) return;
-      console.error(`${scheme}, ${what}: ${JSON.stringify(found)}, and not ${JSON.stringify(wanted)}`);
-      process.exitCode = 1;
-    }
-
     const faint = (selector) => run((selector) => faint_in(selector), selector);
     const pearls = (selector) => run((selector) => [...document.querySelectorAll(selector)].map(dots_in), selector);
 
@@ -107,18 +85,18 @@ await with_chromium(async (send, address) => {
 
     for (const state of ["off", "on"]) {
       await press("Sound");
-      expect(`faint with the sound ${state}`, await faint(".app > header"), []);
+      expect(`${scheme}, faint with the sound ${state}`, await faint(".app > header"), []);
     }
 
     await press("Pools");
-    expect("pearls in Pools", (await pearls(".pools:not(.tides) .pearls")).slice(0, 4), [3, 2, 1, 0]);
-    expect("faint in the open pool's card", await faint(".pools [aria-current=true]"), []);
+    expect(`${scheme}, pearls in Pools`, (await pearls(".pools:not(.tides) .pearls")).slice(0, 4), [3, 2, 1, 0]);
+    expect(`${scheme}, faint in the open pool's card`, await faint(".pools [aria-current=true]"), []);
     await press("Tide calendar");
-    expect("faint in today", await faint(".day[aria-current]"), []);
+    expect(`${scheme}, faint in today`, await faint(".day[aria-current]"), []);
     await press("Previous month");
-    expect("pearls of February 26 to 28", (await pearls(".ordinary .pearls")).slice(-3), [0, 3, 2]);
+    expect(`${scheme}, pearls of February 26 to 28`, (await pearls(".ordinary .pearls")).slice(-3), [0, 3, 2]);
     for (const name of ["Close", "Hint", "Spell it", "Grow both", "Join Blue to Purple"]) await press(name);
-    expect("pearls in a win", await pearls(".victory .pearls"), [3]);
+    expect(`${scheme}, pearls in a win`, await pearls(".victory .pearls"), [3]);
 
     // Every screen, with each kind of button chosen, unchosen and disabled.
     for (const name of tour) {
@@ -127,8 +105,8 @@ await with_chromium(async (send, address) => {
       const dots = `${screen} :is(.pearls, .pips)`;
       const said = await run((dots) => [...document.querySelectorAll(dots)]
         .map((row) => parseInt(row.ariaLabel ?? row.nextElementSibling.textContent)), dots);
-      expect(`faint after ${name}`, await faint(screen), []);
-      expect(`pearls and pips after ${name}`, await pearls(dots), said);
+      expect(`${scheme}, faint after ${name}`, await faint(screen), []);
+      expect(`${scheme}, pearls and pips after ${name}`, await pearls(dots), said);
     }
   }
 });

@@ -15,7 +15,8 @@ function serve(request, response) {
   response.end(fs.readFileSync(file));
 }
 
-// Calls `steps` with `send`, which makes one call of the DevTools protocol, and the site's address.
+// Calls `steps` with the site's `address`, `send`, which makes one call of the DevTools protocol, and
+// `run`, which calls a function in the page.
 export async function with_chromium(steps) {
   const server = http.createServer(serve).listen(0, "127.0.0.1");
   await once(server, "listening");
@@ -46,15 +47,40 @@ export async function with_chromium(steps) {
     return result;
   }
 
+  async function run(action, ...values) {
+    const expression = `(${action})(...${JSON.stringify(values)})`;
+    const reply = await send("Runtime.evaluate", { expression, awaitPromise: true, returnByValue: true });
+    if (reply.exceptionDetails) throw new Error(`${expression}: ${reply.result.description}`);
+    return reply.result.value;
+  }
+
   try {
     const { targetId } = await send("Target.createTarget", { url: "about:blank" });
     ({ sessionId } = await send("Target.attachToTarget", { targetId, flatten: true }));
     await send("Page.enable");
-    await steps(send, `http://127.0.0.1:${server.address().port}/`);
+    await steps({ address: `http://127.0.0.1:${server.address().port}/`, send, run });
   } finally {
     browser.kill();
     await ended;
     server.close();
     fs.rmSync(profile, { recursive: true, force: true, maxRetries: 10 });
   }
+}
+
+// This runs in the page. It presses the button whose name begins so, once there is one.
+export async function press_button(name) {
+  const find = () =>
+    [...(document.querySelector("dialog") ?? document).querySelectorAll("button")]
+      .find((button) => (button.ariaLabel ?? button.textContent).trim().startsWith(name));
+  while (!find()) await new Promise(requestAnimationFrame);
+  find().click();
+  for (const _ of [1, 2]) await new Promise(requestAnimationFrame);
+  for (const animation of document.getAnimations()) animation.finish();
+}
+
+// A failure is reported, and the script goes on.
+export function expect(what, found, wanted) {
+  if (JSON.stringify(found) === JSON.stringify(wanted)) return;
+  console.error(`${what}: ${JSON.stringify(found)}, and not ${JSON.stringify(wanted)}`);
+  process.exitCode = 1;
 }
