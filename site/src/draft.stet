@@ -32,12 +32,17 @@ pub fn Draft.set_typed(edit self, side: Side, text: Str) {
   }
 }
 
-// `unfinished` letters aren't a word yet, but more letters could make them one.
-pub type Verdict = blank | unfinished | refused(Fault) | ready
+// The word that some letters are taken for, and why it can't grow, if it can't. Where they spell a
+// plural, `word` is its singular.
+pub data Reading { word: Text, fault: Fault? = none, plural: Plural? = none }
 
-// What's been typed for one side, as a whole word. If that's a plural, `word` is its singular,
-// unless that lacks the kept part or the letters are unfinished.
-pub data Attempt { word: Text, verdict: Verdict, plural: Plural? = none }
+// `unfinished` letters don't grow yet, but more letters could mend that.
+pub type Verdict = blank | unfinished | refused | ready
+
+// What's been typed for one side. The field names the reading's word, and the canvas has `drawn`.
+// They can differ, since an arm has to show the part that it keeps, and the named word may lack it.
+// So for the piece ET, BLETS is named, but BLETSET is drawn.
+pub data Attempt { reading: Reading, verdict: Verdict, drawn: Text }
 
 // Spaces around the letters, and their case, don't matter.
 spec fn letters_in(typed: Str) -> Str { typed.trim().lower_ascii() }
@@ -79,125 +84,6 @@ spec fn has_part(cut: Cut, side: Side, word: Str) -> Bool {
   }
 }
 
-pub fn attempt(lexicon: Lexicon, cut: Cut, side: Side, typed: Str) -> Attempt {
-  spec meant = word_meant(lexicon, cut, side, typed)
-  spec begun = letters_in(typed)
-  claim (result.verdict == :ready) == is_regrowth(lexicon, cut, side, result.word)
-  claim if meant is some(word) {
-    result.verdict == :ready and result.word == word
-  } else {
-    result.verdict != :ready
-  }
-
-  claim (result.verdict == :blank) == begun.is_empty()
-
-  // No plural takes letters away from a word that they spell, and nothing unlisted is ready to
-  // grow.
-  claim if word_spelled(lexicon, cut, side, typed) is some(word) {
-    result.verdict == :ready and result.word == word and result.plural is none
-  }
-
-  claim if result.verdict == :ready { lexicon.words.has(result.word) }
-
-  // What's shown is what was typed or its singular, and the picture can always find the kept part
-  // in it.
-  claim result.word == grown(cut, side, begun)
-    or result.word == begun
-    or result.word == result.plural?.singular
-  claim if result.plural is some(plural) {
-    (plural.word == grown(cut, side, begun) or plural.word == begun)
-      and singular_of(lexicon, plural.word) == plural.singular
-      and if result.verdict == :ready { result.word == plural.singular }
-  }
-
-  claim has_part(cut, side, result.word)
-
-  // Letters that have the kept part and more are refused as that word, and not with the part twice.
-  spec is_whole = has_part(cut, side, begun) and begun.size > cut.part(side).size
-  claim if result.verdict == :refused(:unlisted) {
-    result.word == if is_whole { begun } else { grown(cut, side, begun) }
-  }
-
-  // A player who is on the way to a word or its plural isn't told that it's wrong, and no other is
-  // left hoping.
-  spec is_on_way = any word: Text {
-    (is_regrowth(lexicon, cut, side, word) or singular_meant(lexicon, cut, side, word) is not none)
-      and (word.starts_with(begun) or word.starts_with(grown(cut, side, begun)))
-  }
-
-  claim if result.verdict == :unfinished { is_on_way }
-  claim if result.verdict is :refused(fault) {
-    if fault == :same_word {
-      result.word == cut.stump + cut.piece
-    } else {
-      (fault == :unlisted) == (result.plural is none) and not is_on_way
-    }
-  }
-
-  letters = typed.trim().lower_ascii()
-  joined = if side == :stump { cut.stump + letters } else { letters + cut.piece }
-  fault = lexicon.fault(cut, side, joined) else return Attempt { word: joined, verdict: :ready }
-  if letters.is_empty() { return Attempt { word: joined, verdict: :blank } }
-  whole_fault = lexicon.fault(cut, side, letters)
-    else return Attempt { word: letters, verdict: :ready }
-  if growing_plural(lexicon, cut, side, joined) is some(ready) { return ready }
-  if growing_plural(lexicon, cut, side, letters) is some(ready) { return ready }
-  if letters == cut.word() or fault == :same_word {
-    return Attempt { word: cut.word(), verdict: :refused(:same_word) }
-  }
-
-  // Nothing grows, so what's left is to say why. Letters that have the kept part, before or after
-  // they lose a plural's ending, were meant as a whole word.
-  is_whole_word = whole_fault == :unlisted
-  is_whole_plural = is_whole_word or stems(letters).any(stem => cut.is_kept_by(side, stem))
-  whole_plural = if is_whole_plural { as_plural(lexicon, letters) } else { none }
-  plural = if as_plural(lexicon, joined) is some(found) { found } else { whole_plural }
-  if plural?.singular == cut.word() {
-    return Attempt { word: cut.word(), verdict: :refused(:same_word), plural }
-  }
-
-  could_go_on =
-    lexicon.regrowths(cut, side).any(word => word.starts_with(letters) or word.starts_with(joined))
-  if could_go_on {
-    return Attempt { word: joined, verdict: :unfinished, plural }
-  }
-
-  word = if is_whole_word { letters } else { joined }
-  if nears_plural(lexicon, cut, side, joined) or nears_plural(lexicon, cut, side, letters) {
-    return Attempt { word, verdict: :unfinished, plural }
-  }
-
-  prove every other: Text {
-    singular_meant(lexicon, cut, side, other) is none
-      or not (other.starts_with(letters) or other.starts_with(joined))
-  } by {
-    beginnings_of_a_plural(lexicon, other, letters)
-    beginnings_of_a_plural(lexicon, other, joined)
-  }
-
-  singular = plural?.singular else return Attempt { word, verdict: :refused(:unlisted) }
-  if cut.is_kept_by(side, singular) {
-    Attempt { word: singular, verdict: :refused(:not_grown), plural }
-  } else {
-    Attempt { word, verdict: :refused(:part_changed), plural }
-  }
-}
-
-// Returns none unless the word is a plural, and its singular may be grown.
-fn growing_plural(lexicon: Lexicon, cut: Cut, side: Side, word: Str) -> Attempt? {
-  plural = try as_plural(lexicon, word)
-  if lexicon.fault(cut, side, plural.singular) is not none { return none }
-  Attempt { word: plural.singular, verdict: :ready, plural }
-}
-
-// Whether letters stop partway through the ending of a plural that would grow, as TANSI does.
-fn nears_plural(lexicon: Lexicon, cut: Cut, side: Side, letters: Str) -> Bool {
-  ["s", "es"].any(rest => growing_plural(lexicon, cut, side, letters + rest) is not none)
-}
-
-// Why letters don't grow, and the word that this is said of.
-pub data Objection { word: Text, fault: Fault }
-
 // Letters that have the kept part and more, as they stand or without a plural's ending.
 spec fn is_typed_whole(cut: Cut, side: Side, letters: Str) -> Bool {
   any stem: Text {
@@ -207,47 +93,175 @@ spec fn is_typed_whole(cut: Cut, side: Side, letters: Str) -> Bool {
   }
 }
 
-pub fn objection(lexicon: Lexicon, cut: Cut, side: Side, typed: Str) -> Objection? {
+pub fn attempt(lexicon: Lexicon, cut: Cut, side: Side, typed: Str) -> Attempt {
+  spec meant = word_meant(lexicon, cut, side, typed)
   spec begun = letters_in(typed)
   spec as_new = grown(cut, side, begun)
-  claim (result is none) == (word_meant(lexicon, cut, side, typed) is not none)
-
-  // The word is one that the letters spell, or its singular, and the reason is true of it.
-  claim if result is some(Objection { word, .. }) {
-    word == begun
-      or word == as_new
-      or singular_of(lexicon, begun) == word
-      or singular_of(lexicon, as_new) == word
+  spec named = result.reading.word
+  claim (result.verdict == :ready) == is_regrowth(lexicon, cut, side, result.drawn)
+  claim if meant is some(word) {
+    result.verdict == :ready and named == word and result.drawn == word
+  } else {
+    result.verdict != :ready
   }
 
-  claim if result is some(Objection { word, fault }) {
+  claim (result.verdict == :blank) == begun.is_empty()
+
+  // No plural takes letters away from a word that they spell, and nothing unlisted is ready to
+  // grow.
+  claim if word_spelled(lexicon, cut, side, typed) is some(word) {
+    result.verdict == :ready and named == word and result.reading.plural is none
+  }
+
+  claim if result.verdict == :ready { lexicon.words.has(named) }
+
+  // The word that's named is one that the letters spell, or its singular.
+  claim if result.reading.plural is some(plural) {
+    (plural.word == as_new or plural.word == begun)
+      and singular_of(lexicon, plural.word) == plural.singular
+      and named == plural.singular
+  } else {
+    named == as_new or named == begun
+  }
+
+  // Letters that don't grow get a reason, which is true of that word.
+  claim (result.reading.fault is none) == (meant is not none)
+  claim if result.reading.fault is some(fault) {
     match fault {
-      :part_changed => not has_part(cut, side, word)
-      :not_grown => word == cut.part(side)
-      :same_word => word == cut.stump + cut.piece
-      :unlisted => not lexicon.words.has(word)
+      :part_changed => not has_part(cut, side, named)
+      :not_grown => named == cut.part(side)
+      :same_word => named == cut.stump + cut.piece
+      :unlisted => not lexicon.words.has(named)
     }
   }
 
   // A whole word is never called unlisted with the kept part added to it.
-  claim if result is some(Objection { word, fault: :unlisted }) {
-    word == if is_typed_whole(cut, side, begun) { begun } else { as_new }
+  claim if result.reading.fault == :unlisted {
+    named == if is_typed_whole(cut, side, begun) { begun } else { as_new }
   }
 
-  tried = attempt(lexicon, cut, side, typed)
-  word = tried.plural?.singular else tried.word
-  fault = try lexicon.fault(cut, side, word)
+  // Only a plural or a listed word gets a reason that's about the kept part.
+  claim if result.verdict == :refused and result.reading.plural is none {
+    result.reading.fault is some(:unlisted | :same_word)
+      or (result.reading.fault == :part_changed and named == begun and lexicon.words.has(begun))
+  }
+
+  // What's drawn is what was typed or its singular, and the picture can always find the kept part
+  // in it.
+  claim result.drawn == as_new
+    or result.drawn == begun
+    or result.drawn == result.reading.plural?.singular
+  claim has_part(cut, side, result.drawn)
+  claim if result.reading.fault == :same_word { result.drawn == cut.stump + cut.piece }
+
+  // Refused letters that have the kept part and more aren't drawn with the part twice.
+  spec has_part_and_more = has_part(cut, side, begun) and begun.size > cut.part(side).size
+  claim if result.verdict == :refused and result.reading.fault is some(:unlisted | :part_changed) {
+    result.drawn == if has_part_and_more { begun } else { as_new }
+  }
+
+  // A player who is on the way to a word or its plural isn't told that it's wrong, and no other is
+  // left hoping.
+  spec is_on_way = any word: Text {
+    (is_regrowth(lexicon, cut, side, word) or singular_meant(lexicon, cut, side, word) is not none)
+      and (word.starts_with(begun) or word.starts_with(as_new))
+  }
+
+  claim if result.verdict == :unfinished { is_on_way }
+  claim if result.verdict == :refused { result.reading.fault == :same_word or not is_on_way }
+
   letters = typed.trim().lower_ascii()
-  is_whole =
-    cut.is_outgrown_by(side, letters) or stems(letters).any(stem => cut.is_outgrown_by(side, stem))
-  prove is_whole == is_typed_whole(cut, side, letters)
-  if fault != :unlisted or not is_whole { return Objection { word, fault } }
+  joined = cut.joined(side, letters)
+  reading = reading_of(lexicon, cut, side, letters)
 
-  // A listed word is no plural, so SHORTS doesn't end in T.
-  Objection {
-    word: letters,
-    fault: if lexicon.words.has(letters) { :part_changed } else { :unlisted },
+  // Where the named word may lack the kept part, or may yet change, the arm shows the letters. On
+  // the way to a word they're shown as new ones, so PLANKTO is drawn after PLAN until it's
+  // finished.
+  spelled = if cut.is_outgrown_by(side, letters) { letters } else { joined }
+  (verdict, drawn): (Verdict, Text) = match reading.fault {
+    none => (:ready, reading.word)
+    _ if letters.is_empty() => (:blank, joined)
+    some(:same_word) => (:refused, reading.word)
+    _ if nears_regrowth(lexicon, cut, side, letters) => (:unfinished, joined)
+    _ if nears_plural(lexicon, cut, side, letters) => (:unfinished, spelled)
+    some(:not_grown) => (:refused, reading.word)
+    some(:part_changed | :unlisted) => (:refused, spelled)
   }
+
+  prove every other: Text {
+    verdict != :refused
+      or reading.fault == :same_word
+      or singular_meant(lexicon, cut, side, other) is none
+      or not (other.starts_with(begun) or other.starts_with(as_new))
+  } by {
+    beginnings_of_a_plural(lexicon, other, begun)
+    beginnings_of_a_plural(lexicon, other, as_new)
+  }
+
+  Attempt { reading, verdict, drawn }
+}
+
+// What letters grow, or why they don't. They can be read in four ways, and the first that grows is
+// taken. If none does, the refusal is about the one that the player most likely meant.
+fn reading_of(lexicon: Lexicon, cut: Cut, side: Side, letters: Str) -> Reading {
+  joined = cut.joined(side, letters)
+  new_word = Reading { word: joined, fault: lexicon.fault(cut, side, joined) }
+  if new_word.fault is none or letters.is_empty() { return new_word }
+
+  whole_word = Reading { word: letters, fault: lexicon.fault(cut, side, letters) }
+  if whole_word.fault is none { return whole_word }
+
+  new_plural = plural_reading(lexicon, cut, side, joined)
+  if new_plural is some(reading) and reading.fault is none { return reading }
+
+  whole_plural = plural_reading(lexicon, cut, side, letters)
+  if whole_plural is some(reading) and reading.fault is none { return reading }
+
+  if new_word.fault == :same_word { return new_word }
+  if whole_word.fault == :same_word { return whole_word }
+  new_plural else match look_of(cut, side, letters) {
+    :new_letters => new_word
+    :plural_of_part => whole_plural else new_word
+    // A listed word is no plural, so SHORTS is refused for not ending in the piece T.
+    :whole_word if lexicon.words.has(letters) => whole_word
+    :whole_word => whole_plural else Reading { word: letters, fault: :unlisted }
+  }
+}
+
+// Returns none unless the word is a plural.
+fn plural_reading(lexicon: Lexicon, cut: Cut, side: Side, word: Str) -> Reading? {
+  plural = try as_plural(lexicon, word)
+  Reading { word: plural.singular, fault: lexicon.fault(cut, side, plural.singular), plural }
+}
+
+// What letters look like, whether or not they're listed. For the piece ET, BLET and BLETS are whole
+// words, ETS is a plural of the part, and BL is new letters.
+type Look = whole_word | plural_of_part | new_letters
+
+fn look_of(cut: Cut, side: Side, letters: Str) -> Look {
+  claim (result == :whole_word) == is_typed_whole(cut, side, letters)
+
+  singulars = stems(letters)
+  if cut.is_outgrown_by(side, letters) or singulars.any(stem => cut.is_outgrown_by(side, stem)) {
+    return :whole_word
+  }
+
+  if singulars.has(cut.part(side)) { :plural_of_part } else { :new_letters }
+}
+
+// Whether letters begin a word that would grow, as new letters or whole.
+fn nears_regrowth(lexicon: Lexicon, cut: Cut, side: Side, letters: Str) -> Bool {
+  joined = cut.joined(side, letters)
+  lexicon.regrowths(cut, side).any(word => word.starts_with(letters) or word.starts_with(joined))
+}
+
+// Whether they stop partway through the ending of a plural that would grow, as TANSI does.
+fn nears_plural(lexicon: Lexicon, cut: Cut, side: Side, letters: Str) -> Bool {
+  [cut.joined(side, letters), letters].any(begun => {
+    ["s", "es"].any(rest => {
+      plural_reading(lexicon, cut, side, begun + rest) is some(reading) and reading.fault is none
+    })
+  })
 }
 
 // The letters that a regrowth adds to its part of the cut.
@@ -277,7 +291,8 @@ pub fn Draft.finished(self, lexicon: Lexicon) -> Snip? {
 
   (stump, piece) = (try @attempt_for(:stump, lexicon), try @attempt_for(:piece, lexicon))
   if stump.verdict != :ready or piece.verdict != :ready { return none }
-  Snip { arm: @arm, at: (try @cut).stump.size, stump_word: stump.word, piece_word: piece.word }
+  (stump_word, piece_word) = (stump.reading.word, piece.reading.word)
+  Snip { arm: @arm, at: (try @cut).stump.size, stump_word, piece_word }
 }
 
 // Whether a draft is about this pool as it is now, and any cut that it has can be made.
@@ -301,6 +316,6 @@ pub proof fn finished_snips_are_allowed(draft: Draft, pool: Pool, lexicon: Lexic
 pub proof fn every_regrowth_can_be_typed(lexicon: Lexicon, cut: Cut, side: Side, word: Str) {
   require is_regrowth(lexicon, cut, side, word), every letter in word.bytes { letter is 'a'..='z' }
   claim if attempt(lexicon, cut, side, new_letters(cut, side, word)) returns tried {
-    tried.verdict == :ready and tried.word == word
+    tried.verdict == :ready and tried.reading.word == word
   }
 }

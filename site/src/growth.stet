@@ -21,6 +21,14 @@ pub fn Cut.part(self, side: Side) -> Str {
   }
 }
 
+// One side's part, with new letters on its open end.
+pub fn Cut.joined(self, side: Side, letters: Str) -> Text {
+  match side {
+    :stump => @stump + letters
+    :piece => letters + @piece
+  }
+}
+
 pub fn Cut.is_kept_by(self, side: Side, word: Str) -> Bool {
   match side {
     :stump => word.starts_with(@stump)

@@ -1,5 +1,5 @@
 // The field for one side of a cut, with what the pool makes of the letters in it.
-import ../draft { Attempt, Objection, attempt, new_letters, objection }
+import ../draft { Attempt, attempt, new_letters }
 import ../growth { Cut, Side }
 import ../session
 import ../words { longest_word }
@@ -23,15 +23,14 @@ pub view RegrowthField(cut: Cut, side: Side, typed: Str, is_blocking: Bool) {
   live options = session.lexicon.regrowths(cut, side)
   live wanted = @options.filter(word => session.game.wanted.has(word))
   live current = attempt(session.lexicon, cut, side, typed)
-  live is_wrong =
-    @current.verdict is :refused(_) or (is_blocking and @current.verdict == :unfinished)
+  live is_wrong = @current.verdict == :refused or (is_blocking and @current.verdict == :unfinished)
 
   // What's said of a plural can take a second line, which would push Grow both out of sight. Where
   // there isn't room for it all, the field matters most.
   task make_room {
-    restart on @current.plural
+    restart on @current.reading.plural
 
-    if @current.plural is none { return }
+    if @current.reading.plural is none { return }
     Window.scroll_into_view("grow-both")
     Window.scroll_into_view("side-{side.name}")
     Window.scroll_into_view(field_id(side))
@@ -85,43 +84,37 @@ pub view RegrowthField(cut: Cut, side: Side, typed: Str, is_blocking: Bool) {
       if side == :piece { <b>{cut.piece.upper_ascii()}</b> }
     </div>
     <p id="verdict-{side.name}" class="verdict" class.danger={@is_wrong} aria-live="polite">
-      {remark(@current, cut, side, typed, is_blocking)}
+      {remark(@current, cut, side, is_blocking)}
     </p>
     if @is_peeking { <WordList options={@options} on.pick={pick(value)}/> }
   </div>
 }
 
-fn remark(current: Attempt, cut: Cut, side: Side, typed: Str, is_blocking: Bool) -> Text {
+fn remark(current: Attempt, cut: Cut, side: Side, is_blocking: Bool) -> Text {
   if current.verdict is :blank | :unfinished and not is_blocking { return "" }
-  of_word = match objection(session.lexicon, cut, side, typed) {
-    some(found) => reason(found, cut, side, is_unfinished: current.verdict == :unfinished)
-    none => outlook(current.word)
-  }
-
-  plural = current.plural else return of_word
+  of_word = outlook(current, cut, side)
+  plural = current.reading.plural else return of_word
   "{plural.word.upper_ascii()} is taken as {plural.singular.upper_ascii()}. {of_word}"
 }
 
-// Unfinished letters aren't too long, since they can be on the way to a plural of ten.
-fn reason(found: Objection, cut: Cut, side: Side, is_unfinished: Bool) -> Text {
-  word = found.word.upper_ascii()
-  match found.fault {
-    :part_changed => "The {side.name} has to keep {cut.part(side).upper_ascii()}."
-    :not_grown => "The {side.name} has to grow too."
-    :same_word => "It can't grow back into {word}."
-    :unlisted if word.char_count() > longest_word and not is_unfinished =>
-      "Words here have no more than eight letters."
-    :unlisted if looks_inflected(found.word) =>
-      "{word} isn't listed. Few plurals or verb forms are."
-    :unlisted => "{word} isn't in the word list."
-  }
-}
-
-fn outlook(word: Str) -> Text {
+// Whether the word is wanted, or why it can't grow.
+fn outlook(current: Attempt, cut: Cut, side: Side) -> Text {
+  word = current.reading.word
   shown = word.upper_ascii()
-  if not session.game.wanted.has(word) { return "{shown} will grow, but it isn't wanted." }
-  if session.game.pool.words().has(word) { return "{shown} is wanted, but twins count only once." }
-  "{shown} is wanted!"
+  match current.reading.fault {
+    none if not session.game.wanted.has(word) => "{shown} will grow, but it isn't wanted."
+    none if session.game.pool.words().has(word) => "{shown} is wanted, but twins count only once."
+    none => "{shown} is wanted!"
+    some(:part_changed) => "The {side.name} has to keep {cut.part(side).upper_ascii()}."
+    some(:not_grown) => "The {side.name} has to grow too."
+    some(:same_word) => "It can't grow back into {shown}."
+    // Unfinished letters aren't too long, since they can be on the way to a plural of ten.
+    some(:unlisted) if word.char_count() > longest_word and current.verdict != :unfinished =>
+      "Words here have no more than eight letters."
+    some(:unlisted) if looks_inflected(word) =>
+      "{shown} isn't listed. Few plurals or verb forms are."
+    some(:unlisted) => "{shown} isn't in the word list."
+  }
 }
 
 fn looks_inflected(word: Str) -> Bool {

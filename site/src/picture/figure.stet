@@ -98,14 +98,14 @@ fn figure_of(animal: Starfish, game: Game, berth: Int) -> Figure {
 fn growing(open: Draft, side: Side, game: Game, lexicon: Lexicon) -> Limb? {
   (cut, attempt) = (try open.cut, try open.attempt_for(side, lexicon))
   kept = letters_of(cut.part(side))
-  typed = new_letters(cut, side, attempt.word)
+  typed = new_letters(cut, side, attempt.drawn)
   var added = letters_of(if typed.is_empty() { "?" } else { typed }, is_new: true)
 
   // An arm that was any longer would reach into the next berth.
   added.truncate(longest_word - kept.size)
   Limb {
     letters: if side == :stump { kept + added } else { added + kept },
-    is_wanted: attempt.verdict == :ready and game.wanted.has(attempt.word),
+    is_wanted: attempt.verdict == :ready and game.wanted.has(attempt.drawn),
   }
 }
 
