@@ -1,5 +1,5 @@
 import test_tabs { BrowserTab, css, role }
-import ./player {
+import ./page_tests/player {
   animals, are_in_sight, choose_cut, open_game, open_pool, open_saved_game, records, save_unheard,
   saved_text, snip,
 }

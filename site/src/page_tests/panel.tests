@@ -1,5 +1,5 @@
 import test_tabs { BrowserTab, css, role }
-import ../player { animals, choose_cut, follow_hints, open_game, open_pool, snip }
+import ./player { animals, choose_cut, follow_hints, open_game, open_pool, snip }
 
 with test_tabs
 

@@ -1,35 +1,14 @@
+// The calendar: its months, its marks, and choosing a day.
 import test_tabs { BrowserTab, css, role }
-import ./player { animals, follow_hints, open_game, open_pool, open_saved_game, records, snip }
-import ./tides { open_late_in_los_angeles, stay_away, streak_in_pools, streak_in_win, win_march_1 }
+import ./player {
+  animals, counted_days, day_button, follow_hints, marks, month_shown, open_calendar, open_game,
+  open_late_in_los_angeles, open_pool, open_saved_game, records, snip, stay_away, streak_in_pools,
+  streak_in_win, win_march_1,
+}
 
 with test_tabs
 
-fn open_calendar(tab: BrowserTab) {
-  tab.click("Pools")
-  tab.click("Tide calendar")
-}
-
-fn month_shown(tab: BrowserTab) -> Text { tab.texts(css("#month")).join("") }
-
 fn open_days(tab: BrowserTab) -> List<Text> { tab.texts(css(".day:enabled b")) }
-
-fn day_button(day: Str) -> Text { css(".day", showing: "{day},") }
-
-// What a day shows of its tide, and of its deep tide.
-fn marks(tab: BrowserTab, day: Str) -> List<Text> {
-  tab.name_of(day_button(day)).split(',').list()[2..].map(mark => Text(mark.trim()))
-}
-
-// The days that show a check mark. A screen reader has to be told of just the same ones.
-fn counted_days(tab: BrowserTab) -> List<Text> {
-  shown = tab.texts(css(".day:has(.counted) b"))
-  (month, _) = month_shown(tab).cut(' ')
-  expect shown == tab.texts(css(".day b")).filter(day => {
-    tab.name_of(day_button("{month} {day}")).ends_with(", counts toward the streak")
-  })
-
-  shown
-}
 
 fn open_day(tab: BrowserTab, day: Str, title: Str) {
   open_calendar(tab)

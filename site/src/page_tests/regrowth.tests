@@ -1,16 +1,11 @@
 // Plurals in the two fields.
-import test_tabs { BrowserTab, css }
-import ../player { animals, are_in_sight, choose_cut, open_game, open_pool, saved_text, snip }
-import ../tides { streak_in_win }
-
-with test_tabs
-
-fn type_both(tab: BrowserTab, stump: Str, piece: Str) {
-  tab.type("Stump", stump)
-  tab.type("Loose piece", piece)
+import test_tabs { css }
+import ./player {
+  animals, are_in_sight, choose_cut, open_game, open_pool, saved_text, snip, streak_in_win,
+  type_both, verdicts,
 }
 
-fn verdicts(tab: BrowserTab) -> List<Text> { tab.texts(css(".verdict")) }
+with test_tabs
 
 test "the fields keep their plurals, and the singulars grow and are saved" {
   set_time_limit(120s)

@@ -1,5 +1,6 @@
+// Clicks, drags and touches on the canvas.
 import test_tabs { BrowserTab, css, wait }
-import ./picture/point { polar }
+import ../picture/point { Point, polar }
 import ./player { animals, blue, open_game, open_pool, pixel_of, purple, red, snip }
 
 with test_tabs

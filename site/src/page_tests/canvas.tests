@@ -1,5 +1,6 @@
+// What the canvas paints, by the color at chosen points.
 import test_tabs { BrowserTab, TestColor, css, wait }
-import ./picture/point { Point, polar }
+import ../picture/point { Point, polar }
 import ./player { blue, choose_cut, open_game, pixel_of, purple, red, snip }
 
 with test_tabs

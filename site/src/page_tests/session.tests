@@ -1,10 +1,11 @@
 import json
 import test_tabs { BrowserTab, css }
-import ./helpers
+import ../helpers
+import ../pool { Move }
 import ./player {
   animals, open_game, open_pool, open_saved_game, records, save_unheard, saved_text, snip,
+  streak_in_pools,
 }
-import ./tides { streak_in_pools }
 
 with test_tabs
 

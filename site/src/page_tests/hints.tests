@@ -1,6 +1,8 @@
+// What the hints say, and the way that they keep to.
 import test_tabs { BrowserTab, css }
-import ../player {
+import ./player {
   animals, choose_cut, follow_hints, follow_one_hint, hint_text, obey, open_game, open_pool, snip,
+  verdicts,
 }
 
 with test_tabs

@@ -1,53 +1,12 @@
 // The days' pools and the streak, as the page shows them.
-import test_tabs { BrowserTab, css, open_blank_tab, role, wait }
+import test_tabs { css, role }
 import ./player {
-  animals, are_in_sight, follow_hints, follow_one_hint, open_game, open_pool, open_saved_game,
-  saved_text, snip,
+  animals, are_in_sight, begin_march_1, finish_march_1, follow_hints, follow_one_hint, open_game,
+  open_late_in_los_angeles, open_pool, open_saved_game, saved_text, snip, stay_away,
+  streak_in_pools, streak_in_win, win_march_1,
 }
 
 with test_tabs
-
-pub fn streak_in_pools(tab: BrowserTab) -> Text {
-  tab.click("Pools")
-  shown = tab.texts(css(".chooser .streak")).join("")
-  tab.click("Close")
-  shown
-}
-
-pub fn streak_in_win(tab: BrowserTab) -> Text { tab.texts(css(".victory .streak")).join("") }
-
-pub fn begin_march_1(tab: BrowserTab) {
-  snip(tab, "PEAC|OCK", "h", "heml")
-  tab.click("Join Purple to Red")
-  snip(tab, "APR|ON", "icot", "lem")
-  tab.click("Join Purple to Red")
-}
-
-pub fn finish_march_1(tab: BrowserTab) { snip(tab, "TAN|GO", "sy", "gink") }
-
-pub fn win_march_1(tab: BrowserTab) {
-  begin_march_1(tab)
-  finish_march_1(tab)
-}
-
-// A hidden tab has no frames, so hours pass quickly.
-pub fn stay_away(tab: BrowserTab, time: Duration) {
-  tab.hide()
-  wait(time)
-  tab.show()
-}
-
-// It's 23:58 on March 1 there, and 07:58 on March 2 in UTC.
-pub fn open_late_in_los_angeles() -> BrowserTab {
-  tab = open_blank_tab()
-  tab.set_time_zone("America/Los_Angeles")
-  tab.set_frame_rate(4)
-  wait(22h + 58m)
-  tab.visit("/")
-  open_pool(tab, "Today's tide")
-  expect animals(tab)[0] == "PEACOCK APRON TANGO"
-  tab
-}
 
 test "a win just before local midnight counts" {
   set_time_limit(120s)

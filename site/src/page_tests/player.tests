@@ -1,6 +1,6 @@
-// Steps that the page's tests share.
-import test_tabs { BrowserTab, css, open_blank_tab }
-import ./picture/point { Point }
+// Steps and questions that the page's tests share. This is the only file here with no tests.
+import test_tabs { BrowserTab, css, open_blank_tab, wait }
+import ../picture/point { Point }
 
 // These tests don't watch the animation, so a few frames are enough.
 pub fn open_game() -> BrowserTab {
@@ -102,4 +102,78 @@ pub fn are_in_sight(tab: BrowserTab, targets: [Str]) -> Bool {
     box = tab.bounding_box(target)
     box.y >= panel.y and box.y + box.height <= panel.y + panel.height
   })
+}
+
+pub fn type_both(tab: BrowserTab, stump: Str, piece: Str) {
+  tab.type("Stump", stump)
+  tab.type("Loose piece", piece)
+}
+
+pub fn verdicts(tab: BrowserTab) -> List<Text> { tab.texts(css(".verdict")) }
+
+pub fn streak_in_pools(tab: BrowserTab) -> Text {
+  tab.click("Pools")
+  shown = tab.texts(css(".chooser .streak")).join("")
+  tab.click("Close")
+  shown
+}
+
+pub fn streak_in_win(tab: BrowserTab) -> Text { tab.texts(css(".victory .streak")).join("") }
+
+pub fn begin_march_1(tab: BrowserTab) {
+  snip(tab, "PEAC|OCK", "h", "heml")
+  tab.click("Join Purple to Red")
+  snip(tab, "APR|ON", "icot", "lem")
+  tab.click("Join Purple to Red")
+}
+
+pub fn finish_march_1(tab: BrowserTab) { snip(tab, "TAN|GO", "sy", "gink") }
+
+pub fn win_march_1(tab: BrowserTab) {
+  begin_march_1(tab)
+  finish_march_1(tab)
+}
+
+// A hidden tab has no frames, so hours pass quickly.
+pub fn stay_away(tab: BrowserTab, time: Duration) {
+  tab.hide()
+  wait(time)
+  tab.show()
+}
+
+// It's 23:58 on March 1 there, and 07:58 on March 2 in UTC.
+pub fn open_late_in_los_angeles() -> BrowserTab {
+  tab = open_blank_tab()
+  tab.set_time_zone("America/Los_Angeles")
+  tab.set_frame_rate(4)
+  wait(22h + 58m)
+  tab.visit("/")
+  open_pool(tab, "Today's tide")
+  expect animals(tab)[0] == "PEACOCK APRON TANGO"
+  tab
+}
+
+pub fn open_calendar(tab: BrowserTab) {
+  tab.click("Pools")
+  tab.click("Tide calendar")
+}
+
+pub fn month_shown(tab: BrowserTab) -> Text { tab.texts(css("#month")).join("") }
+
+pub fn day_button(day: Str) -> Text { css(".day", showing: "{day},") }
+
+// What a day shows of its tide, and of its deep tide.
+pub fn marks(tab: BrowserTab, day: Str) -> List<Text> {
+  tab.name_of(day_button(day)).split(',').list()[2..].map(mark => Text(mark.trim()))
+}
+
+// The days that show a check mark. A screen reader has to be told of just the same ones.
+pub fn counted_days(tab: BrowserTab) -> List<Text> {
+  shown = tab.texts(css(".day:has(.counted) b"))
+  (month, _) = month_shown(tab).cut(' ')
+  expect shown == tab.texts(css(".day b")).filter(day => {
+    tab.name_of(day_button("{month} {day}")).ends_with(", counts toward the streak")
+  })
+
+  shown
 }

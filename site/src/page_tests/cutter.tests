@@ -1,5 +1,5 @@
 import test_tabs { css }
-import ../player { animals, choose_cut, open_game, open_pool, snip }
+import ./player { animals, choose_cut, open_game, open_pool, snip }
 
 with test_tabs
 
