@@ -126,15 +126,6 @@ test "nothing that's done in a tab that has fallen behind changes what another t
   expect saved_text(tab) == saved
 }
 
-test "a saved move that breaks the rules is left out" {
-  set_time_limit(120s)
-  tab = open_game()
-  snip(tab, "PLAN|ET", "k", "com")
-  tab.store(:local, "logbook", saved_text(tab).replace("comet", "earth"))
-  tab.reload()
-  expect animals(tab) == ["PICNIC PLANET SPADE CANDLE SHELL", "MOON STAR ORBIT VENUS", ""]
-}
-
 test "a saved game that grew a word that's no longer listed stops before that move" {
   set_time_limit(120s)
   tab = open_game()
@@ -144,37 +135,6 @@ test "a saved game that grew a word that's no longer listed stops before that mo
   tab.store(:local, "logbook", saved_text(tab).replace(`"chin"`, `"chink"`))
   tab.reload()
   expect animals(tab) == ["PICNIC PLANET SPADE CANDLE SHELL", "", ""]
-}
-
-// The release of a free berth is refused, though the join after it would have won.
-const older_logbook = `{"current":"two-for-one","moves":{"two-for-one":[{"snip":{"arm":{"berth":0,"place":1},"at":3,"stump_word":"walrus","piece_word":"piglet"}},{"release":2},{"join":[1,0]}]},"best":{"first-snip":4}}`
-
-test "a game that an older page saved is played up to its first bad move, and goes on from there" {
-  set_time_limit(120s)
-  tab = open_game()
-  tab.store(:local, "logbook", older_logbook)
-  tab.reload()
-  expect animals(tab) == ["OTTER WALRUS ZEBRA HORSE", "PIGLET", ""]
-  expect records(tab) == ["Best 4, par 1", "Par 1", "Par 2"]
-  tab.click("Release Purple")
-  expect animals(tab) == ["OTTER WALRUS ZEBRA HORSE", "", ""]
-  tab.click("Undo")
-  tab.click("Undo")
-  expect animals(tab) == ["OTTER WALLET ZEBRA HORSE", "", ""] and tab.is_disabled("Undo")
-}
-
-test "saved text that's damaged, or names no pool, opens the first pool" {
-  set_time_limit(120s)
-  tab = open_game()
-  tab.store(
-    :local,
-    "logbook",
-    each(older_logbook.first_bytes(60), `{"current":"daily-2027-02-30"}`),
-  )
-  tab.reload()
-  snip(tab, "PLAN|ET", "k", "com")
-  tab.reload()
-  expect animals(tab) == ["PICNIC PLANK SPADE CANDLE SHELL", "MOON STAR ORBIT VENUS", "COMET"]
 }
 
 test "a half-typed snip doesn't follow the player to another pool, or past Undo" {

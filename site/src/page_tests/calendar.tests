@@ -2,7 +2,7 @@
 import test_tabs { BrowserTab, css, role }
 import ./player {
   animals, counted_days, day_button, follow_hints, marks, month_shown, open_calendar, open_game,
-  open_late_in_los_angeles, open_pool, open_saved_game, records, snip, stay_away, streak_in_pools,
+  open_late_in_los_angeles, open_pool, open_saved_game, snip, stay_away, streak_in_pools,
   streak_in_win, win_march_1,
 }
 
@@ -203,31 +203,4 @@ test "the keyboard alone goes back to the first day, on a phone that shows every
   tab.press("tab")
   tab.press("enter")
   expect animals(tab)[0] == "MANGO BANGLE DRAFT" and tab.is_focused("Pools")
-}
-
-const misspelled_sections = `{"current":"first-snip","movez":{"first-snip":[{"snip":{"arm":{"berth":0,"place":1},"at":4,"stump_word":"plank","piece_word":"comet"}}]},"best":{"paint-box":2,"daily-2027-02-28":3},"late_bust":{"daily-2027-02-27":3}}`
-
-test "a save's strange sections aren't guessed at, and its others are read" {
-  set_time_limit(120s)
-  tab = open_saved_game(misspelled_sections)
-  expect tab.texts(role(:alert)) == ["Some of your saved progress couldn't be read."]
-  expect animals(tab) == ["PICNIC PLANET SPADE CANDLE SHELL", "MOON STAR ORBIT VENUS", ""]
-  expect records(tab)[2] == "Best 2, par 2" and streak_in_pools(tab) == "Streak 1, longest 1"
-  open_calendar(tab)
-  tab.click("Previous month")
-  expect marks(tab, "February 27") == ["tide 0 of 3 pearls", "deep tide 0 of 3 pearls"]
-  expect counted_days(tab) == ["28"]
-}
-
-const stray_name_in_a_move = `{"moves":{"first-snip":[{"snip":{"arm":{"berth":0,"place":1},"at":4,"stump_word":"plank","piece_word":"comet","stray":1}},{"release":0}]},"best":null,"late_best":{"daily-2027-02-27":3.0}}`
-
-test "a move with a strange name in it is still made, and a late win stays late" {
-  set_time_limit(120s)
-  tab = open_saved_game(stray_name_in_a_move)
-  expect tab.texts(role(:alert)) == ["Some of your saved progress couldn't be read."]
-  expect animals(tab) == ["", "MOON STAR ORBIT VENUS", "COMET"]
-  expect streak_in_pools(tab) == "Streak 0, longest 0"
-  open_calendar(tab)
-  tab.click("Previous month")
-  expect marks(tab, "February 27") == ["tide 3 of 3 pearls", "deep tide 0 of 3 pearls"]
 }

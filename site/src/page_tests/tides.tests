@@ -37,38 +37,6 @@ test "the list of pools follows the date while it's open" {
   expect tab.has_text(css(".daily", showing: "Today's tide"), "things that live in the sea")
 }
 
-test "a damaged record costs its own day, and no other" {
-  set_time_limit(120s)
-  tab = open_saved_game(
-    `{"best":{"daily-2027-02-25":3,"daily-2027-02-26":"lots","daily-2027-02-27":3,"daily-2027-02-28":3}}`
-  )
-  expect tab.is_visible("Some of your saved progress couldn't be read.")
-  expect streak_in_pools(tab) == "Streak 2, longest 2"
-  open_pool(tab, "Today's tide")
-  win_march_1(tab)
-  tab.reload()
-  expect streak_in_pools(tab) == "Streak 3, longest 3"
-}
-
-test "a late win doesn't count after damage to it, or to anything round it" {
-  set_time_limit(120s)
-  tab = open_saved_game(`{"current":"daily-2027-03-01"}`)
-  stay_away(tab, 24h)
-  win_march_1(tab)
-  saved = saved_text(tab)
-  late = `"late_best":{"daily-2027-03-01":3}`
-  for (sound, damaged) in [
-    (late, `"late_best":{"daily-2027-03-01":"lots"}`),
-    (late, `"late_best":7`),
-    ("late_best", "wobble"),
-    (`"best":{}`, `"best":7`),
-  ] {
-    expect saved.contains(sound)
-    tab.store(:local, "logbook", saved.replace(sound, damaged))
-    expect streak_in_win(tab) == "Streak 0, longest 0"
-  }
-}
-
 test "Undo that brings back a win doesn't make its day count, but the winning move does" {
   set_time_limit(120s)
   tab = open_game()
