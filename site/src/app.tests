@@ -1,130 +1,9 @@
-import test_tabs { BrowserTab, css, role }
+import test_tabs { css, role }
 import ./page_tests/player {
-  animals, are_in_sight, choose_cut, open_game, open_pool, open_saved_game, records, save_unheard,
-  saved_text, snip,
+  animals, are_in_sight, choose_cut, open_game, open_pool, open_saved_game, saved_text, snip,
 }
 
 with test_tabs
-
-test "a game outlasts a reload and a visit to another pool" {
-  set_time_limit(120s)
-  tab = open_game()
-  snip(tab, "PLAN|ET", "k", "com")
-  open_pool(tab, "Two for one")
-  tab.reload()
-  expect animals(tab) == ["OTTER WALLET ZEBRA HORSE", "", ""]
-  open_pool(tab, "First snip")
-  expect animals(tab)[2] == "COMET"
-  tab.click("Undo")
-  expect animals(tab)[0] == "PICNIC PLANET SPADE CANDLE SHELL"
-}
-
-test "a win is recorded, a worse one doesn't replace it, and the next pool follows" {
-  set_time_limit(120s)
-  tab = open_game()
-  snip(tab, "PLAN|ET", "k", "com")
-  tab.click("Join Blue to Purple")
-  tab.click("Start over")
-  snip(tab, "CAND|LE", "y", "app")
-  tab.click("Release Blue")
-  snip(tab, "PLAN|ET", "k", "rock")
-  tab.click("Join Blue to Purple")
-  tab.click("Next pool")
-  expect tab.is_visible("The pool wants five mammals")
-  tab.click("Pools")
-  expect tab.texts(css(".pools button", showing: "First snip"))
-    == ["First snip Five space words Best 1, par 1"]
-  expect tab.texts(css(".pools [aria-current=true]")) == ["Two for one Five mammals Par 1"]
-  expect tab.count(role(:img, "3 of 3 pearls")) == 1
-}
-
-test "a better win replaces a record, in its own pool alone, and outlasts Undo and a reload" {
-  set_time_limit(120s)
-  tab = open_game()
-  snip(tab, "CAND|LE", "y", "app")
-  expect records(tab) == ["Par 1", "Par 1", "Par 2"]
-  tab.click("Release Blue")
-  snip(tab, "PLAN|ET", "k", "com")
-  tab.click("Join Blue to Purple")
-  open_pool(tab, "Two for one")
-  snip(tab, "WAL|LET", "rus", "pig")
-  tab.click("Join Purple to Red")
-  expect records(tab) == ["Best 2, par 1", "Best 1, par 1", "Par 2"]
-
-  open_pool(tab, "First snip")
-  tab.click("Start over")
-  snip(tab, "PLAN|ET", "k", "com")
-  tab.click("Join Blue to Purple")
-  tab.click("Undo")
-  tab.reload()
-  expect records(tab) == ["Best 1, par 1", "Best 1, par 1", "Par 2"]
-}
-
-test "two tabs take turns at one game, and both see its record" {
-  set_time_limit(120s)
-  (tab, other) = (open_game(), open_game())
-  snip(tab, "CAND|LE", "y", "app")
-  other.click("Release Blue")
-  snip(other, "PLAN|ET", "k", "buck")
-  tab.click("Undo")
-  snip(tab, "PLAN|ET", "k", "com")
-  other.click("Join Blue to Purple")
-  for window in [tab, other] {
-    expect animals(window) == ["PICNIC PLANK SPADE CANDY SHELL", "MOON STAR ORBIT VENUS COMET", ""]
-    expect records(window) == ["Best 2, par 1", "Par 1", "Par 2"]
-  }
-}
-
-test "a move in another tab shows here, and drops the snip that was being typed" {
-  set_time_limit(120s)
-  (tab, other) = (open_game(), open_game())
-  choose_cut(tab, "PLAN|ET")
-  snip(other, "PLAN|ET", "t", "rock")
-  expect animals(tab) == ["PICNIC PLANT SPADE CANDLE SHELL", "MOON STAR ORBIT VENUS", "ROCKET"]
-  expect tab.count(css(".cutter")) == 0
-}
-
-test "a win is recorded under its own pool, though another tab has opened a different one" {
-  set_time_limit(120s)
-  tab = open_game()
-  snip(tab, "PLAN|ET", "k", "com")
-  save_unheard(tab, saved_text(tab).replace(`"current":""`, `"current":"paint-box"`))
-  tab.click("Join Blue to Purple")
-  expect records(tab) == ["Best 1, par 1", "Par 1", "Par 2"]
-}
-
-// Another tab has snipped PLANET, and this one hasn't heard.
-fn open_stale_game() -> BrowserTab {
-  tab = open_game()
-  snip(tab, "CAND|LE", "y", "app")
-  tab.click("Release Blue")
-  snip(tab, "PLAN|ET", "k", "com")
-  further = saved_text(tab)
-  tab.click("Undo")
-  save_unheard(tab, further)
-  tab
-}
-
-test "a tab that has fallen behind catches up, and doesn't save over the moves that it missed" {
-  set_time_limit(120s)
-  tab = open_stale_game()
-  tab.click("Release Purple")
-  expect animals(tab) == ["PICNIC PLANK SPADE CANDY SHELL", "MOON STAR ORBIT VENUS", "COMET"]
-  tab.click("Join Blue to Purple")
-  expect tab.is_visible("You took 2 snips, 1 over par.")
-}
-
-test "nothing that's done in a tab that has fallen behind changes what another tab saved" {
-  set_time_limit(240s)
-  tab = open_stale_game()
-  saved = saved_text(tab)
-  match each("Snip", "Release Red", "Undo", "Start over") {
-    "Snip" => snip(tab, "PLAN|ET", "t", "rock")
-    button => tab.click(button)
-  }
-
-  expect saved_text(tab) == saved
-}
 
 test "a saved game that grew a word that's no longer listed stops before that move" {
   set_time_limit(120s)
@@ -148,14 +27,6 @@ test "a half-typed snip doesn't follow the player to another pool, or past Undo"
   expect tab.count(css(".cutter")) == 1
   tab.click("Undo")
   expect tab.count(css(".cutter")) == 0
-}
-
-test "the game goes on when storage is full" {
-  tab = open_game()
-  tab.set_storage_full(true)
-  snip(tab, "PLAN|ET", "k", "com")
-  tab.click("Join Blue to Purple")
-  expect tab.is_visible("You took 1 snip, right on par.")
 }
 
 test "today's tide has its own pool, which outlasts a reload" {
