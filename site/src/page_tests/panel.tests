@@ -1,9 +1,7 @@
-import test_tabs { BrowserTab, css, role }
-import ./player { animals, choose_cut, follow_hints, open_game, open_pool, snip }
+import test_tabs { css, role }
+import ./player { animals, choose_cut, figures, follow_hints, open_game, open_pool, snip }
 
 with test_tabs
-
-fn figures(tab: BrowserTab) -> List<Text> { tab.texts(css("#progress, #snips")) }
 
 test "the first pool is won by a snip and a join" {
   tab = open_game()
@@ -53,49 +51,6 @@ test "the last starfish can't be released" {
   expect figures(tab)[0] == "1 of 5 on one starfish"
   expect not tab.is_visible("Release Red")
   expect tab.texts(css(".notice")) == ["Choose an arm to snip. Gold arms are already wanted."]
-}
-
-test "Undo takes back one move, and Start over takes back all of them" {
-  tab = open_game()
-  start = animals(tab)
-  expect tab.is_disabled("Undo")
-  snip(tab, "PLAN|ET", "k", "com")
-  tab.click("Release Red")
-  tab.click("Undo")
-  expect animals(tab) == ["PICNIC PLANK SPADE CANDLE SHELL", "MOON STAR ORBIT VENUS", "COMET"]
-  tab.click("Join Blue to Purple")
-  tab.click("Start over")
-  expect animals(tab) == start and figures(tab)[1] == "0 snips · par 1"
-}
-
-test "Undo brings back what Start over erased, and then takes back one move at a time" {
-  set_time_limit(120s)
-  tab = open_game()
-  snip(tab, "PLAN|ET", "k", "com")
-  tab.click("Release Red")
-  tab.click("Start over")
-  expect tab.is_enabled("Undo") and tab.is_disabled("Start over")
-  tab.click("Undo")
-  expect animals(tab) == ["", "MOON STAR ORBIT VENUS", "COMET"]
-    and figures(tab)[1] == "1 snip · par 1"
-  tab.click("Hint")
-  expect tab.texts(css(".hint")) == ["Join Blue to Purple."]
-  tab.click("Undo")
-  expect animals(tab) == ["PICNIC PLANK SPADE CANDLE SHELL", "MOON STAR ORBIT VENUS", "COMET"]
-  tab.click("Undo")
-  expect figures(tab)[1] == "0 snips · par 1" and tab.is_disabled("Undo")
-}
-
-test "Undo brings back a win, and keeps the keyboard for the next press" {
-  set_time_limit(120s)
-  tab = open_game()
-  snip(tab, "PLAN|ET", "k", "com")
-  tab.click("Join Blue to Purple")
-  tab.click("Start over")
-  tab.press_in("Undo", "enter")
-  expect tab.is_visible("You took 1 snip, right on par.") and tab.is_focused("Undo")
-  tab.press("enter")
-  expect animals(tab)[1..] == ["MOON STAR ORBIT VENUS", "COMET"]
 }
 
 test "another move drops a half-typed snip" {

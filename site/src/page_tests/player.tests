@@ -177,3 +177,5 @@ pub fn counted_days(tab: BrowserTab) -> List<Text> {
 
   shown
 }
+
+pub fn figures(tab: BrowserTab) -> List<Text> { tab.texts(css("#progress, #snips")) }

@@ -1,12 +1,56 @@
+// Undo, Start over, and the offer to undo Start over.
 import json
 import test_tabs { BrowserTab, css }
 import ../helpers
 import ../pool { Move }
 import ./player {
-  animals, open_game, open_pool, open_saved_game, records, save_unheard, saved_text, snip,
+  animals, figures, open_game, open_pool, open_saved_game, records, save_unheard, saved_text, snip,
 }
 
 with test_tabs
+
+test "Undo takes back one move, and Start over takes back all of them" {
+  tab = open_game()
+  start = animals(tab)
+  expect tab.is_disabled("Undo")
+  snip(tab, "PLAN|ET", "k", "com")
+  tab.click("Release Red")
+  tab.click("Undo")
+  expect animals(tab) == ["PICNIC PLANK SPADE CANDLE SHELL", "MOON STAR ORBIT VENUS", "COMET"]
+  tab.click("Join Blue to Purple")
+  tab.click("Start over")
+  expect animals(tab) == start and figures(tab)[1] == "0 snips · par 1"
+}
+
+test "Undo brings back what Start over erased, and then takes back one move at a time" {
+  set_time_limit(120s)
+  tab = open_game()
+  snip(tab, "PLAN|ET", "k", "com")
+  tab.click("Release Red")
+  tab.click("Start over")
+  expect tab.is_enabled("Undo") and tab.is_disabled("Start over")
+  tab.click("Undo")
+  expect animals(tab) == ["", "MOON STAR ORBIT VENUS", "COMET"]
+    and figures(tab)[1] == "1 snip · par 1"
+  tab.click("Hint")
+  expect tab.texts(css(".hint")) == ["Join Blue to Purple."]
+  tab.click("Undo")
+  expect animals(tab) == ["PICNIC PLANK SPADE CANDLE SHELL", "MOON STAR ORBIT VENUS", "COMET"]
+  tab.click("Undo")
+  expect figures(tab)[1] == "0 snips · par 1" and tab.is_disabled("Undo")
+}
+
+test "Undo brings back a win, and keeps the keyboard for the next press" {
+  set_time_limit(120s)
+  tab = open_game()
+  snip(tab, "PLAN|ET", "k", "com")
+  tab.click("Join Blue to Purple")
+  tab.click("Start over")
+  tab.press_in("Undo", "enter")
+  expect tab.is_visible("You took 1 snip, right on par.") and tab.is_focused("Undo")
+  tab.press("enter")
+  expect animals(tab)[1..] == ["MOON STAR ORBIT VENUS", "COMET"]
+}
 
 // MANGO has become wanted since this game was played, so it now wins before its last snip.
 const mango_day: List<Move> = [
@@ -40,7 +84,7 @@ fn open_erased_game() -> BrowserTab {
   tab
 }
 
-test "the erased moves are gone once the pool changes or is left, in either tab" {
+test "Start over can't be undone once the pool changes or is left, in either tab" {
   set_time_limit(240s)
   (other, tab) = (open_game(), open_erased_game())
   expect tab.is_enabled("Undo") and other.is_disabled("Undo")
@@ -58,14 +102,14 @@ test "the erased moves are gone once the pool changes or is left, in either tab"
   expect tab.is_disabled("Undo")
 }
 
-test "so they are after a reload" {
+test "Start over can't be undone after a reload" {
   set_time_limit(120s)
   tab = open_erased_game()
   tab.reload()
   expect tab.is_disabled("Undo")
 }
 
-test "they outlast a hint, a look at the pools, and a save that's about another pool" {
+test "Start over can be undone after a hint, a look at the pools, or a save about another pool" {
   set_time_limit(120s)
   tab = open_erased_game()
   open_pool(tab, "First snip")
@@ -78,7 +122,7 @@ test "they outlast a hint, a look at the pools, and a save that's about another 
 
 const red_released = `{"moves":{"first-snip":[{"release":0}]}}`
 
-test "they aren't brought back over moves that this tab has missed" {
+test "undoing Start over doesn't save over moves that this tab has missed" {
   set_time_limit(120s)
   tab = open_erased_game()
   save_unheard(tab, red_released)
