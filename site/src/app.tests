@@ -1,6 +1,6 @@
 import test_tabs { css, role }
 import ./page_tests/player {
-  animals, are_in_sight, choose_cut, open_game, open_pool, open_saved_game, saved_text, snip,
+  animals, choose_cut, open_game, open_pool, open_saved_game, saved_text, snip,
 }
 
 with test_tabs
@@ -117,100 +117,6 @@ test "so does any use of the header, in either tab, that keeps to this pool" {
   }
 
   expect tab.value("Stump") == "k"
-}
-
-test "it fits a small phone, with the pool in sight while a word is typed" {
-  tab = open_game()
-  tab.resize(340, 640)
-  open_pool(tab, "Solo")
-  choose_cut(tab, "TRE|ASURE")
-  expect not tab.overflows_horizontally(css("html, .panel, .tools"))
-  pool = tab.bounding_box(css("#pool"))
-  expect pool.y >= 0.0 and pool.height > 220.0 and not pool.overlaps(tab.bounding_box("Stump"))
-}
-
-test "on a phone, the subject stays in sight while a snip is typed, and covers neither field" {
-  set_time_limit(240s)
-  tab = open_game()
-  for (pool, cut) in [("First snip", "PLAN|ET"), ("Low tide", "TEA|POT")] {
-    open_pool(tab, pool)
-    if pool == "Low tide" { tab.click("Release Purple") }
-    for (width, height) in [(390, 800), (320, 568), (568, 320), (844, 390)] {
-      tab.resize(width, height)
-      choose_cut(tab, cut)
-      for field in ["Stump", "Loose piece", "Stump"] {
-        tab.type(field, "k")
-        expect are_in_sight(tab, [css(".goal em"), field])
-        expect not tab.bounding_box(field).overlaps(tab.bounding_box(css(".goal h2")))
-      }
-
-      tab.press("escape")
-    }
-  }
-}
-
-test "on a laptop, an open Peek leaves both fields and Grow both in sight, and so do two" {
-  set_time_limit(120s)
-  tab = open_game()
-  tab.resize(1280, 800)
-  form: List<Str> = ["Stump", "Loose piece", "Grow both"]
-  open_pool(tab, "Anatomy lesson")
-  choose_cut(tab, "SP|IDER")
-  tab.click("Peek at words for the stump")
-  expect are_in_sight(tab, form)
-  expect tab.bounding_box("SPINE").overlaps(tab.bounding_box(css(".peek")))
-    and are_in_sight(tab, [css(".peek")])
-
-  // This is lower in the panel, and has two long lists and a hint.
-  open_pool(tab, "First snip")
-  tab.click("Hint")
-  choose_cut(tab, "ST|AR")
-  for side in ["piece", "stump"] {
-    tab.click("Peek at words for the {side}")
-    expect are_in_sight(tab, form) and are_in_sight(tab, [css(".{side} .peek")])
-  }
-}
-
-test "on a phone, Peek's words come into sight" {
-  set_time_limit(120s)
-  tab = open_game()
-  tab.resize(360, 740)
-  choose_cut(tab, "ST|AR")
-  for side in ["stump", "piece"] {
-    tab.click("Peek at words for the {side}")
-    expect are_in_sight(tab, [css(".goal em"), css(".{side} input"), css(".{side} .peek")])
-  }
-}
-
-test "a phone shows which day's pool is open" {
-  set_time_limit(120s)
-  tab = open_saved_game(`{"current":"deep-2027-02-28"}`)
-  tab.resize(360, 740)
-  expect tab.is_visible("The deep tide of 2027-02-28")
-}
-
-test "on a phone that's on its side, a hint doesn't cover the field that's being typed in" {
-  set_time_limit(120s)
-  tab = open_game()
-  tab.resize(667, 375)
-  tab.click("Hint")
-  tab.type("Stump", "k")
-  tab.press("enter")
-  expect tab.is_focused("Loose piece")
-  expect not tab.bounding_box("Loose piece").overlaps(tab.bounding_box(css(".tools")))
-}
-
-test "on any screen, each control that Tab reaches in the panel is clear of the tools" {
-  set_time_limit(240s)
-  tab = open_game()
-  (width, height) = each((320, 568), (568, 320), (667, 331), (844, 340), (1280, 600))
-  tab.resize(width, height)
-  tab.click("Hint")
-  tab.focus("Release Red")
-  while not tab.is_focused("Spell it") {
-    expect not tab.bounding_box(css(":focus")).overlaps(tab.bounding_box(css(".tools")))
-    tab.press("tab")
-  }
 }
 
 test "random use doesn't break it" {

@@ -179,3 +179,6 @@ pub fn counted_days(tab: BrowserTab) -> List<Text> {
 }
 
 pub fn figures(tab: BrowserTab) -> List<Text> { tab.texts(css("#progress, #snips")) }
+
+// Four days of February count, and the 26th was won late.
+pub const counted_february = `{"current":"first-snip","best":{"daily-2027-02-24":3,"daily-2027-02-25":3,"daily-2027-02-27":3,"deep-2027-02-28":4},"late_best":{"daily-2027-02-26":3}}`

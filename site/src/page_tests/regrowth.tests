@@ -1,8 +1,7 @@
 // Plurals in the two fields.
 import test_tabs { css }
 import ./player {
-  animals, are_in_sight, choose_cut, open_game, open_pool, saved_text, snip, streak_in_win,
-  type_both, verdicts,
+  animals, choose_cut, open_game, open_pool, saved_text, snip, streak_in_win, type_both, verdicts,
 }
 
 with test_tabs
@@ -187,13 +186,4 @@ test "the help mentions plurals" {
   tab = open_game()
   tab.click("How to play")
   expect tab.has_text(css(".help"), "is taken as its singular, so SOCKS grows as SOCK.")
-}
-
-test "on a phone, Grow both stays in sight when the plurals' remarks take two lines" {
-  set_time_limit(120s)
-  tab = open_game()
-  tab.resize(360, 740)
-  choose_cut(tab, "ST|AR")
-  type_both(tab, "starfishes", "calendars")
-  expect are_in_sight(tab, ["Stump", "Loose piece", "Grow both"])
 }

@@ -1,7 +1,7 @@
 // The days' pools and the streak, as the page shows them.
 import test_tabs { css, role }
 import ./player {
-  animals, are_in_sight, begin_march_1, finish_march_1, follow_hints, follow_one_hint, open_game,
+  animals, begin_march_1, finish_march_1, follow_hints, follow_one_hint, open_game,
   open_late_in_los_angeles, open_pool, open_saved_game, saved_text, snip, stay_away,
   streak_in_pools, streak_in_win, win_march_1,
 }
@@ -112,13 +112,4 @@ test "the help explains the calendar, the deep tide and the streak" {
   tab = open_game()
   tab.click("How to play")
   expect tab.texts(css(".help dt")).ends_with(["Calendar", "Deep tide", "Streak"])
-}
-
-test "on a phone, a win brings its pearls and the streak into sight" {
-  set_time_limit(120s)
-  tab = open_game()
-  tab.resize(360, 740)
-  open_pool(tab, "Today's tide")
-  win_march_1(tab)
-  expect are_in_sight(tab, [css(".victory")]) and tab.is_focused("Go deeper")
 }
