@@ -32,40 +32,6 @@ test "scissors show only where both parts have another completion" {
   expect ["PL", "PLA", "PLAN"].all(stump => tab.is_visible("Snip after {stump}"))
 }
 
-test "each mistake is explained, and leaves the pool as it was" {
-  set_time_limit(120s)
-  tab = open_game()
-  before = animals(tab)
-  snip(tab, "PLAN|ET", "et", "zz")
-  expect tab.texts(css(".verdict"))
-    == ["It can't grow back into PLANET.", "ZZET isn't in the word list."]
-  tab.type("Stump", "etary")
-  expect tab.is_visible("Words here have no more than eight letters.")
-  tab.type("Stump", "ked")
-  expect tab.is_visible("PLANKED isn't listed. Few plurals or verb forms are.")
-  tab.type("Stump", "k")
-  tab.type("Loose piece", "")
-  tab.click("Grow both")
-  expect tab.texts(css(".verdict"))
-    == ["PLANK will grow, but it isn't wanted.", "The piece has to grow too."]
-  tab.type("Loose piece", "co")
-  expect tab.count(css(".wrong")) == 0
-  tab.click("Grow both")
-  expect tab.is_visible("COET isn't in the word list.")
-  tab.press("escape")
-  expect animals(tab) == before and tab.count(css(".cutter")) == 0
-}
-
-test "a whole word that's refused is explained as that word" {
-  set_time_limit(120s)
-  tab = open_game()
-  snip(tab, "PLAN|ET", "planked", "frisket")
-  expect tab.texts(css(".verdict"))
-    == ["PLANKED isn't listed. Few plurals or verb forms are.", "FRISKET isn't in the word list."]
-  tab.type("Stump", "planetary")
-  expect tab.is_visible("Words here have no more than eight letters.")
-}
-
 test "another cut starts with empty fields, and the same cut keeps them" {
   tab = open_game()
   choose_cut(tab, "PLAN|ET")

@@ -1,4 +1,4 @@
-// Plurals in the two fields.
+// Plurals that are taken as their singulars. Those that are refused are in refusals.tests.
 import test_tabs { css }
 import ./player {
   animals, choose_cut, open_game, open_pool, saved_text, snip, streak_in_win, type_both, verdicts,
@@ -101,85 +101,6 @@ test "a plural's singular can be a twin" {
   choose_cut(tab, "THRO|NE")
   tab.type("Loose piece", "spines")
   expect verdicts(tab)[1] == "SPINES is taken as SPINE. SPINE is wanted, but twins count only once."
-}
-
-test "a plural is refused if its singular doesn't obey the cut, and the field says why" {
-  set_time_limit(120s)
-  tab = open_game()
-  before = animals(tab)
-  snip(tab, "PLAN|ET", "s", "planets")
-  expect verdicts(tab) == [
-    "PLANS is taken as PLAN. The stump has to grow too.",
-    "PLANETS is taken as PLANET. It can't grow back into PLANET.",
-  ]
-  snip(tab, "VENU|S", "e", "socks")
-  expect verdicts(tab)[1] == "SOCKS is taken as SOCK. The piece has to keep S."
-  expect animals(tab) == before
-}
-
-test "a plural on the way to another word is explained only when it stops the snip" {
-  set_time_limit(120s)
-  tab = open_game()
-  choose_cut(tab, "SPA|DE")
-  type_both(tab, "s", "si")
-  expect verdicts(tab)[0] == "" and tab.count(css(".wrong")) == 0
-  tab.click("Grow both")
-  expect verdicts(tab)[0] == "SPAS is taken as SPA. The stump has to grow too."
-}
-
-test "a whole word's plural is refused as the word that was typed" {
-  set_time_limit(120s)
-  tab = open_game()
-  choose_cut(tab, "PLAN|ET")
-  for (typed, verdict) in [
-    ("applets", "APPLETS isn't in the word list."),
-    ("friskets", "FRISKETS isn't in the word list."),
-    ("blets", "BLETS isn't in the word list."),
-    ("applet", "APPLET isn't in the word list."),
-    ("zzz", "ZZZET isn't in the word list."),
-    ("ets", "ETSET isn't in the word list."),
-    ("supermarket", "Words here have no more than eight letters."),
-    ("clarinets", "CLARINETS is taken as CLARINET. CLARINET will grow, but it isn't wanted."),
-  ] {
-    tab.type("Loose piece", typed)
-    expect verdicts(tab)[1] == verdict
-  }
-}
-
-test "so is a whole word that's unfinished, when it stops the snip" {
-  set_time_limit(120s)
-  tab = open_game()
-  choose_cut(tab, "PLAN|ET")
-  tab.type("Stump", "plankto")
-  expect verdicts(tab)[0] == "" and tab.count(css(".wrong")) == 0
-  tab.click("Grow both")
-  expect verdicts(tab)[0] == "PLANKTO isn't in the word list."
-  tab.press("n")
-  expect verdicts(tab)[0] == "PLANKTON will grow, but it isn't wanted."
-}
-
-test "a whole word is named as it was typed, however it's drawn" {
-  set_time_limit(120s)
-  tab = open_game()
-  choose_cut(tab, "PLAN|ET")
-  type_both(tab, "plankto", "blets")
-  expect verdicts(tab) == ["", "BLETS isn't in the word list."]
-  expect tab.count(css(".stump .wrong")) == 0 and tab.count(css(".piece .wrong")) == 1
-  type_both(tab, "planked", "blet")
-  expect verdicts(tab)
-    == ["PLANKED isn't listed. Few plurals or verb forms are.", "BLET isn't in the word list."]
-}
-
-test "a listed word that only looks like a plural isn't called unlisted" {
-  set_time_limit(120s)
-  tab = open_game()
-  choose_cut(tab, "ORBI|T")
-  for word in ["shorts", "pants"] {
-    tab.type("Loose piece", word)
-    tab.type("Stump", "ter")
-    tab.click("Grow both")
-    expect verdicts(tab)[1] == "The piece has to keep T."
-  }
 }
 
 test "the help mentions plurals" {
