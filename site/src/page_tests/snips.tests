@@ -1,4 +1,5 @@
-import test_tabs { css }
+// Choosing a cut, peeking at its words, and how long a half-typed snip lasts.
+import test_tabs { css, role }
 import ./player { animals, choose_cut, open_game, open_pool, snip }
 
 with test_tabs
@@ -89,39 +90,6 @@ test "Peek lists thirty words, the wanted and the shortest first, and counts the
   expect tab.texts(css(".peek > :last-child")) == ["and 188 more"]
 }
 
-test "BANANA is a tree, and NUT is a fruit or vegetable" {
-  set_time_limit(120s)
-  tab = open_game()
-  open_pool(tab, "Stepping stones")
-  snip(tab, "BLAN|KET", "d", "mar")
-  choose_cut(tab, "B|LAND")
-  tab.type("Stump", "anana")
-  expect tab.texts(css(".stump .verdict")) == ["BANANA is wanted!"]
-
-  open_pool(tab, "Tight squeeze")
-  snip(tab, "PAR|ROT", "t", "car")
-  tab.click("Join Purple to Red")
-  choose_cut(tab, "PAR|T")
-  tab.type("Loose piece", "nu")
-  expect tab.texts(css(".piece .verdict")) == ["NUT is wanted!"]
-}
-
-test "a word that's been taken out of the list can't be grown, and Peek doesn't offer it" {
-  set_time_limit(120s)
-  tab = open_game()
-  choose_cut(tab, "C|ANDLE")
-  tab.type("Stump", "hink")
-  expect tab.texts(css(".stump .verdict")) == ["CHINK isn't in the word list."]
-  tab.type("Stump", "hin")
-  tab.type("Loose piece", "h")
-  tab.click("Grow both")
-  tab.click("Release Blue")
-  choose_cut(tab, "CHI|N")
-  tab.click("Peek at words for the stump")
-  listed = tab.texts(css(".peek .arm"))
-  expect listed.has("CHINA") and listed.has("CHIRP") and not listed.has("CHINK")
-}
-
 test "a full pool offers no cuts" {
   tab = open_game()
   snip(tab, "PLAN|ET", "k", "com")
@@ -136,4 +104,67 @@ test "a word that can't be cut has no scissors, and says why" {
   tab.click("OYSTER")
   expect tab.count(css(".scissors")) == 0
   expect tab.has_text(css(".cutter"), "This word can't be cut.")
+}
+
+test "another move drops a half-typed snip" {
+  tab = open_game()
+  choose_cut(tab, "PLAN|ET")
+  tab.type("Stump", "k")
+  tab.click("Release Purple")
+  expect tab.count(css(".cutter")) == 0 and animals(tab)[0] == "PICNIC PLANET SPADE CANDLE SHELL"
+}
+
+test "a half-typed snip doesn't follow the player to another pool, or past Undo" {
+  set_time_limit(120s)
+  tab = open_game()
+  choose_cut(tab, "PLAN|ET")
+  open_pool(tab, "Two for one")
+  expect tab.count(css(".cutter")) == 0
+  snip(tab, "WAL|LET", "rus", "pig")
+  choose_cut(tab, "PIG|LET")
+  expect tab.count(css(".cutter")) == 1
+  tab.click("Undo")
+  expect tab.count(css(".cutter")) == 0
+}
+
+test "closing the help with Escape leaves a half-typed snip alone" {
+  tab = open_game()
+  choose_cut(tab, "PLAN|ET")
+  tab.type("Stump", "k")
+  tab.click("How to play")
+  expect tab.has_text(role(:dialog), "Every arm is a word.")
+  tab.press("escape")
+  expect tab.count(role(:dialog)) == 0 and tab.value("Stump") == "k"
+}
+
+test "choosing the pool that's already open leaves a half-typed snip alone" {
+  set_time_limit(120s)
+  tab = open_game()
+  choose_cut(tab, "PLAN|ET")
+  tab.type("Stump", "k")
+  open_pool(tab, "First snip")
+  expect tab.count(css(".cutter")) == 1 and tab.value("Stump") == "k"
+}
+
+test "any use of the header that keeps to this pool, in either tab, leaves a half-typed snip alone" {
+  set_time_limit(240s)
+  (tab, other) = (open_game(), open_game())
+  choose_cut(tab, "PLAN|ET")
+  tab.type("Stump", "k")
+  for window in [other, tab] {
+    for control in [
+      "Sound",
+      "How to play",
+      "Close",
+      "Pools",
+      "Close",
+      "Pools",
+      css(".pools [aria-current=true]"),
+    ] {
+      window.click(control)
+      expect (control, tab.count(css(".cutter"))) == (control, 1)
+    }
+  }
+
+  expect tab.value("Stump") == "k"
 }

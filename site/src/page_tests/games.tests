@@ -1,3 +1,4 @@
+// Games played by the panel's buttons: their moves, figures and wins.
 import test_tabs { css, role }
 import ./player { animals, choose_cut, figures, follow_hints, open_game, open_pool, snip }
 
@@ -53,14 +54,6 @@ test "the last starfish can't be released" {
   expect tab.texts(css(".notice")) == ["Choose an arm to snip. Gold arms are already wanted."]
 }
 
-test "another move drops a half-typed snip" {
-  tab = open_game()
-  choose_cut(tab, "PLAN|ET")
-  tab.type("Stump", "k")
-  tab.click("Release Purple")
-  expect tab.count(css(".cutter")) == 0 and animals(tab)[0] == "PICNIC PLANET SPADE CANDLE SHELL"
-}
-
 test "a snip can win, and the keyboard goes on to the next pool" {
   tab = open_game()
   open_pool(tab, "Two for one")
@@ -82,4 +75,9 @@ test "the last pool's win leads to the list of pools" {
   expect tab.is_focused("Choose another pool")
   tab.press("enter")
   expect tab.is_visible("Choose a pool")
+}
+
+test "random use doesn't break the page" {
+  set_time_limit(240s)
+  open_game().run_random_steps(60)
 }
