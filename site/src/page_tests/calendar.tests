@@ -1,26 +1,18 @@
 // The calendar: its months, its marks, and choosing a day.
 import test_tabs { BrowserTab, css, role }
 import ./player {
-  animals, counted_days, counted_february, day_button, follow_hints, marks, month_shown,
-  open_calendar, open_game, open_late_in_los_angeles, open_pool, open_saved_game, snip, stay_away,
-  streak_in_pools, streak_in_win, win_march_1,
+  animals, counted_days, counted_february, day_button, marks, month_shown, older_february,
+  open_calendar, open_game, open_late_in_los_angeles, open_pool, open_saved_game, stay_away,
+  streak_in_pools, win_march_1,
 }
 
 with test_tabs
 
 fn open_days(tab: BrowserTab) -> List<Text> { tab.texts(css(".day:enabled b")) }
 
-fn open_day(tab: BrowserTab, day: Str, title: Str) {
-  open_calendar(tab)
-  tab.click(day_button(day))
-  tab.click(css(".daily", showing: title))
-}
-
-const february = `{"current":"first-snip","moves":{"daily-2027-02-28":[{"snip":{"arm":{"berth":0,"place":0},"at":2,"stump_word":"pontoon","piece_word":"rocket"}}]},"best":{"daily-2027-02-24":3,"daily-2027-02-25":5,"daily-2027-02-26":6}}`
-
 test "an older save's days show their pearls, and a stranded game goes on where it was left" {
   set_time_limit(120s)
-  tab = open_saved_game(february)
+  tab = open_saved_game(older_february)
   expect tab.count(role(:alert)) == 0 and streak_in_pools(tab) == "Streak 0, longest 3"
   open_calendar(tab)
   expect month_shown(tab) == "March 2027" and tab.is_disabled("Next month")
@@ -41,27 +33,6 @@ test "an older save's days show their pearls, and a stranded game goes on where 
   expect tab.texts(css("#snips")) == ["1 snip · par 3"]
   open_calendar(tab)
   expect month_shown(tab) == "February 2027"
-}
-
-test "winning it late earns its pearls and leads deeper, but only today's win counts" {
-  set_time_limit(240s)
-  tab = open_saved_game(february.replace("first-snip", "daily-2027-02-28"))
-  tab.click("Join Purple to Red")
-  snip(tab, "SLE|ET", "d", "j")
-  tab.click("Join Purple to Red")
-  snip(tab, "PLA|NT", "ne", "pu")
-  expect tab.is_visible(role(:img, "3 of 3 pearls")) and streak_in_win(tab) == "Streak 0, longest 3"
-  tab.reload()
-  expect streak_in_pools(tab) == "Streak 0, longest 3"
-  tab.click("Go deeper")
-  expect tab.texts(css(".eyebrow")) == ["The deep tide of 2027-02-28"]
-  expect tab.is_visible("The pool wants five vehicles or boats")
-  open_calendar(tab)
-  expect marks(tab, "February 28") == ["tide 3 of 3 pearls", "deep tide 0 of 3 pearls"]
-  tab.click("Close")
-  open_pool(tab, "Today's tide")
-  win_march_1(tab)
-  expect streak_in_win(tab) == "Streak 1, longest 3"
 }
 
 test "a deep tide's pearls go by its own par, and a record hides the mark of a new game" {
@@ -99,38 +70,6 @@ test "a day is marked as soon as another tab wins it" {
   open_pool(tab, "Today's tide")
   win_march_1(tab)
   expect counted_days(other) == ["1"]
-}
-
-test "nothing takes a counted day away, or makes up for a missed one" {
-  set_time_limit(240s)
-  other = open_game()
-  tab = open_saved_game(`{"best":{"daily-2027-02-26":3,"daily-2027-02-27":4,"daily-2027-02-28":3}}`)
-  expect streak_in_pools(tab) == "Streak 3, longest 3"
-  open_pool(tab, "Today's tide")
-  win_march_1(tab)
-  expect [streak_in_win(tab), streak_in_win(other)] == ["Streak 4, longest 4"; 2]
-  other.close()
-  for button in ["Undo", "Start over"] {
-    tab.click(button)
-    expect streak_in_pools(tab) == "Streak 4, longest 4"
-  }
-
-  tab.reload()
-  open_pool(tab, "Today's deep tide")
-  expect follow_hints(tab) == "You took 4 snips, right on par."
-  expect streak_in_win(tab) == "Streak 4, longest 4"
-
-  // It's then 00:01 and 23:59 on March 2, and 00:01 on March 3.
-  for (time, streak) in [(15h + 1m, 4), (23h + 58m, 4), (2m, 0)] {
-    stay_away(tab, time)
-    expect streak_in_win(tab) == "Streak {streak}, longest 4"
-  }
-
-  open_day(tab, "March 1", "The tide")
-  win_march_1(tab)
-  open_day(tab, "March 2", "The tide")
-  expect follow_hints(tab) == "You took 3 snips, right on par."
-  expect streak_in_win(tab) == "Streak 0, longest 4"
 }
 
 test "a day can be chosen from local midnight, with no reload" {

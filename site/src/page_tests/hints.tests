@@ -204,7 +204,7 @@ test "after the player's own move is undone, the hints do as well as after a rel
   expect follow_hints(tab) == "You took 5 snips, 2 over par."
 }
 
-test "so they do when it's made and undone in another tab, while this one is hidden" {
+test "after the player's own move is undone in another tab, a hidden tab's hints do as well as after a reload" {
   set_time_limit(240s)
   tab = open_long_way()
   tab.hide()
@@ -258,7 +258,7 @@ test "hinted moves that Undo brings back after Start over, in either tab, are st
   expect hint_text(tab) == "Snip TEAPOT after TEA. It's a stepping stone to a better cut."
 }
 
-test "so is a single one" {
+test "a single hinted move that Undo brings back after Start over is still hinted" {
   set_time_limit(120s)
   tab = open_game()
   open_pool(tab, "Low tide")

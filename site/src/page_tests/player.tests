@@ -182,3 +182,6 @@ pub fn figures(tab: BrowserTab) -> List<Text> { tab.texts(css("#progress, #snips
 
 // Four days of February count, and the 26th was won late.
 pub const counted_february = `{"current":"first-snip","best":{"daily-2027-02-24":3,"daily-2027-02-25":3,"daily-2027-02-27":3,"deep-2027-02-28":4},"late_best":{"daily-2027-02-26":3}}`
+
+// It was saved before there was a calendar, with three records and a game begun on February 28.
+pub const older_february = `{"current":"first-snip","moves":{"daily-2027-02-28":[{"snip":{"arm":{"berth":0,"place":0},"at":2,"stump_word":"pontoon","piece_word":"rocket"}}]},"best":{"daily-2027-02-24":3,"daily-2027-02-25":5,"daily-2027-02-26":6}}`

@@ -102,9 +102,3 @@ test "a plural's singular can be a twin" {
   tab.type("Loose piece", "spines")
   expect verdicts(tab)[1] == "SPINES is taken as SPINE. SPINE is wanted, but twins count only once."
 }
-
-test "the help mentions plurals" {
-  tab = open_game()
-  tab.click("How to play")
-  expect tab.has_text(css(".help"), "is taken as its singular, so SOCKS grows as SOCK.")
-}

@@ -95,7 +95,7 @@ test "a starfish joins on the last letter of PARSNIP or CAPTAIN, as it does furt
   expect animals(tab) == ["CAPTAIN PARSNIP LETTER CARROT", "", ""]
 }
 
-test "it doesn't in the water beyond the tip" {
+test "a starfish doesn't join in the water beyond another's tip" {
   set_time_limit(120s)
   tab = open_with_parsnip()
   tip = red + Point { x: 184.0 }
