@@ -1,4 +1,4 @@
-import ./helpers { snip }
+import ./helpers { snip_move }
 import ./levels { Level, level_with_id }
 import ./pool { Pool }
 import ./starfish { Starfish }
@@ -25,14 +25,14 @@ test "the advice fits the pool" {
 test "a player who is two joins from a win isn't told to start over" {
   lexicon = load_lexicon()
   moves = [
-    snip(0, 0, "tr|easure", "trial", "measure"),
+    snip_move(0, 0, "tr|easure", "trial", "measure"),
     :release(1),
-    snip(0, 0, "tri|al", "tribal", "madrigal"),
-    snip(0, 0, "tri|bal", "trio", "cymbal"),
+    snip_move(0, 0, "tri|al", "tribal", "madrigal"),
+    snip_move(0, 0, "tri|bal", "trio", "cymbal"),
     :join(2, 1),
-    snip(0, 0, "tr|io", "troop", "arpeggio"),
+    snip_move(0, 0, "tr|io", "troop", "arpeggio"),
     :join(2, 1),
-    snip(0, 0, "tro|op", "trombone", "bebop"),
+    snip_move(0, 0, "tro|op", "trombone", "bebop"),
   ]
 
   game = (level_with_id("solo") else panic("Solo has gone")).start().replayed(moves, lexicon)

@@ -2,11 +2,8 @@ import codec
 import sha256 { sha256 }
 import ./game { snip_count }
 import ./growth { Lexicon, split }
+import ./helpers { DayNumber, numbered_day }
 import ./words { load_lexicon }
-
-const new_year = Date { year: 2027, month: 1, day: 1 }
-
-fn days_after(date: Date, days: Int) -> Date { date.plus_days(days) else panic("no such day") }
 
 // A word that's wanted only since the pool was drawn can end the game early.
 fn expect_won_in_par(level: Level, lexicon: Lexicon) {
@@ -22,7 +19,7 @@ test "every deep tide that there can be has two different arms, and can be won i
   for stock in stocks {
     var seen = Set<List<Text>>()
     for pair in pairs_for(stock, stocks) {
-      level = level_of(new_year, stock.subject, pair)
+      level = level_of(numbered_day(0), stock.subject, pair)
       arms = level.start().pool.words()
       expect arms.size == 2 and arms[0] != arms[1] and seen.add(arms.sorted())
       expect_won_in_par(level, lexicon)
@@ -43,12 +40,9 @@ test "by the game's own rules, no arm was wanted when it was drawn, or gave two 
   }
 }
 
-// From 2026 to a thousand years after 2027.
-type DaysAhead = Int where -365 <= it <= 365_000
-
-test "any date's deep tide has its day's subject, and room for two" (days: DaysAhead) {
+test "any date's deep tide has its day's subject, and room for two" (number: DayNumber) {
   set_time_limit(120s)
-  date = days_after(new_year, days)
+  date = numbered_day(number)
   level = level_on(date)
   expect level.subject == daily.level_on(date).subject and level.subject == daily.subject_on(date)
   expect level.title == "The deep tide of {date}"
@@ -62,9 +56,9 @@ fn outline(date: Date) -> Text {
 }
 
 // Players have games in these pools. If a digest differs, mend the code, and leave the digest.
-test "no two of a leap year are alike, and they stay as they were drawn" {
+test "no two deep tides of a leap year are alike, and they stay as they were drawn" {
   set_time_limit(240s)
-  outlines = List.filled_by(366, day => outline(days_after(new_year, 365 + day)))
+  outlines = List.filled_by(366, day => outline(numbered_day(365 + day)))
   expect Set.of(outlines).size == 366
   expect codec.hex(sha256(outlines.join("\n")))
     == "c0545b89bf88110c1ba16ab1887435c8b50a9f846b12c891d50fa3297bdbac3c"

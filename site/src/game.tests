@@ -1,4 +1,4 @@
-import ./helpers { snip }
+import ./helpers { comet_snip, short_win }
 import ./levels { levels }
 import ./words { load_lexicon }
 
@@ -6,7 +6,7 @@ test "a game counts snips and progress, and ends at the goal" {
   lexicon = load_lexicon()
   var game = levels[0].start()
   expect game.progress() == 4
-  expect game.play(snip(0, 1, "plan|et", "plank", "comet"), lexicon)
+  expect game.play(comet_snip, lexicon)
   expect game.progress() == 4 and not game.is_won()
   expect game.play(:join(2, 1), lexicon)
   expect game.winner() == 1 and game.snips() == 1 and game.progress() == 5
@@ -14,13 +14,13 @@ test "a game counts snips and progress, and ends at the goal" {
 }
 
 test "a replay stops at the first move that's refused" {
-  moves: List<Move> = [:release(1), :release(0), snip(0, 1, "plan|et", "plank", "comet")]
+  moves: List<Move> = [:release(1), :release(0), comet_snip]
   expect levels[0].start().replayed(moves, load_lexicon()).moves == [:release(1)]
 }
 
 test "a replay stops at a win, and moves that go on after it aren't a way to win" {
   (start, lexicon) = (levels[0].start(), load_lexicon())
-  moves: List<Move> = [snip(0, 1, "plan|et", "plank", "comet"), :join(2, 1), :release(0)]
+  moves: List<Move> = short_win + [:release(0)]
   expect start.replayed(moves, lexicon).moves == moves[..2]
   expect [0, 1, 2, 3].map(count => start.is_won_by(moves[..count], lexicon))
     == [false, false, true, false]

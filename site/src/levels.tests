@@ -1,5 +1,6 @@
 import ./growth { Side }
-import ./pool { Arm, Move, Snip }
+import ./helpers { cut_of, snip_move }
+import ./pool { Arm, Move }
 import ./words { load_lexicon }
 
 fn number(text: Str) -> Int { text.to_int() else panic("{text} is no number") }
@@ -10,8 +11,8 @@ fn move_for(step: Str, pool: Pool) -> Move {
     ["join", from, into] => :join(number(from), number(into))
     ["release", berth] => :release(number(berth))
     [cut, stump_word, piece_word] => {
-      at = cut.find('|') else panic("{cut} has no bar")
-      :snip(Snip { arm: arm_of(cut.replace("|", ""), pool), at, stump_word, piece_word })
+      Arm { berth, place } = arm_of(cut_of(cut).word(), pool)
+      snip_move(berth, place, cut, stump_word, piece_word)
     }
     else => panic("{step} isn't a step")
   }

@@ -1,4 +1,4 @@
-import ./helpers
+import ./helpers { day, long_win, short_win }
 import ./levels { levels }
 import ./words { load_lexicon }
 
@@ -97,7 +97,7 @@ test "each pool keeps what can be read of its own, whatever else is damaged" (
   }
 }
 
-test "so it does where a whole part of the save is junk" (junk: Junk) {
+test "a section that is all junk costs the other sections nothing" (junk: Junk) {
   expect logbook_in("\{\"moves\":{junk.text()},\"best\":\{\"solo\":4\}\}").best.get("solo") == 4
   expect logbook_in("\{\"best\":{junk.text()},\"moves\":\{\"solo\":[\{\"release\":1\}]\}\}").moves
       .get("solo")
@@ -144,7 +144,7 @@ test "a loss is told of exactly when a section is there but unread, and the othe
     == Logbook { ..json.decode<Logbook>(rest), has_lost_progress: is_lost }
 }
 
-test "so it is when any object in a save has a name that means nothing there" {
+test "a name that means nothing is a loss, in any object of a save" {
   sound = save_after([])
   for at, byte in sound.bytes {
     if byte != '{' { continue }
@@ -163,28 +163,24 @@ test "another way to write the same save is no loss" {
   expect not is_damaged(text) and logbook_in(text) == logbook_in(sound)
 }
 
-fn march(day: Int) -> Date { Date.of(2027, 3, day) else panic("no such day") }
-
 // The logbook takes any game for any pool, so these are games of First snip, in one snip or two.
 fn Logbook.win(edit self, id: Str, snips: Int, today: Date) {
-  detour: List<Move> = [helpers.snip(0, 3, "cand|le", "candy", "apple"), :release(2)]
-  way: List<Move> = [helpers.snip(0, 1, "plan|et", "plank", "comet"), :join(2, 1)]
-  game = levels[0].start().replayed(if snips == 1 { way } else { detour + way }, load_lexicon())
+  game = levels[0].start().replayed(if snips == 1 { short_win } else { long_win }, load_lexicon())
   expect @keep(id, copy (@moves.get(id) else []), game, today)
 }
 
 test "a tide that's won early or late has a record, but not among the wins on the day" {
   var logbook = Logbook()
   id = each("daily-2027-03-02", "deep-2027-03-02")
-  logbook.win(id, 1, march(each(1, 3)))
+  logbook.win(id, 1, day(each("2027-03-01", "2027-03-03")))
   expect logbook.record(id) == 1 and logbook.best.is_empty()
 }
 
 test "a tide's record is the better of its wins on the day and later, and the first is kept" {
   var logbook = Logbook()
   (on_the_day, later) = each((1, 2), (2, 1))
-  logbook.win("deep-2027-03-02", on_the_day, march(2))
-  logbook.win("deep-2027-03-02", later, march(3))
+  logbook.win("deep-2027-03-02", on_the_day, day("2027-03-02"))
+  logbook.win("deep-2027-03-02", later, day("2027-03-03"))
   expect logbook.record("deep-2027-03-02") == 1
   expect logbook.best.get("deep-2027-03-02") == on_the_day
 }

@@ -1,4 +1,4 @@
-fn day(text: Str) -> Date { Date.parse(text) else panic("{text} is no date") }
+import ./helpers { day }
 
 test "the calendar opens at the open pool's month only if it has that day" {
   opened = ["2026-01-01", "2027-02-28", "2025-12-31", "2027-04-01"].map(open => {

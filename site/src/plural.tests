@@ -13,7 +13,7 @@ test "a plural adds S, adds ES after six endings, or turns Y into IES" {
   expect singulars("tansies skies") == "tansy sky"
 }
 
-test "nothing else is a plural" {
+test "no other ending makes a plural" {
   expect singulars("plankes monthes plankss sockies planked wolves s es ies") == "- - - - - - - - -"
 }
 

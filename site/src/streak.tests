@@ -16,7 +16,7 @@ test "a player whose date goes back, as on a flight east over the Pacific, keeps
 }
 
 // Each mark is a day, and the last is today.
-test "it matches a row of marks that's split at each missed day" (marks: List<Bool>) {
+test "a streak matches a row of marks that's split at each missed day" (marks: List<Bool>) {
   row = marks.map(is_counted => if is_counted { "x" } else { " " }).join("")
   current = (row.strip_suffix(" ") else row).split(' ').list().last()?.size else 0
   longest = row.split(' ').list().map(run => run.size).max() else 0

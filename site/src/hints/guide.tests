@@ -139,7 +139,7 @@ test "the hints keep to one way, and nothing that's taken back makes it longer" 
 }
 
 // Drawn lists are mostly short, so this tries every sequence of a few deeds.
-test "so it is for every short game" {
+test "in every short game, nothing that's taken back makes the hints' way longer" {
   set_time_limit(120s)
   for seed in 0..4 { try_all(Player { seed: u8(seed) }, 6) }
 }
@@ -187,7 +187,7 @@ test "the hints win each pool in par, though a blunder is made and undone before
   expect_hints_win_in_par(levels)
 }
 
-test "so they do a deep tide" {
+test "the hints win a deep tide in par, though a blunder is made and undone before every move" {
   set_time_limit(240s)
   ids = ["deep-2026-01-01", "deep-2027-03-01", "deep-2027-03-10"]
   expect_hints_win_in_par(ids.map(id => level_with_id(id) else panic("{id} is no pool")))

@@ -1,4 +1,4 @@
-import ../helpers
+import ../helpers { long_win }
 import ../levels { Level, Room, level_with_id, levels }
 import ../subjects { Subject }
 import ../words { load_lexicon }
@@ -63,12 +63,5 @@ test "a known way stops at the win, if its stepping stone has become wanted" {
 test "a known way that doesn't win, or is longer than the search's, isn't taken" {
   set_time_limit(120s)
   (game, lexicon) = (levels[0].start(), load_lexicon())
-  long_way: List<Move> = [
-    helpers.snip(0, 3, "cand|le", "candy", "apple"),
-    :release(2),
-    helpers.snip(0, 1, "plan|et", "plank", "comet"),
-    :join(2, 1),
-  ]
-
-  expect plan(game, lexicon, long_way[..each(1, 4)]) == plan(game, lexicon)
+  expect plan(game, lexicon, long_win[..each(1, 4)]) == plan(game, lexicon)
 }

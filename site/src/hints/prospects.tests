@@ -10,7 +10,7 @@ test "the search tries the cuts that the game offers" {
   expect cuts_of("planet", "planet plank", "plank") == []
 }
 
-test "so it does for an arm that isn't in the list" {
+test "the search tries the game's cuts for an arm that isn't in the list" {
   expect cuts_of("planet", "plank comet", "comet") == [4]
 }
 

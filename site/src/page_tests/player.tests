@@ -1,5 +1,6 @@
 // Steps and questions that the page's tests share. This is the only file here with no tests.
 import test_tabs { BrowserTab, css, open_blank_tab, wait }
+import ../helpers { cut_of }
 import ../picture/point { Point }
 
 // These tests don't watch the animation, so a few frames are enough.
@@ -17,10 +18,9 @@ pub fn open_saved_game(text: Str) -> BrowserTab {
   tab
 }
 
-// The cut is written as in "PLAN|ET".
 pub fn choose_cut(tab: BrowserTab, cut: Str) {
-  tab.click(css(".arms .arm", text: cut.replace("|", "")))
-  tab.click("Snip after {cut.cut('|').0}")
+  tab.click(css(".arms .arm", text: cut_of(cut).word()))
+  tab.click("Snip after {cut_of(cut).stump}")
 }
 
 pub fn snip(tab: BrowserTab, cut: Str, stump: Str, piece: Str) {

@@ -1,7 +1,7 @@
 // Undo, Start over, and the offer to undo Start over.
 import json
 import test_tabs { BrowserTab, css }
-import ../helpers
+import ../helpers { snip_move }
 import ../pool { Move }
 import ./player {
   animals, figures, open_game, open_pool, open_saved_game, records, save_unheard, saved_text, snip,
@@ -54,11 +54,11 @@ test "Undo brings back a win, and keeps the keyboard for the next press" {
 
 // MANGO has become wanted since this game was played, so it now wins before its last snip.
 const mango_day: List<Move> = [
-  helpers.snip(0, 0, "cyc|le", "cyclamen", "apple"),
+  snip_move(0, 0, "cyc|le", "cyclamen", "apple"),
   :join(1, 0),
-  helpers.snip(0, 2, "wa|gon", "walnut", "tarragon"),
+  snip_move(0, 2, "wa|gon", "walnut", "tarragon"),
   :join(1, 0),
-  helpers.snip(0, 1, "man|go", "mangrove", "ginkgo"),
+  snip_move(0, 1, "man|go", "mangrove", "ginkgo"),
 ]
 
 // The game is cut short, won, or has a refused move at its end. Its record is missing, worse than

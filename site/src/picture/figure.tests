@@ -1,4 +1,4 @@
-import ../helpers
+import ../helpers { comet_snip, cut_of }
 import ../levels { levels }
 import ../words { load_lexicon }
 
@@ -14,7 +14,7 @@ fn spelled(limb: Limb) -> Text {
 }
 
 fn drawn(stump_typed: Str, piece_typed: Str) -> List<Text> {
-  cut = Cut { stump: "plan", piece: "et" }
+  cut = cut_of("plan|et")
   open = Draft { arm: Arm { berth: 0, place: 1 }, word: "planet", cut, stump_typed, piece_typed }
   figures(levels[0].start(), open, load_lexicon())
     .map(figure => figure?.limbs.map(spelled).join(" ") else "")
@@ -48,7 +48,7 @@ test "the old word isn't shown as wanted, and nonsense can't outgrow the berth" 
 
 test "anything at all can be typed" (stump_typed: Text, piece_typed: Text) {
   lexicon = words.lexicon_of("plank planet comet")
-  cut = Cut { stump: "plan", piece: "et" }
+  cut = cut_of("plan|et")
   open = Draft { arm: Arm { berth: 0, place: 1 }, word: "planet", cut, stump_typed, piece_typed }
   expect figures(levels[0].start(), open, lexicon).all(figure => figure is not none)
 }
@@ -66,7 +66,7 @@ fn inward_words(game: Game) -> List<Text> {
 
 test "words read outward in play, and after a win those that would be upside down read inward" {
   lexicon = load_lexicon()
-  game = levels[0].start().replayed([helpers.snip(0, 1, "plan|et", "plank", "comet")], lexicon)
+  game = levels[0].start().replayed([comet_snip], lexicon)
   expect inward_words(game) == []
   expect inward_words(game.replayed([:join(2, 1)], lexicon))
     == ["CANDLE", "SHELL", "VENUS*", "COMET*"]
