@@ -1,7 +1,7 @@
 // What the canvas paints, by the color at chosen points.
 import test_tabs { BrowserTab, TestColor, css, wait }
 import ../picture/point { Point, polar }
-import ./player { blue, choose_cut, open_game, pixel_of, purple, red, snip }
+import ./player { blue, choose_cut, open_game, pixel_of, purple, red, win_first_snip }
 
 with test_tabs
 
@@ -54,8 +54,7 @@ test "a loose piece drifts to the free berth, turns gold, and goes back on Cance
 test "with reduced motion, the winner is in the middle at once" {
   tab = open_game()
   tab.set_reduced_motion(true)
-  snip(tab, "PLAN|ET", "k", "com")
-  tab.click("Join Blue to Purple")
+  win_first_snip(tab)
   wait(500ms)
   expect [-90.0, -18.0, 54.0, 126.0, 198.0].all(angle => {
     paint_at(tab, Point { y: 10.0 } + on_arm(Point {}, angle, 62.0) * 1.55) == "gold"

@@ -1,8 +1,9 @@
 // Saves that are damaged, and those that only look it.
 import test_tabs { BrowserTab, css, role }
 import ./player {
-  animals, counted_days, marks, open_calendar, open_game, open_pool, open_saved_game, records,
-  save_unheard, saved_text, snip, stay_away, streak_in_pools, streak_in_win, win_march_1,
+  animals, counted_days, first_animals, grow_comet, marks, open_calendar, open_game, open_pool,
+  open_saved_game, records, save_unheard, saved_text, snip, stay_away, streak_in_pools,
+  streak_in_win, win_march_1, with_comet,
 }
 
 with test_tabs
@@ -54,7 +55,7 @@ test "a save that's cut short starts afresh, and its text is kept" {
 test "whatever saves over damaged text keeps a copy, even if this tab never saw the damage" {
   set_time_limit(240s)
   tab = open_game()
-  snip(tab, "PLAN|ET", "k", "com")
+  grow_comet(tab)
   damaged = saved_text(tab).replace(`"best":{}`, `"best":{"solo":"lots"}`)
   save_unheard(tab, damaged)
   match each("Release Red", "Undo", "Start over", "Solo") {
@@ -111,7 +112,7 @@ test "a save's strange sections aren't guessed at, and its others are read" {
   set_time_limit(120s)
   tab = open_saved_game(misspelled_sections)
   expect tab.texts(role(:alert)) == ["Some of your saved progress couldn't be read."]
-  expect animals(tab) == ["PICNIC PLANET SPADE CANDLE SHELL", "MOON STAR ORBIT VENUS", ""]
+  expect animals(tab) == first_animals
   expect records(tab)[2] == "Best 2, par 2" and streak_in_pools(tab) == "Streak 1, longest 1"
   open_calendar(tab)
   tab.click("Previous month")
@@ -175,10 +176,10 @@ test "a move that the rules refuse, or a pool that there isn't, is no loss" {
 test "a saved move that breaks the rules is left out" {
   set_time_limit(120s)
   tab = open_game()
-  snip(tab, "PLAN|ET", "k", "com")
+  grow_comet(tab)
   tab.store(:local, "logbook", saved_text(tab).replace("comet", "earth"))
   tab.reload()
-  expect animals(tab) == ["PICNIC PLANET SPADE CANDLE SHELL", "MOON STAR ORBIT VENUS", ""]
+  expect animals(tab) == first_animals
 }
 
 // The release of a free berth is refused, though the join after it would have won.
@@ -207,7 +208,7 @@ test "saved text that's damaged, or names no pool, opens the first pool" {
     each(older_logbook.first_bytes(60), `{"current":"daily-2027-02-30"}`),
   )
   tab.reload()
-  snip(tab, "PLAN|ET", "k", "com")
+  grow_comet(tab)
   tab.reload()
-  expect animals(tab) == ["PICNIC PLANK SPADE CANDLE SHELL", "MOON STAR ORBIT VENUS", "COMET"]
+  expect animals(tab) == with_comet
 }

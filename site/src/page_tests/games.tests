@@ -1,6 +1,9 @@
 // Games played by the panel's buttons: their moves, figures and wins.
 import test_tabs { css, role }
-import ./player { animals, choose_cut, figures, follow_hints, open_game, open_pool, snip }
+import ./player {
+  animals, choose_cut, figures, follow_hints, grow_comet, open_game, open_pool, snip, waste_a_snip,
+  win_first_snip,
+}
 
 with test_tabs
 
@@ -9,7 +12,7 @@ test "the first pool is won by a snip and a join" {
   expect tab.is_visible("The pool wants five space words")
   expect figures(tab) == ["4 of 5 on one starfish", "0 snips · par 1"]
   expect tab.count(css(".pips .lit")) == 4
-  snip(tab, "PLAN|ET", "k", "com")
+  grow_comet(tab)
   expect tab.texts(css(".notice")) == ["Join Blue to Purple, and the pool has its five."]
   expect not tab.is_visible("Join Blue to Red")
   tab.click("Join Blue to Purple")
@@ -37,10 +40,8 @@ test "twins on one starfish count once" {
 
 test "a longer way round earns fewer pearls" {
   tab = open_game()
-  snip(tab, "CAND|LE", "y", "app")
-  tab.click("Release Blue")
-  snip(tab, "PLAN|ET", "k", "com")
-  tab.click("Join Blue to Purple")
+  waste_a_snip(tab)
+  win_first_snip(tab)
   expect tab.is_visible("You took 2 snips, 1 over par.")
     and tab.is_visible(role(:img, "2 of 3 pearls"))
 }

@@ -1,8 +1,8 @@
 // What the hints say, and the way that they keep to.
 import test_tabs { BrowserTab, css }
 import ./player {
-  animals, choose_cut, follow_hints, follow_one_hint, hint_text, obey, open_game, open_pool, snip,
-  verdicts,
+  animals, choose_cut, follow_hints, follow_one_hint, grow_apple, hint_text, obey, open_game,
+  open_pool, snip, verdicts,
 }
 
 with test_tabs
@@ -110,7 +110,7 @@ test "a hint doesn't lead back into a release that was undone" {
 test "a hint doesn't lead back into a snip after Start over" {
   set_time_limit(120s)
   tab = open_game()
-  snip(tab, "CAND|LE", "y", "app")
+  grow_apple(tab)
   tab.click("Hint")
   tab.click("Start over")
   expect follow_hints(tab) == "You took 1 snip, right on par."

@@ -2,6 +2,7 @@
 import test_tabs { css }
 import ./player {
   animals, choose_cut, open_game, open_pool, saved_text, snip, streak_in_win, type_both, verdicts,
+  with_comet,
 }
 
 with test_tabs
@@ -17,11 +18,10 @@ test "the fields keep their plurals, and the singulars grow and are saved" {
   ]
   expect tab.value("Stump") == "ks" and tab.value("Loose piece") == "comets"
   tab.click("Grow both")
-  grown: List<Text> = ["PICNIC PLANK SPADE CANDLE SHELL", "MOON STAR ORBIT VENUS", "COMET"]
-  expect animals(tab) == grown
+  expect animals(tab) == with_comet
   expect saved_text(tab).contains(`"stump_word":"plank","piece_word":"comet"`)
   tab.reload()
-  expect animals(tab) == grown
+  expect animals(tab) == with_comet
   tab.click("Join Blue to Purple")
   expect tab.texts(css(".victory [role=status]")) == ["You took 1 snip, right on par."]
 }

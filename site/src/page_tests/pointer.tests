@@ -1,7 +1,9 @@
 // Clicks, drags and touches on the canvas.
 import test_tabs { BrowserTab, css, wait }
 import ../picture/point { Point, polar }
-import ./player { animals, blue, open_game, open_pool, pixel_of, purple, red, snip }
+import ./player {
+  animals, blue, grow_apple, grow_comet, open_game, open_pool, pixel_of, purple, red, snip,
+}
 
 with test_tabs
 
@@ -39,7 +41,7 @@ test "a click on an arm makes the nearest cut that's offered" {
 test "a click on an arm in a full pool makes no cut, and says why" {
   set_time_limit(120s)
   tab = open_game()
-  snip(tab, "CAND|LE", "y", "app")
+  grow_apple(tab)
   wait(3s)
   drag(tab, on_planet(4.0), on_planet(4.0))
   expect tab.has_text(css(".cutter"), "There's no room for a loose piece.")
@@ -49,7 +51,7 @@ test "a click on an arm in a full pool makes no cut, and says why" {
 test "a starfish that's dropped on another joins it, if their arms fit" {
   set_time_limit(120s)
   tab = open_game()
-  snip(tab, "PLAN|ET", "k", "com")
+  grow_comet(tab)
   wait(3s)
   before = animals(tab)
   drag(tab, blue, red)
@@ -152,7 +154,7 @@ test "a drag that began in one pool releases nothing in the next" {
 test "a press that's let go after the pool is won opens no cut" {
   set_time_limit(120s)
   tab = open_game()
-  snip(tab, "PLAN|ET", "k", "com")
+  grow_comet(tab)
   wait(3s)
   point_at(tab, on_planet(3.0))
   tab.pointer_down()
@@ -164,7 +166,7 @@ test "a press that's let go after the pool is won opens no cut" {
 test "any change to the pool calls off a click or a drag" {
   set_time_limit(240s)
   tab = open_game()
-  snip(tab, "CAND|LE", "y", "app")
+  grow_apple(tab)
   wait(3s)
   point_at(tab, on_planet(3.0))
   tab.pointer_down()
@@ -208,7 +210,7 @@ test "hovering shows where a click would cut, unless the pool is full" {
   wait(1s)
   expect [1.0, 2.0, 3.0, 4.0].map(letters => has_blade(tab, letters)) == [false, true, false, false]
   expect tab.count(css("#pool.cutting")) == 1
-  snip(tab, "CAND|LE", "y", "app")
+  grow_apple(tab)
   wait(3s)
   point_at(tab, on_planet(2.0))
   wait(1s)

@@ -1,13 +1,16 @@
 // The games and records that are kept between visits.
 import test_tabs { css, role }
-import ./player { animals, open_game, open_pool, records, snip }
+import ./player {
+  animals, grow_apple, grow_comet, open_game, open_pool, records, snip, waste_a_snip,
+  win_first_snip,
+}
 
 with test_tabs
 
 test "a game outlasts a reload and a visit to another pool" {
   set_time_limit(120s)
   tab = open_game()
-  snip(tab, "PLAN|ET", "k", "com")
+  grow_comet(tab)
   open_pool(tab, "Two for one")
   tab.reload()
   expect animals(tab) == ["OTTER WALLET ZEBRA HORSE", "", ""]
@@ -20,11 +23,9 @@ test "a game outlasts a reload and a visit to another pool" {
 test "a win is recorded, a worse one doesn't replace it, and the next pool follows" {
   set_time_limit(120s)
   tab = open_game()
-  snip(tab, "PLAN|ET", "k", "com")
-  tab.click("Join Blue to Purple")
+  win_first_snip(tab)
   tab.click("Start over")
-  snip(tab, "CAND|LE", "y", "app")
-  tab.click("Release Blue")
+  waste_a_snip(tab)
   snip(tab, "PLAN|ET", "k", "rock")
   tab.click("Join Blue to Purple")
   tab.click("Next pool")
@@ -39,11 +40,10 @@ test "a win is recorded, a worse one doesn't replace it, and the next pool follo
 test "a better win replaces a record, in its own pool alone, and outlasts Undo and a reload" {
   set_time_limit(120s)
   tab = open_game()
-  snip(tab, "CAND|LE", "y", "app")
+  grow_apple(tab)
   expect records(tab) == ["Par 1", "Par 1", "Par 2"]
   tab.click("Release Blue")
-  snip(tab, "PLAN|ET", "k", "com")
-  tab.click("Join Blue to Purple")
+  win_first_snip(tab)
   open_pool(tab, "Two for one")
   snip(tab, "WAL|LET", "rus", "pig")
   tab.click("Join Purple to Red")
@@ -51,8 +51,7 @@ test "a better win replaces a record, in its own pool alone, and outlasts Undo a
 
   open_pool(tab, "First snip")
   tab.click("Start over")
-  snip(tab, "PLAN|ET", "k", "com")
-  tab.click("Join Blue to Purple")
+  win_first_snip(tab)
   tab.click("Undo")
   tab.reload()
   expect records(tab) == ["Best 1, par 1", "Best 1, par 1", "Par 2"]
@@ -61,7 +60,6 @@ test "a better win replaces a record, in its own pool alone, and outlasts Undo a
 test "the game goes on when storage is full" {
   tab = open_game()
   tab.set_storage_full(true)
-  snip(tab, "PLAN|ET", "k", "com")
-  tab.click("Join Blue to Purple")
+  win_first_snip(tab)
   expect tab.is_visible("You took 1 snip, right on par.")
 }

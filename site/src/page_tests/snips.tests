@@ -1,6 +1,6 @@
 // Choosing a cut, peeking at its words, and how long a half-typed snip lasts.
 import test_tabs { css, role }
-import ./player { animals, choose_cut, open_game, open_pool, snip }
+import ./player { animals, choose_cut, grow_comet, open_game, open_pool, snip }
 
 with test_tabs
 
@@ -92,7 +92,7 @@ test "Peek lists thirty words, the wanted and the shortest first, and counts the
 
 test "a full pool offers no cuts" {
   tab = open_game()
-  snip(tab, "PLAN|ET", "k", "com")
+  grow_comet(tab)
   tab.click("PICNIC")
   expect tab.count(css(".scissors")) == 0
   expect tab.has_text(css(".cutter"), "There's no room for a loose piece.")

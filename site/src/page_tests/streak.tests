@@ -3,7 +3,7 @@ import test_tabs { BrowserTab, css, role }
 import ./player {
   animals, begin_march_1, day_button, finish_march_1, follow_hints, marks, older_february,
   open_calendar, open_game, open_late_in_los_angeles, open_pool, open_saved_game, saved_text, snip,
-  stay_away, streak_in_pools, streak_in_win, win_march_1,
+  stay_away, streak_in_pools, streak_in_win, win_first_snip, win_march_1,
 }
 
 with test_tabs
@@ -51,8 +51,7 @@ test "Undo that brings back a win doesn't make its day count, but the winning mo
 test "one of the twelve pools doesn't count, and its win shows no streak" {
   set_time_limit(120s)
   tab = open_game()
-  snip(tab, "PLAN|ET", "k", "com")
-  tab.click("Join Blue to Purple")
+  win_first_snip(tab)
   expect tab.is_visible("The pool has its five") and streak_in_win(tab) == ""
   expect streak_in_pools(tab) == "Streak 0, longest 0"
 }

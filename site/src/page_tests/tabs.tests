@@ -1,17 +1,20 @@
 // Two tabs that share one game, even where one has missed the other's saves.
 import test_tabs { BrowserTab, css }
-import ./player { animals, choose_cut, open_game, records, save_unheard, saved_text, snip }
+import ./player {
+  animals, choose_cut, grow_apple, grow_comet, open_game, records, save_unheard, saved_text, snip,
+  waste_a_snip,
+}
 
 with test_tabs
 
 test "two tabs take turns at one game, and both see its record" {
   set_time_limit(120s)
   (tab, other) = (open_game(), open_game())
-  snip(tab, "CAND|LE", "y", "app")
+  grow_apple(tab)
   other.click("Release Blue")
   snip(other, "PLAN|ET", "k", "buck")
   tab.click("Undo")
-  snip(tab, "PLAN|ET", "k", "com")
+  grow_comet(tab)
   other.click("Join Blue to Purple")
   for window in [tab, other] {
     expect animals(window) == ["PICNIC PLANK SPADE CANDY SHELL", "MOON STAR ORBIT VENUS COMET", ""]
@@ -31,7 +34,7 @@ test "a move in another tab shows here, and drops the snip that was being typed"
 test "a win is recorded under its own pool, though another tab has opened a different one" {
   set_time_limit(120s)
   tab = open_game()
-  snip(tab, "PLAN|ET", "k", "com")
+  grow_comet(tab)
   save_unheard(tab, saved_text(tab).replace(`"current":""`, `"current":"paint-box"`))
   tab.click("Join Blue to Purple")
   expect records(tab) == ["Best 1, par 1", "Par 1", "Par 2"]
@@ -40,9 +43,8 @@ test "a win is recorded under its own pool, though another tab has opened a diff
 // Another tab has snipped PLANET, and this one hasn't heard.
 fn open_stale_game() -> BrowserTab {
   tab = open_game()
-  snip(tab, "CAND|LE", "y", "app")
-  tab.click("Release Blue")
-  snip(tab, "PLAN|ET", "k", "com")
+  waste_a_snip(tab)
+  grow_comet(tab)
   further = saved_text(tab)
   tab.click("Undo")
   save_unheard(tab, further)

@@ -4,7 +4,8 @@ import test_tabs { BrowserTab, css }
 import ../helpers { snip_move }
 import ../pool { Move }
 import ./player {
-  animals, figures, open_game, open_pool, open_saved_game, records, save_unheard, saved_text, snip,
+  animals, figures, first_animals, grow_comet, open_game, open_pool, open_saved_game, records,
+  save_unheard, saved_text, win_first_snip, with_comet,
 }
 
 with test_tabs
@@ -13,10 +14,10 @@ test "Undo takes back one move, and Start over takes back all of them" {
   tab = open_game()
   start = animals(tab)
   expect tab.is_disabled("Undo")
-  snip(tab, "PLAN|ET", "k", "com")
+  grow_comet(tab)
   tab.click("Release Red")
   tab.click("Undo")
-  expect animals(tab) == ["PICNIC PLANK SPADE CANDLE SHELL", "MOON STAR ORBIT VENUS", "COMET"]
+  expect animals(tab) == with_comet
   tab.click("Join Blue to Purple")
   tab.click("Start over")
   expect animals(tab) == start and figures(tab)[1] == "0 snips · par 1"
@@ -25,7 +26,7 @@ test "Undo takes back one move, and Start over takes back all of them" {
 test "Undo brings back what Start over erased, and then takes back one move at a time" {
   set_time_limit(120s)
   tab = open_game()
-  snip(tab, "PLAN|ET", "k", "com")
+  grow_comet(tab)
   tab.click("Release Red")
   tab.click("Start over")
   expect tab.is_enabled("Undo") and tab.is_disabled("Start over")
@@ -35,7 +36,7 @@ test "Undo brings back what Start over erased, and then takes back one move at a
   tab.click("Hint")
   expect tab.texts(css(".hint")) == ["Join Blue to Purple."]
   tab.click("Undo")
-  expect animals(tab) == ["PICNIC PLANK SPADE CANDLE SHELL", "MOON STAR ORBIT VENUS", "COMET"]
+  expect animals(tab) == with_comet
   tab.click("Undo")
   expect figures(tab)[1] == "0 snips · par 1" and tab.is_disabled("Undo")
 }
@@ -43,8 +44,7 @@ test "Undo brings back what Start over erased, and then takes back one move at a
 test "Undo brings back a win, and keeps the keyboard for the next press" {
   set_time_limit(120s)
   tab = open_game()
-  snip(tab, "PLAN|ET", "k", "com")
-  tab.click("Join Blue to Purple")
+  win_first_snip(tab)
   tab.click("Start over")
   tab.press_in("Undo", "enter")
   expect tab.is_visible("You took 1 snip, right on par.") and tab.is_focused("Undo")
@@ -79,7 +79,7 @@ test "Start over and then Undo leaves any game, and any record, exactly as it wa
 
 fn open_erased_game() -> BrowserTab {
   tab = open_game()
-  snip(tab, "PLAN|ET", "k", "com")
+  grow_comet(tab)
   tab.click("Start over")
   tab
 }
@@ -98,7 +98,7 @@ test "Start over can't be undone once the pool changes or is left, in either tab
     open_pool(window, "First snip")
   }
 
-  expect animals(tab) == ["PICNIC PLANET SPADE CANDLE SHELL", "MOON STAR ORBIT VENUS", ""]
+  expect animals(tab) == first_animals
   expect tab.is_disabled("Undo")
 }
 
