@@ -1,7 +1,7 @@
 // What the canvas paints, by the color at chosen points.
 import test_tabs { BrowserTab, TestColor, css, wait }
 import ../picture/point { Point, polar }
-import ./player { blue, choose_cut, open_game, pixel_of, purple, red, win_first_snip }
+import ./player { blue, choose_cut, lone_body, open_game, pixel_of, purple, red, win_first_snip }
 
 with test_tabs
 
@@ -33,21 +33,18 @@ test "each starfish is drawn in its berth, with its wanted arms in gold" {
   expect paint_at(tab, blue) == "water"
 }
 
-// A starfish with one arm has its body a little to the left of its berth.
-const comet = blue - Point { x: 35.0 }
-
 test "a loose piece drifts to the free berth, turns gold, and goes back on Cancel" {
   tab = open_game()
   choose_cut(tab, "PLAN|ET")
   wait(3s)
-  expect paint_at(tab, on_arm(comet, 0.0, 47.0)) == "blue"
+  expect paint_at(tab, on_arm(lone_body(blue), 0.0, 47.0)) == "blue"
   expect paint_at(tab, on_arm(red, 0.0, 62.0)) == "red"
   tab.type("Loose piece", "com")
   wait(3s)
-  expect paint_at(tab, on_arm(comet, 0.0, 47.0)) == "gold"
+  expect paint_at(tab, on_arm(lone_body(blue), 0.0, 47.0)) == "gold"
   tab.click("Cancel")
   wait(3s)
-  expect paint_at(tab, on_arm(comet, 0.0, 47.0)) == "water"
+  expect paint_at(tab, on_arm(lone_body(blue), 0.0, 47.0)) == "water"
   expect paint_at(tab, on_arm(red, -18.0, 62.0)) == "gold"
 }
 

@@ -182,6 +182,9 @@ pub const red = Point { x: -205.0, y: -140.0 }
 pub const purple = Point { x: 205.0, y: -140.0 }
 pub const blue = Point { x: 0.0, y: 180.0 }
 
+// A starfish with one arm has its body a little to the left of its berth.
+pub fn lone_body(berth: Point) -> Point { berth - Point { x: 35.0 } }
+
 // --- Moves in First snip ---
 
 // First snip's starfish at the start, and once COMET has grown.

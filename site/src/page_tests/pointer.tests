@@ -2,7 +2,8 @@
 import test_tabs { BrowserTab, css, wait }
 import ../picture/point { Point, polar }
 import ./player {
-  animals, blue, grow_apple, grow_comet, open_game, open_pool, pixel_of, purple, red, snip,
+  animals, blue, grow_apple, grow_comet, lone_body, open_game, open_pool, pixel_of, purple, red,
+  snip,
 }
 
 with test_tabs
@@ -14,27 +15,46 @@ fn point_at(tab: BrowserTab, target: Point) {
   tab.point_at(css("#pool"), pixel.x, pixel.y)
 }
 
-fn drag(tab: BrowserTab, from: Point, to: Point) {
+// Presses at one spot and moves to another, without letting go.
+fn hold(tab: BrowserTab, from: Point, to: Point) {
   point_at(tab, from)
   tab.pointer_down()
   point_at(tab, to)
+}
+
+fn drag(tab: BrowserTab, from: Point, to: Point) {
+  hold(tab, from, to)
   tab.pointer_up()
 }
 
-// PLANET points 18 degrees above the level. Its letters begin 27 units out, and are 20 wide.
-fn on_planet(letters: F64) -> Point { red + polar((-18.0).to_radians(), 27.0 + 20.0 * letters) }
+// A label is a dark bar above the pointer.
+fn has_label(tab: BrowserTab, spot: Point) -> Bool {
+  wait(1s)
+  pixel = pixel_of(tab, spot)
+  color = tab.color_at(css("#pool"), pixel.x, pixel.y - 49.0)
+  color.a > 200 and max(color.r, color.b) < 90
+}
+
+// The spot after some letters of an arm of Red's that points this many degrees below the level.
+// Letters begin 27 units out, and are 20 wide.
+fn on_red(degrees: F64, letters: F64) -> Point {
+  red + polar(degrees.to_radians(), 27.0 + 20.0 * letters)
+}
+
+// The way that PLANET points.
+const planet = -18.0
 
 test "a click on an arm makes the nearest cut that's offered" {
   set_time_limit(120s)
   tab = open_game()
-  drag(tab, on_planet(3.3), on_planet(3.4))
+  drag(tab, on_red(planet, 3.3), on_red(planet, 3.4))
   expect tab.texts(css(".spelling b")) == ["PLA", "NET"] and tab.is_focused("Stump")
   tab.type("Stump", "y")
-  drag(tab, on_planet(2.0), on_planet(2.0))
+  drag(tab, on_red(planet, 2.0), on_red(planet, 2.0))
   expect tab.value("Stump") == "y"
   tab.press("escape")
   wait(3s)
-  drag(tab, on_planet(5.2), on_planet(5.2))
+  drag(tab, on_red(planet, 5.2), on_red(planet, 5.2))
   expect tab.texts(css(".spelling b")) == ["PLAN", "ET"]
 }
 
@@ -43,7 +63,7 @@ test "a click on an arm in a full pool makes no cut, and says why" {
   tab = open_game()
   grow_apple(tab)
   wait(3s)
-  drag(tab, on_planet(4.0), on_planet(4.0))
+  drag(tab, on_red(planet, 4.0), on_red(planet, 4.0))
   expect tab.has_text(css(".cutter"), "There's no room for a loose piece.")
   expect tab.count(css(".spelling")) == 0
 }
@@ -61,39 +81,21 @@ test "a starfish that's dropped on another joins it, if their arms fit" {
   expect animals(tab)[1..] == ["MOON STAR ORBIT VENUS COMET", ""]
 }
 
-// A starfish with one arm has its body a little to the left of its berth.
-fn lone_body(berth: Point) -> Point { berth - Point { x: 35.0 } }
-
-// The middle of a letter, counted from 1, on an arm that points this many degrees below the level.
-fn on_letter(berth: Point, degrees: F64, letter: Int) -> Point {
-  berth + polar(degrees.to_radians(), 17.0 + 20.0 * F64(letter))
-}
-
-// Drags a starfish, and says whether there's a label, which is a dark bar above the pointer.
-fn carry(tab: BrowserTab, from: Point, to: Point) -> Bool {
-  wait(3s)
-  point_at(tab, from)
-  tab.pointer_down()
-  point_at(tab, to)
-  wait(1s)
-  pixel = pixel_of(tab, to)
-  color = tab.color_at(css("#pool"), pixel.x, pixel.y - 49.0)
-  tab.pointer_up()
-  color.a > 200 and max(color.r, color.b) < 90
-}
-
 fn open_with_parsnip() -> BrowserTab {
   tab = open_game()
   open_pool(tab, "Tight squeeze")
   snip(tab, "PAR|ROT", "snip", "car")
+  wait(3s)
   tab
 }
 
 test "a starfish joins on the last letter of PARSNIP or CAPTAIN, as it does further in" {
   set_time_limit(120s)
   tab = open_with_parsnip()
-  (degrees, letter) = each((0.0, 7), (-72.0, 7), (0.0, 6))
-  expect carry(tab, lone_body(purple), on_letter(red, degrees, letter))
+  spot = each(on_red(0.0, 6.5), on_red(-72.0, 6.5), on_red(0.0, 5.5))
+  hold(tab, lone_body(purple), spot)
+  expect has_label(tab, spot)
+  tab.pointer_up()
   expect animals(tab) == ["CAPTAIN PARSNIP LETTER CARROT", "", ""]
 }
 
@@ -101,7 +103,10 @@ test "a starfish doesn't join in the water beyond another's tip" {
   set_time_limit(120s)
   tab = open_with_parsnip()
   tip = red + Point { x: 184.0 }
-  expect not carry(tab, lone_body(purple), (tip + lone_body(purple)) / 2.0)
+  water = (tip + lone_body(purple)) / 2.0
+  hold(tab, lone_body(purple), water)
+  expect not has_label(tab, water)
+  tab.pointer_up()
   expect animals(tab) == ["CAPTAIN PARSNIP LETTER", "CARROT", ""]
 }
 
@@ -109,19 +114,25 @@ test "the end of the longest arm takes a drop too, and joins only if the arms fi
   set_time_limit(120s)
   tab = open_game()
   snip(tab, "PLAN|ET", "kton", "com")
-  expect carry(tab, lone_body(blue), on_letter(red, -18.0, 8))
+  wait(3s)
+  hold(tab, lone_body(blue), on_red(planet, 7.5))
+  expect has_label(tab, on_red(planet, 7.5))
+  tab.pointer_up()
   expect animals(tab) == ["PICNIC PLANKTON SPADE CANDLE SHELL", "MOON STAR ORBIT VENUS", "COMET"]
 
   open_pool(tab, "Two broods")
   snip(tab, "CAR|ROT", "dinal", "par")
-  expect carry(tab, lone_body(blue), on_letter(red, -36.0, 8))
+  wait(3s)
+  hold(tab, lone_body(blue), on_red(-36.0, 7.5))
+  expect has_label(tab, on_red(-36.0, 7.5))
+  tab.pointer_up()
   expect animals(tab) == ["CARDINAL MAGNET PARROT", "JUNGLE CACTUS", ""]
 }
 
 test "a starfish that's dragged out to sea is released, unless it's the last" {
   set_time_limit(120s)
   tab = open_game()
-  drag(tab, on_planet(3.0), blue)
+  drag(tab, on_red(planet, 3.0), blue)
   expect tab.count(css(".cutter")) == 0 and tab.is_disabled("Undo")
   wait(3s)
   drag(tab, red, sea)
@@ -132,9 +143,7 @@ test "a starfish that's dragged out to sea is released, unless it's the last" {
 test "Escape calls off a drag" {
   set_time_limit(120s)
   tab = open_game()
-  point_at(tab, red)
-  tab.pointer_down()
-  point_at(tab, sea)
+  hold(tab, red, sea)
   tab.press("escape")
   tab.pointer_up()
   expect tab.is_disabled("Undo")
@@ -156,7 +165,7 @@ test "a press that's let go after the pool is won opens no cut" {
   tab = open_game()
   grow_comet(tab)
   wait(3s)
-  point_at(tab, on_planet(3.0))
+  point_at(tab, on_red(planet, 3.0))
   tab.pointer_down()
   tab.press_in("Join Blue to Purple", "enter")
   tab.pointer_up()
@@ -168,7 +177,7 @@ test "any change to the pool calls off a click or a drag" {
   tab = open_game()
   grow_apple(tab)
   wait(3s)
-  point_at(tab, on_planet(3.0))
+  point_at(tab, on_red(planet, 3.0))
   tab.pointer_down()
   if each(false, true) { point_at(tab, sea) }
   tab.press_in(each("Release Blue", "Join Blue to Purple", "Undo", "Start over"), "enter")
@@ -199,20 +208,20 @@ test "an interrupted touch does nothing, and a second finger doesn't take over" 
 
 // The blade is a white line that reaches past the arm, at the cut that a click would make.
 fn has_blade(tab: BrowserTab, letters: F64) -> Bool {
-  pixel = pixel_of(tab, on_planet(letters) + polar(72.0.to_radians(), 38.0))
+  pixel = pixel_of(tab, on_red(planet, letters) + polar(72.0.to_radians(), 38.0))
   tab.color_at(css("#pool"), pixel.x, pixel.y).a > 200
 }
 
 test "hovering shows where a click would cut, unless the pool is full" {
   set_time_limit(120s)
   tab = open_game()
-  point_at(tab, on_planet(0.8))
+  point_at(tab, on_red(planet, 0.8))
   wait(1s)
   expect [1.0, 2.0, 3.0, 4.0].map(letters => has_blade(tab, letters)) == [false, true, false, false]
   expect tab.count(css("#pool.cutting")) == 1
   grow_apple(tab)
   wait(3s)
-  point_at(tab, on_planet(2.0))
+  point_at(tab, on_red(planet, 2.0))
   wait(1s)
   expect not has_blade(tab, 2.0) and tab.count(css("#pool.cutting")) == 0
 }
