@@ -84,15 +84,6 @@ pub fn verdicts(tab: BrowserTab) -> List<Text> { tab.texts(css(".verdict")) }
 
 pub fn streak_in_win(tab: BrowserTab) -> Text { tab.texts(css(".victory .streak")).join("") }
 
-// Whether all of these are in the part of the panel that's scrolled into sight.
-pub fn are_in_sight(tab: BrowserTab, targets: [Str]) -> Bool {
-  panel = tab.bounding_box(css(".panel"))
-  targets.all(target => {
-    box = tab.bounding_box(target)
-    box.y >= panel.y and box.y + box.height <= panel.y + panel.height
-  })
-}
-
 // --- Hints ---
 
 pub fn hint_text(tab: BrowserTab) -> Text { tab.texts(css(".hint")).join("") }

@@ -1,8 +1,8 @@
 // What stays in sight on a laptop, a phone, and a window that's zoomed to 400%.
 import test_tabs { BoundingBox, BrowserTab, css, role }
 import ./player {
-  are_in_sight, choose_cut, counted_february, day_button, open_calendar, open_game, open_pool,
-  open_saved_game, type_both, win_march_1,
+  choose_cut, counted_february, day_button, open_calendar, open_game, open_pool, open_saved_game,
+  type_both, win_march_1,
 }
 
 with test_tabs
@@ -14,8 +14,12 @@ fn is_within(inner: BoundingBox, outer: BoundingBox) -> Bool {
     and inner.y + inner.height <= outer.y + outer.height
 }
 
-// Whether all of a part shows. Only the subject and the tools can be over another.
+// Whether all of a part shows, in the open dialog or else in the column. The column is the frame
+// whether it scrolls or the panel does, and only the subject and the tools can be over another
+// part.
 fn is_clear(tab: BrowserTab, part: BoundingBox) -> Bool {
+  if not is_within(part, tab.bounding_box(css(".app"))) { return false }
+  if tab.count(css("dialog")) == 1 { return is_within(part, tab.bounding_box(css("dialog"))) }
   is_within(part, tab.bounding_box(css(".column")))
     and tab.bounding_boxes(css(".goal h2, .tools")).all(cover => {
       is_within(part, cover) and tab.bounding_boxes(css(".goal em, .tools > *")).has(part)
@@ -23,7 +27,13 @@ fn is_clear(tab: BrowserTab, part: BoundingBox) -> Bool {
     })
 }
 
-fn shows(tab: BrowserTab, target: Str) -> Bool { is_clear(tab, tab.bounding_box(target)) }
+// Whether each target has a match, and every match is clear.
+fn are_in_sight(tab: BrowserTab, targets: [Str]) -> Bool {
+  targets.all(target => {
+    parts = tab.bounding_boxes(target)
+    not parts.is_empty() and parts.all(part => is_clear(tab, part))
+  })
+}
 
 // Scrolls until one match of the target is just below the subject, if it can get there.
 fn can_scroll_to(tab: BrowserTab, target: Str, index: Int = 0) -> Bool {
@@ -80,7 +90,6 @@ test "on a phone, the subject stays in sight while a snip is typed, and covers n
       for field in ["Stump", "Loose piece", "Stump"] {
         tab.type(field, "k")
         expect are_in_sight(tab, [css(".goal em"), field])
-        expect not tab.bounding_box(field).overlaps(tab.bounding_box(css(".goal h2")))
       }
 
       tab.press("escape")
@@ -95,7 +104,7 @@ test "on a phone, the subject and the tools stay in sight during a hinted snip" 
   tab.click("Hint")
   for (field, letters) in [("Stump", "k"), ("Loose piece", "com")] {
     tab.type(field, letters)
-    expect [field, css(".goal em"), css(".hint"), "Undo"].all(target => shows(tab, target))
+    expect are_in_sight(tab, [field, css(".goal em"), css(".hint"), "Undo"])
   }
 }
 
@@ -144,9 +153,7 @@ test "on a phone, the calendar shows every column, with its legend and the chose
   tab.click(day_button(day))
   expect tab.count(css("th")) == 7 and tab.is_visible(role(:img, "A check mark"))
   expect not tab.overflows_horizontally(css("html, dialog, table, .day"))
-  for box in tab.bounding_boxes(css("th, .day, .daily, .legend")) {
-    expect box.x >= 0.0 and box.x + box.width <= 360.0 and box.y + box.height <= 740.0
-  }
+  expect are_in_sight(tab, [css("th"), css(".day"), css(".daily"), css(".legend")])
 }
 
 test "on a phone that's on its side, a hint doesn't cover the field that's being typed in" {
@@ -182,7 +189,7 @@ test "zoomed in, a hinted snip can be read, typed in sight, and played to a win"
   expect can_scroll_to(tab, css(".hint"))
   for (field, letters) in [("Stump", "k"), ("Loose piece", "com")] {
     tab.type(field, letters)
-    expect shows(tab, field)
+    expect are_in_sight(tab, [field])
   }
 
   for button in ["Grow both", "Join Blue to Purple"] {
@@ -222,7 +229,7 @@ test "on any page, each part of the panel can be reached, and a field shows with
   tab.click("Peek at words for the stump")
   for (field, letters) in [("Stump", pool.stump_plural), ("Loose piece", "zzz"), ("Stump", "z")] {
     tab.type(field, letters)
-    expect shows(tab, field) and shows(tab, css(".goal em"))
+    expect are_in_sight(tab, [field, css(".goal em")])
     expect tab.bounding_box(field).width >= 60.0
   }
 
