@@ -17,7 +17,11 @@ const logbook_key = "logbook"
 pub var lexicon = load_lexicon()
 
 live logbook =
-  storage.slot(logbook_key, Logbook(), from_text: book.from_text, on.outside_change: catch_up())
+  storage.slot(logbook_key, Logbook(), from_text: read_save, on.outside_change: catch_up())
+
+// A slot lets its reader refuse a save, and then starts afresh with no word of the loss. Ours never
+// does, since even text that's no save at all has to give a logbook that tells of it.
+fn read_save(text: Str) -> Logbook? { book.from_text(text) }
 
 live level_id = @logbook.value.current
 live moves = @logbook.value.moves.get(@level.id) else []
