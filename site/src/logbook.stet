@@ -27,11 +27,11 @@ pub type Logbook {
   claim every method {
     every pool, record in old @late_best { @late_best.get(pool) is some(now) and now <= record }
   }
-  claim every method except [keep] {
+  claim every method except [keep_new_move] {
     identical(@best, old @best) and identical(@late_best, old @late_best)
   }
   // Only a move takes away the news of a loss.
-  claim every method except [keep] { @has_lost_progress == old @has_lost_progress }
+  claim every method except [keep_new_move] { @has_lost_progress == old @has_lost_progress }
   // A new record is the score of its own pool's moves.
   claim every method {
     every pool, record in @best {
@@ -115,7 +115,7 @@ pub fn Logbook.replace_moves(edit self, id: Str, seen: [Move], moves: [Move]) ->
 
 // Keeps a pool's moves after a new one and, if they win, its record. It's one step, so both go
 // under the same id. Like `replace_moves`, it returns false if the caller has missed a change.
-pub fn Logbook.keep(edit self, id: Str, seen: [Move], game: Game, today: Date) -> Bool {
+pub fn Logbook.keep_new_move(edit self, id: Str, seen: [Move], game: Game, today: Date) -> Bool {
   claim result == (((old @moves).get(id) else []) == seen)
   claim if result {
     @moves.get(id) is some(kept) and kept == game.moves

@@ -5,7 +5,7 @@ import ./words { load_lexicon }
 // The logbook takes any game for any pool, so these are games of First snip, in one snip or two.
 fn Logbook.win(edit self, id: Str, snips: Int, today: Date) {
   game = levels[0].start().replayed(if snips == 1 { short_win } else { long_win }, load_lexicon())
-  expect @keep(id, copy (@moves.get(id) else []), game, today)
+  expect @keep_new_move(id, copy (@moves.get(id) else []), game, today)
 }
 
 test "a tide that's won early or late has a record, but not among the wins on the day" {

@@ -38,87 +38,85 @@ tested claim if @draft is some(open) { open.fits(@game.pool, @lexicon) and not @
 // The move that brought the pool to this state. It's none after an undo, and after a reload.
 pub var latest_move: Move? = none
 
+// Start over leaves an offer to bring back the moves that it erased, which Undo can take. It's this
+// tab's own, and the next change to the pool ends it.
+type Offer = open(level_id: Text, erased: List<Move>) | taken
+
+var offer: Offer? = none
+
+tested claim if @offer is some(:open(id, _)) { id == @level.id and @moves.is_empty() }
+
 // Whether the pool came to this state by undoing a Start over in this tab.
-pub var is_restored = false
+pub live is_restored = @offer is some(:taken)
 
-// The moves that Start over erased in this tab, for as long as Undo can bring them back.
-data Erased { level_id: Text, moves: List<Move> }
-
-var erased: Erased? = none
-
-tested claim if @erased is some(offer) { offer.level_id == @level.id and @moves.is_empty() }
-
-pub live can_undo = @erased is not none or not @game.moves.is_empty()
+pub live can_undo = @offer is some(:open(_, _)) or not @game.moves.is_empty()
 
 // Makes a move, unless the rules refuse it.
 pub fn play(move: Move) {
   var next = copy @game
-  if not next.play(move, @lexicon) or not keep(next) { return }
+  if not next.play(move, @lexicon) or not save_new_move(next) { return }
   @latest_move = move
   if next.is_won() { sound.play_win() } else { sound.play_move(move) }
 }
 
 pub fn undo() {
-  if @erased is some(offer) {
-    @is_restored = replace_moves(copy offer.moves)
+  if @offer is some(:open(_, erased)) {
+    if save_earlier_moves(copy erased) { @offer = :taken }
   } else if not @game.moves.is_empty() {
-    _ = replace_moves(copy @game.moves[..@game.moves.size - 1])
+    _ = save_earlier_moves(copy @game.moves[..@game.moves.size - 1])
   }
 }
 
 pub fn start_over() {
-  offer = Erased { level_id: @level.id, moves: @moves }
-  if replace_moves([]) and offer.level_id == @level.id { @erased = offer }
-}
-
-// Returns false if this tab had missed another's moves. It then shows those instead.
-fn keep(next: Game) -> Bool {
-  drop_unsaved()
-  today.refresh()
-  (id, seen, date) = (copy @level.id, copy @moves, today.date)
-  save(it => it.keep(id, seen, next, date))
-}
-
-// The same, for a change that's no new move, and so can't earn a record.
-fn replace_moves(next: [Move]) -> Bool {
-  drop_unsaved()
-  (id, seen) = (copy @level.id, copy @moves)
-  save(it => it.replace_moves(id, seen, next))
+  (id, erased) = (copy @level.id, copy @moves)
+  if save_earlier_moves([]) and id == @level.id { @offer = :open(id, erased) }
 }
 
 // Each pool keeps its own moves, so the player can leave one and come back.
 pub fn open(id: Str) {
-  if id == @level.id { return }
-  drop_unsaved()
-  save(it => it.open(id))
+  if id != @level.id { change_logbook(it => it.open(id)) }
+}
+
+// Only a new move can earn a record, or make a day count. This returns false if the tab had missed
+// another's moves, and it then shows those instead.
+fn save_new_move(next: Game) -> Bool {
+  today.refresh()
+  (id, seen, date) = (copy @level.id, copy @moves, today.date)
+  change_logbook(it => it.keep_new_move(id, seen, next, date))
+}
+
+// Undo and Start over go back to moves that the pool has had before, so they earn nothing. This too
+// returns false if the tab had missed another's moves.
+fn save_earlier_moves(earlier: [Move]) -> Bool {
+  (id, seen) = (copy @level.id, copy @moves)
+  change_logbook(it => it.replace_moves(id, seen, earlier))
 }
 
 // Every change to the logbook is made here. Damaged text is copied before it's written over.
-fn save<R: Owned>(change: pure fn(edit Logbook) -> R) -> R {
+fn change_logbook<R: Owned>(change: pure fn(edit Logbook) -> R) -> R {
   if Storage.get(:local, logbook_key) is some(text) and book.is_damaged(text) {
     _ = Storage.set(:local, "{logbook_key}.unread", text)
   }
 
-  @erased = none
+  drop_unsaved()
   @logbook.change(change)
 }
 
-// Another tab has saved, though perhaps nothing about this pool.
+// Another tab has saved. If that was about another pool, an open offer still stands.
 fn catch_up() {
-  drop_unsaved()
-  if @erased?.level_id != @level.id or not @moves.is_empty() { @erased = none }
+  drop_unsaved(keeps_offer: @offer is some(:open(id, _)) and id == @level.id and @moves.is_empty())
+}
+
+// Drops whatever belongs to the pool as it was, since it's about to be different.
+fn drop_unsaved(keeps_offer: Bool = false) {
+  @draft = none
+  @latest_move = none
+  if not keeps_offer { @offer = none }
 }
 
 pub fn best_snips(id: Str) -> Int? { @logbook.value.record(id) }
 
 pub fn has_moves(id: Str) -> Bool { not (@logbook.value.moves.get(id) else []).is_empty() }
-
-// Drops whatever belongs to the pool as it was, since it's about to be different.
-fn drop_unsaved() {
-  @draft = none
-  @latest_move = none
-  @is_restored = false
-}
 
 // Picks up an arm to cut, or puts it down if it's the one that's held.
 pub fn toggle_arm(arm: Arm) {
