@@ -3,6 +3,8 @@ import ./growth { Lexicon }
 import ./pool { Move, Pool }
 import ./starfish { is_goal }
 
+part proofs/game
+
 pub type Game {
   pub readonly pool: Pool,
   pub readonly wanted: Set<Text>,
@@ -119,27 +121,6 @@ pub fn Game.is_won_by(self, moves: [Move], lexicon: Lexicon) -> Bool {
 
   end = @replayed(moves, lexicon)
   end.moves.size - @moves.size == moves.size and end.is_won()
-}
-
-// Only a game's moves are saved. They give the same game after a reload, and without the last they
-// give the game from before it, which is how Undo works.
-pub fn survives_saving(
-  pool: Pool,
-  wanted: Set<Text>,
-  saved: [Move],
-  move: Move,
-  lexicon: Lexicon,
-) -> Bool {
-  claim result
-
-  start = Game(pool, wanted)
-  before = start.replayed(saved, lexicon)
-  var after = copy before
-  if not after.play(move, lexicon) { return true }
-  reloaded = start.replayed(after.moves, lexicon)
-  undone = start.replayed(after.moves[..after.moves.size - 1], lexicon)
-  (reloaded.pool, reloaded.moves) == (after.pool, after.moves)
-    and (undone.pool, undone.moves) == (before.pool, before.moves)
 }
 
 // A finished pool earns from one to three pearls.

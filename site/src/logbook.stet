@@ -6,6 +6,7 @@ import ./game { Game, price }
 import ./pool { Move }
 import ./tide { Tide, tide_with_id }
 
+part proofs/logbook
 part salvage
 
 pub type Logbook {
@@ -159,20 +160,4 @@ pub fn Logbook.keep_new_move(edit self, id: Str, seen: [Move], game: Game, today
   }
 
   true
-}
-
-// Start over and then Undo leaves every pool's moves and every record as they were.
-pub fn survives_starting_over(logbook: Logbook, id: Str) -> Logbook {
-  claim every pool: Text {
-    (result.moves.get(pool) else []) == (logbook.moves.get(pool) else [])
-  }
-
-  claim identical(result.best, logbook.best) and identical(result.late_best, logbook.late_best)
-  claim result.current == logbook.current
-
-  erased = logbook.moves.get(id) else []
-  var later = logbook
-  _ = later.replace_moves(id, erased, [])
-  _ = later.replace_moves(id, [], erased)
-  later
 }
