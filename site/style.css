@@ -246,8 +246,8 @@ dialog .streak { margin: 0; color: var(--primary-text) }
 .pools button:hover, .pools [aria-current="true"] { box-shadow: 0 0 0 2px var(--primary) }
 .pools button > span { display: flex; align-items: center; justify-content: space-between; margin-top: 0.3rem }
 .tides { grid-template-columns: 1fr 1fr; margin-bottom: 0.6rem }
-.pools .daily { grid-template-rows: auto 1fr auto; align-items: start; background: #dcefe9 }
-.pools .daily > span { flex-wrap: wrap; gap: 0.2rem 0.4rem }
+.pools .tide { grid-template-rows: auto 1fr auto; align-items: start; background: #dcefe9 }
+.pools .tide > span { flex-wrap: wrap; gap: 0.2rem 0.4rem }
 
 /* It hangs from the top, so that the arrows stay put as months of different heights go by. */
 .calendar { width: 32rem; max-height: 92dvh; margin-top: 4dvh; padding: 1rem min(1.5rem, 3vw) }

@@ -2,7 +2,7 @@
 import icons { Icon }
 import time { Date }
 import widgets/dialog
-import ./daily
+import ./ordinary
 import ./game { pearls }
 import ./levels { levels }
 import ./panel/panel { Pearls, StreakLine }
@@ -46,13 +46,13 @@ pub view Chooser(on.close, on.calendar) {
 // A day's two pools, side by side. It sends the id of the one that's chosen. Neither is drawn until
 // then, since a deep tide takes a moment.
 pub view Tides(date: Date, title_start: Str, on.choose: Text) {
-  live subject = daily.subject_on(date)
+  live subject = ordinary.subject_on(date)
 
   <div class="pools tides">
     for depth in Depth.all {
       id = Tide { date, depth }.id()
       <Choice
-        class="daily"
+        class="tide"
         pool_id={id}
         name="{title_start} {depth.noun}"
         subject={@subject}

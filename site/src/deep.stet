@@ -1,7 +1,7 @@
 // Each day's second pool, where par needs a stepping stone. It's the same for everyone.
 import random
 import time { Date }
-import ./daily { Sprout, Stock, load_stocks, shortest_arm, sprout_from, stock_on, words_in }
+import ./ordinary { Sprout, Stock, load_stocks, shortest_arm, sprout_from, stock_on, words_in }
 import ./growth { Side }
 import ./levels { Level }
 import ./pool { Arm, Move, Snip }

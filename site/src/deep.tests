@@ -44,7 +44,8 @@ test "any date's deep tide has its day's subject, and room for two" (number: Day
   set_time_limit(120s)
   date = numbered_day(number)
   level = level_on(date)
-  expect level.subject == daily.level_on(date).subject and level.subject == daily.subject_on(date)
+  expect level.subject == ordinary.level_on(date).subject
+    and level.subject == ordinary.subject_on(date)
   expect level.title == "The deep tide of {date}"
   expect level.start().pool.berths.map(berth => berth?.arms.size else 0) == [2, 0]
   expect_won_in_par(level, load_lexicon())

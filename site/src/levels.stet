@@ -1,5 +1,5 @@
 // The pools that there are to play.
-import ./daily
+import ./ordinary
 import ./deep
 import ./game { Game }
 import ./pool { Move, Pool }
@@ -38,7 +38,7 @@ fn starfish_of(text: Str) -> Starfish {
 pub fn level_with_id(id: Str) -> Level? {
   tide = tide_with_id(id) else return levels.first_where(level => level.id == id)
   match tide.depth {
-    :ordinary => daily.level_on(tide.date)
+    :ordinary => ordinary.level_on(tide.date)
     :deep => deep.level_on(tide.date)
   }
 }

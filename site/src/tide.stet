@@ -1,7 +1,8 @@
 // Each date has two pools. This names them, without drawing them.
 import time { Date }
 
-// Progress is saved under ids that begin with the prefix, so it mustn't change.
+// Progress is saved under ids that begin with the prefix, so it mustn't change. "daily-" is from
+// before there were deep tides.
 pub table Depth | prefix: Str | par: Int | noun: Str {
   ordinary      | "daily-"    | 3        | "tide"
   deep          | "deep-"     | 4        | "deep tide"

@@ -25,10 +25,10 @@ test "an older save's days show their pearls, and a stranded game goes on where 
   ]
   expect tab.count(css(".deep .lit, .deep small")) == 0
   tab.click(day_button("February 25"))
-  expect tab.texts(css(".daily"))
+  expect tab.texts(css(".tide"))
     == ["The tide Five birds Best 5, par 3", "The deep tide Five birds Par 4"]
   tab.click(day_button("February 28"))
-  tab.click(css(".daily", showing: "The tide"))
+  tab.click(css(".tide", showing: "The tide"))
   expect animals(tab) == ["PONTOON SLEET PLANT", "ROCKET", ""]
   expect tab.texts(css("#snips")) == ["1 snip · par 3"]
   open_calendar(tab)
@@ -80,7 +80,7 @@ test "a day can be chosen from local midnight, with no reload" {
   stay_away(tab, 3m)
   expect open_days(tab) == ["1", "2"] and tab.texts(css(".day[aria-current=date] b")) == ["2"]
   tab.click(day_button("March 2"))
-  tab.click(css(".daily", showing: "The tide"))
+  tab.click(css(".tide", showing: "The tide"))
   expect animals(tab)[0] == "PEPPER ROVER STILT"
 }
 
@@ -89,7 +89,7 @@ test "turning the month forgets the chosen day, and the last month takes the foc
   tab = open_game()
   open_calendar(tab)
   tab.click(day_button("March 1"))
-  expect tab.texts(css(".daily b")) == ["The tide", "The deep tide"]
+  expect tab.texts(css(".tide b")) == ["The tide", "The deep tide"]
   for button in ["Previous month", "Next month"] {
     tab.click(button)
     expect tab.texts(css("#offers"))
@@ -125,7 +125,7 @@ test "the keyboard alone goes back to the first day, even on a phone" {
   expect tab.texts(css("tbody tr:first-child td:nth-child(4) b")) == ["1"]
   tab_to(tab, day_button("January 1"))
   tab.press("enter")
-  expect tab.texts(css(".daily")) == ["The tide Five birds Par 3", "The deep tide Five birds Par 4"]
+  expect tab.texts(css(".tide")) == ["The tide Five birds Par 3", "The deep tide Five birds Par 4"]
   tab.press("tab")
   tab.press("enter")
   expect animals(tab)[0] == "MANGO BANGLE DRAFT" and tab.is_focused("Pools")

@@ -123,7 +123,7 @@ pub fn open_pool(tab: BrowserTab, title: Str) {
 // What the list of pools says of the first three.
 pub fn records(tab: BrowserTab) -> List<Text> {
   tab.click("Pools")
-  shown = tab.texts(css(".pools button:not(.daily) span small"))
+  shown = tab.texts(css(".pools button:not(.tide) span small"))
   tab.click("Close")
   shown[..3]
 }

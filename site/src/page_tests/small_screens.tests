@@ -153,7 +153,7 @@ test "on a phone, the calendar shows every column, with its legend and the chose
   tab.click(day_button(day))
   expect tab.count(css("th")) == 7 and tab.is_visible(role(:img, "A check mark"))
   expect not tab.overflows_horizontally(css("html, dialog, table, .day"))
-  expect are_in_sight(tab, [css("th"), css(".day"), css(".daily"), css(".legend")])
+  expect are_in_sight(tab, [css("th"), css(".day"), css(".tide"), css(".legend")])
 }
 
 test "on a phone that's on its side, a hint doesn't cover the field that's being typed in" {

@@ -11,7 +11,7 @@ with test_tabs
 fn open_day(tab: BrowserTab, day: Str, title: Str) {
   open_calendar(tab)
   tab.click(day_button(day))
-  tab.click(css(".daily", showing: title))
+  tab.click(css(".tide", showing: title))
 }
 
 test "a win just before local midnight counts" {

@@ -21,9 +21,9 @@ test "the list of pools follows the date while it's open" {
   set_time_limit(120s)
   tab = open_late_in_los_angeles()
   tab.click("Pools")
-  expect tab.has_text(css(".daily", showing: "Today's tide"), "trees, herbs or flowers")
+  expect tab.has_text(css(".tide", showing: "Today's tide"), "trees, herbs or flowers")
   stay_away(tab, 2m)
-  expect tab.has_text(css(".daily", showing: "Today's tide"), "things that live in the sea")
+  expect tab.has_text(css(".tide", showing: "Today's tide"), "things that live in the sea")
 }
 
 test "today's deep tide is won by the hints with a stepping stone, and has its own moves and record" {
@@ -44,8 +44,8 @@ test "today's deep tide is won by the hints with a stepping stone, and has its o
   expect follow_hints(tab) == "You took 4 snips, right on par."
   expect streak_in_win(tab) == "Streak 1, longest 1" and not tab.is_visible("Go deeper")
   tab.click("Choose another pool")
-  expect tab.texts(css(".daily span small")) == ["Par 3", "Best 4, par 4"]
-  tab.click(css(".daily", showing: "Today's tide"))
+  expect tab.texts(css(".tide span small")) == ["Par 3", "Best 4, par 4"]
+  tab.click(css(".tide", showing: "Today's tide"))
   expect animals(tab) == ["PEACOCK APRON TANGO", "", ""] and tab.is_disabled("Undo")
 }
 

@@ -1,4 +1,5 @@
-// A new pool for each day, which is the same for everyone.
+// Each day's first pool, where every arm has a cut that gives two wanted words. It's the same for
+// everyone.
 import random
 import time { Date }
 import ./growth { Cut, split }
