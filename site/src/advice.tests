@@ -2,7 +2,7 @@ import ./helpers { snip_move }
 import ./levels { Level, level_with_id }
 import ./pool { Pool }
 import ./starfish { Starfish }
-import ./words { lexicon_of, load_lexicon }
+import ./words { lexicon_of, load_lexicon, word_set }
 
 fn advice_for(animals: List<Text>) -> Text? {
   level = Level { id: "test", title: "Test", subject: :sky, animals, par: 1, tip: "" }
@@ -58,7 +58,7 @@ fn can_be_rearranged_to_win(game: Game, lexicon: Lexicon) -> Bool {
 // the sea. No word here completes a part of another.
 test "where nothing can be cut, the advice is to give up exactly when nothing wins" {
   set_time_limit(120s)
-  (lexicon, wanted) = (lexicon_of("ab cd ef gh ij kl"), lexicon_of("ab cd ef gh ij").words)
+  (lexicon, wanted) = (lexicon_of("ab cd ef gh ij kl"), word_set("ab cd ef gh ij"))
   for deal in 0..4.pow(7) {
     var hands = List.filled(4, List<Text>())
     for index, word in ["ab", "cd", "ef", "gh", "ij", "ij", "kl"] {

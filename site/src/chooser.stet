@@ -2,11 +2,11 @@
 import icons { Icon }
 import time { Date }
 import widgets/dialog
-import ./ordinary
 import ./game { pearls }
 import ./levels { levels }
 import ./panel/panel { Pearls, StreakLine }
 import ./session
+import ./stock { subject_on }
 import ./subjects { Subject }
 import ./tide { Depth, Tide }
 import ./today
@@ -46,7 +46,7 @@ pub view Chooser(on.close, on.calendar) {
 // A day's two pools, side by side. It sends the id of the one that's chosen. Neither is drawn until
 // then, since a deep tide takes a moment.
 pub view Tides(date: Date, title_start: Str, on.choose: Text) {
-  live subject = ordinary.subject_on(date)
+  live subject = subject_on(date)
 
   <div class="pools tides">
     for depth in Depth.all {

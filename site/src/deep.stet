@@ -1,21 +1,14 @@
 // Each day's second pool, where par needs a stepping stone. It's the same for everyone.
 import random
 import time { Date }
-import ./ordinary { Sprout, Stock, load_stocks, shortest_arm, sprout_from, stock_on, words_in }
 import ./growth { Side }
 import ./levels { Level }
 import ./pool { Arm, Move, Snip }
+import ./sprout { Sprout, sprout_from }
+import ./stock { Stock, load_stocks, shortest_arm, stock_on, words_in }
 import ./subjects { Subject }
 import ./tide { Depth, Tide }
 import ./words
-
-// What the subjects had gained since daily_stock.txt, when the deep tides were drawn. Like that
-// file, this must never be edited.
-table latecomers(subject: Subject) -> Str {
-  :garden  => "banana mango orange"
-  :produce => "nut"
-  else     => ""
-}
 
 // An arm that gives three wanted words in two snips. The `first` gives one, and on the other side
 // a stepping stone, which the `second` cuts.
@@ -67,16 +60,21 @@ fn level_of(date: Date, subject: Subject, pair: (Route, Route)) -> Level {
   }
 }
 
-// Each loose piece joins the first starfish, until the last isn't needed.
+// Each loose piece joins the first starfish, until the last isn't needed. A stump regrows in its
+// arm's place, and a piece that joins takes the next place that's free.
 fn way_through(one: Route, other: Route) -> List<Move> {
+  (one_arm, other_arm) = (0, 1)
+
+  // Place 3 goes to the piece of `one`'s second snip, which isn't cut again.
+  (one_piece, other_piece) = (2, 4)
   [
-    snip_at(0, one.first),
+    snip_at(one_arm, one.first),
     :join(1, 0),
-    snip_at(if one.stone_side == :stump { 0 } else { 2 }, one.second),
+    snip_at(if one.stone_side == :stump { one_arm } else { one_piece }, one.second),
     :join(1, 0),
-    snip_at(1, other.first),
+    snip_at(other_arm, other.first),
     :join(1, 0),
-    snip_at(if other.stone_side == :stump { 1 } else { 4 }, other.second),
+    snip_at(if other.stone_side == :stump { other_arm } else { other_piece }, other.second),
   ]
 }
 
@@ -103,15 +101,11 @@ fn pairs_for(stock: Stock, stocks: [Stock]) -> List<(Route, Route)> {
   pairs
 }
 
-fn wanted_when_drawn(stock: Stock) -> List<Text> {
-  stock.words.keys() + words.lexicon_of(latecomers(stock.subject)).words.keys()
-}
-
 // Arms and stepping stones come from the other subjects, whose words a player can picture.
 fn routes_to(stock: Stock, stocks: [Stock]) -> List<Route> {
-  claim every route in result { is_stubborn(route.arm(), wanted_when_drawn(stock)) }
+  claim every route in result { is_stubborn(route.arm(), stock.with_latecomers()) }
 
-  (prizes, wanted) = (stock.words.keys(), wanted_when_drawn(stock))
+  (prizes, wanted) = (stock.words.keys(), stock.with_latecomers())
   others = words_in(stocks).keys().filter(word => not wanted.has(word))
   var seconds = Map<Text, Sprout>()
   for word in others {

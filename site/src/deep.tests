@@ -3,6 +3,8 @@ import sha256 { sha256 }
 import ./game { snip_count }
 import ./growth { Lexicon, split }
 import ./helpers { DayNumber, numbered_day }
+import ./ordinary
+import ./stock { subject_on }
 import ./words { load_lexicon }
 
 // A word that's wanted only since the pool was drawn can end the game early.
@@ -33,7 +35,7 @@ test "by the game's own rules, no arm was wanted when it was drawn, or gave two 
   set_time_limit(120s)
   stocks = load_stocks()
   for stock in stocks {
-    wanted = Lexicon { words: Set.of(wanted_when_drawn(stock)) }
+    wanted = Lexicon { words: Set.of(stock.with_latecomers()) }
     for route in routes_to(stock, stocks) {
       expect not wanted.words.has(route.arm()) and wanted.offered_cuts(route.arm()) == []
     }
@@ -44,8 +46,7 @@ test "any date's deep tide has its day's subject, and room for two" (number: Day
   set_time_limit(120s)
   date = numbered_day(number)
   level = level_on(date)
-  expect level.subject == ordinary.level_on(date).subject
-    and level.subject == ordinary.subject_on(date)
+  expect level.subject == ordinary.level_on(date).subject and level.subject == subject_on(date)
   expect level.title == "The deep tide of {date}"
   expect level.start().pool.berths.map(berth => berth?.arms.size else 0) == [2, 0]
   expect_won_in_par(level, load_lexicon())

@@ -2,26 +2,15 @@
 // everyone.
 import random
 import time { Date }
-import ./growth { Cut, split }
 import ./levels { Level }
+import ./sprout { Sprout, is_sound, sprout_from }
+import ./stock { Stock, load_stocks, shortest_arm, stock_on, words_in }
 import ./subjects { Subject }
 import ./tide { Depth, Tide }
 import ./words
 
 // A snip gives at most two new words, so five can't be had in fewer than three.
 const arm_count = 3
-
-// A shorter word leaves too few cuts to choose from.
-pub const shortest_arm = 5
-
-// The subjects and their words, as they were when the days were drawn. Any change to this file can
-// change a day's pool, so words are mended in words/ instead.
-const stock_text: Str = embed "daily_stock.txt"
-
-pub data Stock { subject: Subject, words: Set<Text> }
-
-// A cut, with the two words that it's to give.
-pub data Sprout { cut: Cut, stump_word: Text, piece_word: Text }
 
 pub fn level_on(date: Date) -> Level {
   // The word list and the subjects can be mended, so a day's pool mustn't depend on them.
@@ -37,37 +26,6 @@ pub fn level_on(date: Date) -> Level {
     par: Depth.ordinary.par,
     tip: "The tide brings a new starfish every day. Each of its arms has a cut that gives two wanted words.",
   }
-}
-
-pub fn subject_on(date: Date) -> Subject { stock_on(date, load_stocks()).subject }
-
-pub fn load_stocks() -> List<Stock> {
-  stock_text.split_text("\n\n").map(paragraph => {
-    (name, some(list)) = paragraph.cut(':') else panic("a stock has no subject")
-    subject = Subject.from_name(name) else panic("{name} isn't a subject")
-    Stock { subject, words: words.lexicon_of(list).words }
-  })
-}
-
-pub fn words_in(stocks: [Stock]) -> Set<Text> {
-  var found = Set<Text>()
-  for stock in stocks { found.add_all(stock.words) }
-
-  found
-}
-
-pub fn stock_on(date: Date, stocks: [Stock]) -> read Stock {
-  stocks[date.day_number().floor_mod(stocks.size)]
-}
-
-// Both of a sprout's words keep their part of the cut and add to it, and they aren't twins.
-spec fn is_sound(sprout: Sprout) -> Bool {
-  Sprout { cut, stump_word, piece_word } = sprout
-  0 < cut.stump.size < stump_word.size
-    and stump_word.starts_with(cut.stump)
-    and 0 < cut.piece.size < piece_word.size
-    and piece_word.ends_with(cut.piece)
-    and stump_word != piece_word
 }
 
 spec fn has_word(sprout: Sprout, word: Str) -> Bool {
@@ -119,27 +77,4 @@ fn sprouts_on(date: Date, stocks: [Stock]) -> List<Sprout> {
   }
 
   panic("a subject has too few words that can be grown in pairs")
-}
-
-// Each part keeps at least two letters, since a single one gives the player too little to go on.
-pub fn sprout_from(parent: Str, stump_words: [Text], piece_words: [Text]) -> Sprout? {
-  claim if result is some(sprout) {
-    is_sound(sprout)
-      and sprout.cut.stump + sprout.cut.piece == parent
-      and stump_words.has(sprout.stump_word)
-      and piece_words.has(sprout.piece_word)
-  }
-
-  for at in 2..parent.size - 1 {
-    cut = try split(parent, at)
-    stump_word =
-      stump_words.first_where(word => word.size > at and word.starts_with(cut.stump)) else continue
-    piece_word = piece_words.first_where(word => {
-      word.size > cut.piece.size and word.ends_with(cut.piece) and word != stump_word
-    }) else continue
-
-    return Sprout { cut, stump_word, piece_word }
-  }
-
-  none
 }

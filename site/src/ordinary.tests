@@ -1,12 +1,13 @@
 import codec
 import sha256 { sha256 }
+import ./growth { Lexicon }
 import ./helpers { DayNumber, day, numbered_day }
 import ./levels { level_with_id }
 import ./pool { Arm, Snip }
 import ./words { load_lexicon }
 
 // An arm that's wanted only since the day was drawn can save a snip, so there it's par or better.
-fn expect_won_in_par(date: Date, lexicon: growth.Lexicon) {
+fn expect_won_in_par(date: Date, lexicon: Lexicon) {
   (level, stocks) = (level_on(date), load_stocks())
   var game = level.start()
   gold_count = game.progress()
@@ -70,12 +71,4 @@ test "each day of 2027 keeps its ordinary tide, as does a sample of the next tho
   set_time_limit(120s)
   expect digest_of_days(1) == "d8649720970332e8d4d7ac62d574a57f8459e3ac606a8af107c12014230dd5cf"
   expect digest_of_days(997) == "f66dddf0c3b7a6f1c6f45d3bc0586ec5a52bde98ade751afda879bf06c3e456b"
-}
-
-// A day's way to win in par could need any of them.
-test "every word that the days are drawn from is still in its subject" {
-  for stock in load_stocks() {
-    wanted = stock.subject.words()
-    expect stock.words.keys().filter(word => not wanted.has(word)) == []
-  }
 }

@@ -1,4 +1,4 @@
-import ./words { lexicon_of }
+import ./words { lexicon_of, word_set }
 
 fn small_list() -> Lexicon {
   lexicon_of("comet moon plank planet plant star street sun tent")
@@ -64,7 +64,7 @@ test "the last starfish stays" {
 }
 
 test "the goal is five different wanted words on one starfish" {
-  wanted = lexicon_of("comet moon planet star sun").words
+  wanted = word_set("comet moon planet star sun")
   expect pool_of(["tent", "comet moon planet star sun"], 3).winner(wanted) == 1
   expect pool_of(["comet moon planet star", "sun"], 3).winner(wanted) is none
   expect pool_of(["comet moon planet star tent"], 3).winner(wanted) is none

@@ -30,4 +30,4 @@ pub table Subject | title: Str                    | list: Str {
   sea             | "things that live in the sea" | sea_words
 }
 
-pub fn Subject.words(self) -> Set<Text> { words.lexicon_of(@list).words }
+pub fn Subject.words(self) -> Set<Text> { words.word_set(@list) }

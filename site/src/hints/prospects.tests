@@ -1,8 +1,8 @@
 import random
-import ../words { lexicon_of }
+import ../words { lexicon_of, word_set }
 
 fn cuts_of(word: Str, list: Str, wanted: Str) -> List<Int> {
-  Prospects(lexicon_of(list), lexicon_of(wanted).words).cuts(word).map(cut => cut.stump.size)
+  Prospects(lexicon_of(list), word_set(wanted)).cuts(word).map(cut => cut.stump.size)
 }
 
 test "the search tries the cuts that the game offers" {
@@ -40,7 +40,7 @@ test "the search gives up on an arm exactly when no run of snips can make it wan
     List.filled_by(2 + rng.below(3), _ => ["a", "b", "c", "d"][rng.below(4)]).join("")
   })
 
-  (lexicon, wanted) = (lexicon_of(words.join(" ")), lexicon_of(words[..3].join(" ")).words)
+  (lexicon, wanted) = (lexicon_of(words.join(" ")), word_set(words[..3].join(" ")))
   prospects = Prospects(lexicon, wanted)
   for word in words {
     is_given_up = prospects.snips_needed(Starfish.comet(word)) == hopeless
