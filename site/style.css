@@ -13,10 +13,14 @@
   --gold-ink: #4a2a05;
 }
 
+/* The size of the page matters only under "Layouts", near the end. */
+
 body { margin: 0; background: var(--paper) }
 h2 { font-family: var(--font-heading) }
 
 .app { display: grid; grid-template: auto minmax(0, 1fr) / minmax(0, 1fr); height: 100dvh }
+
+/* The header */
 
 .app > header {
   display: flex;
@@ -28,8 +32,10 @@ h2 { font-family: var(--font-heading) }
 }
 
 .app > header h1 { margin: 0 auto 0 0; color: inherit; font-size: 1.4rem; font-style: italic }
+.app > header button { background: none; color: inherit }
+.app > header button:hover { background: rgb(255 255 255 / 0.14) }
 
-.app > main { display: grid; grid-template: minmax(0, 1fr) / minmax(0, 1fr) 25rem; padding: 0 }
+/* The pool */
 
 .stage { position: relative; background: #2aa3a6 }
 .stage canvas { position: absolute; inset: 0; width: 100%; height: 100% }
@@ -41,19 +47,7 @@ h2 { font-family: var(--font-heading) }
 
 /* The panel */
 
-/* The tools have a row of their own, so they cover nothing however tall a hint makes them. */
-.column { display: grid; grid-template: minmax(0, 1fr) auto / minmax(0, 1fr) }
-
-.panel {
-  display: flex;
-  flex-direction: column;
-  gap: 0.75rem;
-  padding: 1rem;
-  overflow-y: auto;
-  scroll-padding: 1rem 0;
-  background: var(--paper);
-}
-
+.panel { display: flex; flex-direction: column; gap: 0.75rem; background: var(--paper) }
 .column p, .panel h2, .panel h3 { margin: 0 }
 
 .species-red { --skin: #c73a27 }
@@ -164,12 +158,7 @@ h2 { font-family: var(--font-heading) }
 
 /* The goal, and reaching it */
 
-/* The subject stays at the top of the panel while an arm is being cut. */
 .goal { display: contents }
-.goal h2 { margin: -0.75rem -1rem; padding: 0.3rem 1rem; background: var(--paper); font-size: 1.7rem; line-height: 1.15 }
-.panel:has(.cutter) { scroll-padding-top: 5rem }
-.panel:has(.cutter) .goal h2 { position: sticky; top: -1rem; z-index: 1 }
-
 .goal em { color: var(--primary-text) }
 .eyebrow { color: var(--muted-foreground); font-size: 0.75rem; letter-spacing: 0.1em; text-transform: uppercase }
 .figures { display: flex; flex-wrap: wrap; align-items: center; gap: 0.1rem 0.4rem; font-size: 0.8rem }
@@ -186,9 +175,6 @@ h2 { font-family: var(--font-heading) }
 
 .notice { padding: 0.55rem 0.75rem; border-radius: var(--radius); background: #dcefe9; font-size: 0.85rem }
 
-.hint { flex: 100%; color: var(--gold-ink); font-size: 0.85rem; font-weight: bold }
-.hint:empty { position: absolute }
-
 .victory {
   display: grid;
   justify-items: center;
@@ -203,6 +189,11 @@ h2 { font-family: var(--font-heading) }
 .victory h2 { color: var(--gold); font-size: 1.6rem }
 .victory .pearls { gap: 0.3em; font-size: 2rem }
 .victory .pearls i:not(.lit) { background: rgb(255 255 255 / 0.14) }
+.victory button { border: 0; background: var(--gold); color: var(--gold-ink); font-weight: bold }
+.victory .secondary { background: rgb(255 255 255 / 0.14); color: inherit }
+.streak { font-weight: bold }
+
+/* The tools, and the hint that they give */
 
 .tools {
   display: flex;
@@ -214,20 +205,18 @@ h2 { font-family: var(--font-heading) }
 }
 
 .tools button { flex: auto; white-space: nowrap }
+.hint { flex: 100%; color: var(--gold-ink); font-size: 0.85rem; font-weight: bold }
+.hint:empty { position: absolute }
 
-/* The header's buttons, and their dialogs */
-
-.app > header button { background: none; color: inherit }
-.app > header button:hover { background: rgb(255 255 255 / 0.14) }
-.victory button { border: 0; background: var(--gold); color: var(--gold-ink); font-weight: bold }
-.victory .secondary { background: rgb(255 255 255 / 0.14); color: inherit }
+/* Dialogs */
 
 dialog { width: 46rem; max-width: calc(100vw - 1.5rem); background: var(--paper) }
 dialog > header { display: flex; align-items: center; justify-content: space-between }
 dialog h2 { margin: 0; font-size: 1.4rem }
-
-.streak { font-weight: bold }
 dialog .streak { margin: 0; color: var(--primary-text) }
+
+/* The list of pools */
+
 .chooser > .row { justify-content: space-between; margin-bottom: 0.6rem }
 
 .pools { display: grid; grid-template-columns: repeat(auto-fill, minmax(13rem, 1fr)); gap: 0.6rem }
@@ -248,6 +237,8 @@ dialog .streak { margin: 0; color: var(--primary-text) }
 .tides { grid-template-columns: 1fr 1fr; margin-bottom: 0.6rem }
 .pools .tide { grid-template-rows: auto 1fr auto; align-items: start; background: #dcefe9 }
 .pools .tide > span { flex-wrap: wrap; gap: 0.2rem 0.4rem }
+
+/* The calendar */
 
 /* It hangs from the top, so that the arrows stay put as months of different heights go by. */
 .calendar { width: 32rem; max-height: 92dvh; margin-top: 4dvh; padding: 1rem min(1.5rem, 3vw) }
@@ -287,6 +278,8 @@ dialog .streak { margin: 0; color: var(--primary-text) }
 #offers p { margin: 0; font-size: 0.85rem }
 #offers .tides { margin: 0.4rem 0 0 }
 
+/* How to play */
+
 .help { width: 36rem }
 .help p { margin: 0.9rem 0 0 }
 .help dl { display: grid; grid-template-columns: auto 1fr; gap: 0.5rem 1rem; margin: 0.9rem 0 0 }
@@ -296,46 +289,111 @@ dialog .streak { margin: 0; color: var(--primary-text) }
 .example { display: flex; flex-wrap: wrap; align-items: center; justify-content: center; gap: 0.5rem }
 .example .arm { display: inline-flex; align-items: center }
 
-/* A phone has less room for the subject. */
-@media (max-width: 52rem), (max-height: 32rem) {
-  .goal h2 { margin-block: -0.3rem; font-size: 1.3rem }
-  .panel:has(.cutter) { scroll-padding: 4rem 0 0.5rem }
-}
+/* Layouts
 
-/* An upright phone has the pool above the panel, which scrolls beneath it. */
+   The page's size makes three choices, and none of them overrides another. A rem is usually 16 pixels.
+
+   1. Where the pool is
+      wide      over 52rem wide, as on a laptop    beside a column of 25rem
+      upright   narrower, and taller than wide     above the column
+      sideways  narrower, and wider than tall      beside the column, with half the width if it can
+
+   2. How much room the column has
+      roomy     over 52rem wide and 32rem high     the panel scrolls, and the tools stay below it
+      small     any other                          the same, with a smaller subject
+      cramped   under 20rem high, or at most       the whole column scrolls, tools and all
+                35rem wide and 32rem high
+
+   3. Whether the buttons are shortened
+      header    up to 40rem wide                   icons without their words
+      tools     up to 40rem wide, or sideways      smaller words, closer together */
+
+/* 1. Where the pool is */
+
+.app > main { display: grid; grid-template: minmax(0, 1fr) / minmax(0, 1fr) 25rem; padding: 0 }
+
+/* Upright */
 @media (max-width: 52rem) and (orientation: portrait) {
   .app > main { grid-template: min(90vw, 42dvh) minmax(0, 1fr) / minmax(0, 1fr) }
   .panel { gap: 0.6rem }
   .eyebrow:not(.dated) { display: none }
 }
 
+/* Sideways. The form needs 14rem, however little that leaves for the pool. */
 @media (max-width: 52rem) and (orientation: landscape) {
   .app > main { grid-template-columns: 1fr minmax(14rem, 1fr) }
   .tools { gap: 0.3rem; padding: 0.4rem 0.5rem }
-  .tools button { padding-inline: 0.4rem; font-size: 0.85rem }
 }
 
-/* Here the tools and a hint could fill the column, so they scroll with the panel. */
-@media (max-height: 19.9rem), (max-width: 35rem) and (max-height: 32rem) {
-  .column { position: relative; display: flex; flex-direction: column; overflow-y: auto }
-  .column:has(.cutter) { scroll-padding: 4rem 0 1rem }
-  .panel { flex: 1 0 auto; padding: 0.5rem; overflow-y: visible }
-  .goal h2 { margin-inline: -0.5rem; padding-inline: 0.5rem; font-size: 1rem }
-  .panel:has(.cutter) .goal h2 { top: 0 }
-  .roster > li, .spelling { padding-inline: 0.4rem }
-  .letters, .spelling { font-size: 1rem }
-  .caption, .cutter footer { flex-wrap: wrap; row-gap: 0 }
-  .tally { order: 1; flex: 100% }
+/* 2. How much room the column has */
+
+/* The tools have a row of their own, so they cover nothing however tall a hint makes them. */
+.column {
+  --panel-padding: 1rem;
+  --subject-size: 1.7rem;
+
+  /* A field that's scrolled to stops this far down, to clear a subject of that size that has wrapped. */
+  --subject-room: 5rem;
+
+  display: grid;
+  grid-template: minmax(0, 1fr) auto / minmax(0, 1fr);
 }
 
-/* The buttons' words are still there for screen readers. */
+.panel { padding: var(--panel-padding); overflow-y: auto; scroll-padding: 1rem 0 }
+
+/* During a snip the subject stays at the top. It reaches over the panel's padding, so that nothing
+   shows around it as the rest scrolls by. */
+.goal h2 {
+  margin: -0.75rem calc(-1 * var(--panel-padding));
+  padding: 0.3rem var(--panel-padding);
+  background: var(--paper);
+  font-size: var(--subject-size);
+  line-height: 1.15;
+}
+
+.panel:has(.cutter) { scroll-padding-top: var(--subject-room) }
+.panel:has(.cutter) .goal h2 { position: sticky; top: calc(-1 * var(--panel-padding)); z-index: 1 }
+
+/* Small */
+@media (max-width: 52rem), (max-height: 32rem) {
+  .column { --subject-size: 1.3rem; --subject-room: 4rem }
+  .goal h2 { margin-block: -0.3rem }
+  .panel:has(.cutter) { scroll-padding-bottom: 0.5rem }
+
+  /* Cramped, where the tools and a hint could fill the column. The smallest phone on its side is
+     35.5rem by 20rem, and still has room for them. So this begins just under each of those. */
+  @media (max-height: 19.9rem), (max-width: 35rem) and (max-height: 32rem) {
+    .column { --panel-padding: 0.5rem; --subject-size: 1rem }
+
+    /* The column scrolls in the panel's place, and has no padding for the subject to reach over. */
+    .column { position: relative; display: flex; flex-direction: column; overflow-y: auto }
+    .column:has(.cutter) { scroll-padding: var(--subject-room) 0 1rem }
+    .panel { flex: 1 0 auto; overflow-y: visible }
+    .panel:has(.cutter) .goal h2 { top: 0 }
+
+    /* The form has to fit a column of 14rem. */
+    .roster > li, .spelling { padding-inline: 0.4rem }
+    .letters, .spelling { font-size: 1rem }
+    .caption, .cutter footer { flex-wrap: wrap; row-gap: 0 }
+    .tally { order: 1; flex: 100% }
+  }
+}
+
+/* 3. Whether the buttons are shortened */
+
+/* The header's buttons show only their icons. Their words are still there for screen readers. */
 @media (max-width: 40rem) {
   .app > header { gap: 0; padding: 0.2rem 0.4rem 0.2rem 0.75rem }
   .app > header h1 { font-size: 1.1rem; white-space: nowrap }
   .app > header button { padding-inline: 0.6rem }
   .app > header span { position: absolute; width: 1px; overflow: hidden; clip-path: inset(50%) }
+}
+
+@media (max-width: 40rem), (max-width: 52rem) and (orientation: landscape) {
   .tools button { padding-inline: 0.4rem; font-size: 0.85rem }
 }
+
+/* Forced colors */
 
 /* Forced colors drop our backgrounds and shadows, so whatever those showed is shown by borders. The
    look would let a chosen button keep its own colors, which then clash with ours. */
