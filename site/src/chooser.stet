@@ -2,11 +2,11 @@
 import icons { Icon }
 import time { Date }
 import widgets/dialog
+import ./daily_stock { subject_on }
 import ./game { pearls }
 import ./levels { levels }
 import ./panel/panel { Pearls, StreakLine }
 import ./session
-import ./stock { subject_on }
 import ./subjects { Subject }
 import ./tide { Depth, Tide }
 import ./today

@@ -1,11 +1,11 @@
 // Each day's second pool, where par needs a stepping stone. It's the same for everyone.
 import random
 import time { Date }
+import ./daily_stock { Stock, load_stocks, shortest_arm, stock_on, words_in }
 import ./growth { Side }
 import ./levels { Level }
 import ./pool { Arm, Move, Snip }
 import ./sprout { Sprout, sprout_from }
-import ./stock { Stock, load_stocks, shortest_arm, stock_on, words_in }
 import ./subjects { Subject }
 import ./tide { Depth, Tide }
 import ./words

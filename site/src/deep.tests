@@ -1,10 +1,10 @@
 import codec
 import sha256 { sha256 }
+import ./daily_stock { subject_on }
 import ./game { snip_count }
 import ./growth { Lexicon, split }
 import ./helpers { DayNumber, numbered_day }
 import ./ordinary
-import ./stock { subject_on }
 import ./words { load_lexicon }
 
 // A word that's wanted only since the pool was drawn can end the game early.

@@ -1,7 +1,7 @@
 // The pools that there are to play.
-import ./ordinary
 import ./deep
 import ./game { Game }
+import ./ordinary
 import ./pool { Move, Pool }
 import ./starfish { Starfish }
 import ./subjects { Subject }

@@ -2,9 +2,9 @@
 // everyone.
 import random
 import time { Date }
+import ./daily_stock { Stock, load_stocks, shortest_arm, stock_on, words_in }
 import ./levels { Level }
 import ./sprout { Sprout, is_sound, sprout_from }
-import ./stock { Stock, load_stocks, shortest_arm, stock_on, words_in }
 import ./subjects { Subject }
 import ./tide { Depth, Tide }
 import ./words
