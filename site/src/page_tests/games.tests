@@ -1,11 +1,24 @@
 // Games played by the panel's buttons: their moves, figures and wins.
 import test_tabs { css, role }
 import ./player {
-  animals, choose_cut, figures, follow_hints, grow_comet, open_game, open_pool, snip, waste_a_snip,
-  win_first_snip,
+  animals, choose_cut, figures, first_animals, follow_hints, grow_comet, open_game, open_pool, snip,
+  type_both, verdicts, waste_a_snip, win_first_snip, with_comet,
 }
 
 with test_tabs
+
+test "the README's first game goes as it says" {
+  tab = open_game()
+  expect tab.is_visible("The pool wants five space words") and animals(tab) == first_animals
+  choose_cut(tab, "PLAN|ET")
+  type_both(tab, "k", "com")
+  expect verdicts(tab) == ["PLANK will grow, but it isn't wanted.", "COMET is wanted!"]
+  tab.click("Grow both")
+  expect animals(tab) == with_comet
+  tab.click(css(".species-blue button", text: "Join Purple"))
+  expect tab.is_visible("You took 1 snip, right on par.")
+  expect tab.is_visible(role(:img, "3 of 3 pearls"))
+}
 
 test "the first pool is won by a snip and a join" {
   tab = open_game()
